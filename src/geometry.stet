@@ -1,0 +1,110 @@
+// Exact geometry, in whole units. A point stands for one pixel, with x to the right and y down, so
+// a quarter turn maps pixels onto pixels and nothing is ever rounded.
+
+// The pointer can go this far from (0, 0), along each axis.
+export const table_reach = 1_000_000_000
+
+// No pixel of the largest picture is farther than this from the picture's top left corner.
+const picture_reach = 100_000_000
+
+// No piece is ever farther than this from (0, 0), even if its cluster hangs over the table's edge.
+const piece_reach = table_reach + 2 * picture_reach
+
+pub data Point { x: Int, y: Int }
+
+// The points from (left, top) up to, but not including, the right column and the bottom row.
+pub data Rect { left: Int, top: Int, right: Int, bottom: Int }
+
+// How far a piece is turned clockwise. The cases count quarter turns, from 0 to 3.
+pub type Turn = upright | quarter | half | three_quarters
+
+pub type TablePoint = Point where it.is_within(table_reach)
+pub type PiecePoint = Point where it.is_within(piece_reach)
+
+// A point of the finished picture.
+pub type Pixel = Point where it.is_within(picture_reach)
+
+// A rectangle of the finished picture, which includes both of these corners.
+pub data Area { first: Pixel, last: Pixel }
+
+// Where the whole picture would lie if it were finished around some piece: turned about its top
+// left pixel, which is at `origin`. Pieces fit together exactly when they have the same pose.
+pub data Pose { origin: Point, turn: Turn } where origin.is_within(table_reach + picture_reach)
+
+pub fn Point.is_within(self, reach: Size) -> Bool {
+  -reach <= @x <= reach and -reach <= @y <= reach
+}
+
+pub fn Rect.has(self, point: Point) -> Bool {
+  @left <= point.x < @right and @top <= point.y < @bottom
+}
+
+pub fn Rect.overlaps(self, other: Rect) -> Bool {
+  max(@left, other.left) < min(@right, other.right)
+    and max(@top, other.top) < min(@bottom, other.bottom)
+}
+
+// Turns further clockwise, or the other way if `quarters` is negative.
+pub fn Turn.plus(self, quarters: Int) -> Turn { Turn.all[(Int(self) + quarters.floor_mod(4)) % 4] }
+
+// Turns a point about (0, 0).
+pub fn Turn.apply(self, point: Point) -> Point {
+  require point.is_within(1 << 40)
+
+  match self {
+    :upright => point
+    :quarter => Point { x: -point.y, y: point.x }
+    :half => Point { x: -point.x, y: -point.y }
+    :three_quarters => Point { x: point.y, y: -point.x }
+  }
+}
+
+fn Turn.opposite(self) -> Turn {
+  match self {
+    :upright | :half => self
+    :quarter => :three_quarters
+    :three_quarters => :quarter
+  }
+}
+
+// Returns the pose that puts `pixel` at `point`.
+pub fn Pose.pinning(pixel: Pixel, point: TablePoint, turn: Turn) -> Pose {
+  claim result.turn == turn and result.to_table(pixel) == point
+
+  offset = turn.apply(pixel)
+  Pose { origin: Point { x: point.x - offset.x, y: point.y - offset.y }, turn }
+}
+
+// Returns the pose that puts the top left corner of `area`, as it lies after the turn, at `corner`.
+pub fn Pose.cornering(area: Area, corner: TablePoint, turn: Turn) -> Pose {
+  claim result.turn == turn
+  claim result.place(area).left == corner.x and result.place(area).top == corner.y
+
+  turned = Pose { origin: Point { x: 0, y: 0 }, turn }.place(area)
+  Pose { origin: Point { x: corner.x - turned.left, y: corner.y - turned.top }, turn }
+}
+
+pub fn Pose.to_table(self, pixel: Pixel) -> PiecePoint {
+  offset = @turn.apply(pixel)
+  Point { x: @origin.x + offset.x, y: @origin.y + offset.y }
+}
+
+// Returns the pixel that lies at `point`, or none if that's beyond any picture.
+pub fn Pose.to_picture(self, point: Point) -> Pixel? {
+  claim every pixel: Pixel { (result == pixel) == (@to_table(pixel) == point) }
+
+  if not point.is_within(piece_reach) { return none }
+  Pixel.of(@turn.opposite().apply(Point { x: point.x - @origin.x, y: point.y - @origin.y }))
+}
+
+// Returns the part of the table that an area of the picture covers.
+pub fn Pose.place(self, area: Area) -> Rect {
+  a = @to_table(area.first)
+  b = @to_table(area.last)
+  Rect {
+    left: min(a.x, b.x),
+    top: min(a.y, b.y),
+    right: max(a.x, b.x) + 1,
+    bottom: max(a.y, b.y) + 1,
+  }
+}

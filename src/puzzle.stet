@@ -1,0 +1,65 @@
+// How the picture is cut: where each piece belongs, and which pieces are true neighbors.
+
+import ./geometry { Area, Point }
+
+// These two limits keep every coordinate of a piece within 32 bits.
+pub type PiecesAcross = Int where 1 <= it <= 1000
+pub type Length = Int where 0 <= it <= 65_535
+
+// Pieces are numbered from 0, a row at a time, as they lie in the finished picture.
+pub type Piece = Int where 0 <= it < 1_000_000
+
+pub data Puzzle {
+  columns: PiecesAcross,
+  rows: PiecesAcross,
+  // The size of a piece's body, which is its rectangle without tabs or sockets.
+  piece_width: Length,
+  piece_height: Length,
+  // How far a tab may stick out of the body.
+  tab: Length,
+  // How far a piece may be from a perfect fit, in a straight line, and still snap.
+  snap_distance: Length,
+} where piece_width >= 1 and piece_height >= 1
+
+pub fn Puzzle.piece_count(self) -> Size { @columns * @rows }
+
+pub fn Puzzle.body(self, piece: Piece) -> Area {
+  require piece < @piece_count()
+
+  first = Point { x: piece % @columns * @piece_width, y: piece / @columns * @piece_height }
+  Area { first, last: Point { x: first.x + @piece_width - 1, y: first.y + @piece_height - 1 } }
+}
+
+// Returns the body with room for a tab on each side.
+pub fn Puzzle.outline(self, piece: Piece) -> Area {
+  require piece < @piece_count()
+
+  Area { first, last } = @body(piece)
+  Area {
+    first: Point { x: first.x - @tab, y: first.y - @tab },
+    last: Point { x: last.x + @tab, y: last.y + @tab },
+  }
+}
+
+fn Puzzle.piece_in(self, column: Int, row: Int) -> Piece? {
+  claim if result is some(piece) { piece < @piece_count() }
+
+  if 0 <= column < @columns and 0 <= row < @rows { row * @columns + column } else { none }
+}
+
+// Returns the pieces above, to the left, to the right and below.
+pub fn Puzzle.neighbors(self, piece: Piece) -> [Piece?; 4] {
+  column = piece % @columns
+  row = piece / @columns
+  [
+    @piece_in(column, row - 1),
+    @piece_in(column - 1, row),
+    @piece_in(column + 1, row),
+    @piece_in(column, row + 1),
+  ]
+}
+
+// True neighbors share a side in the finished picture.
+pub fn Puzzle.are_neighbors(self, a: Piece, b: Piece) -> Bool {
+  (a % @columns - b % @columns).abs() + (a / @columns - b / @columns).abs() == 1
+}
