@@ -1,0 +1,25 @@
+import ../jigsaw { Table }
+import ../src/geometry { Rect }
+import ../src/layout { Deal }
+import ../src/puzzle { Puzzle }
+
+// 0 1 2
+// 3 4 5
+// 6 7 8
+pub const nine = Puzzle {
+  columns: 3,
+  rows: 3,
+  piece_width: 30,
+  piece_height: 20,
+  tab: 4,
+  snap_distance: 5,
+}
+
+pub const everywhere = Rect {
+  left: Int.min_value(),
+  top: Int.min_value(),
+  right: Int.max_value(),
+  bottom: Int.max_value(),
+}
+
+pub fn upright_table() -> Table { Table.new(nine, Deal { seed: 1, turns_pieces: false }) }
