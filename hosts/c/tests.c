@@ -1,0 +1,54 @@
+// Tries each call from C. The rules themselves are tested in Stet.
+#undef NDEBUG
+#include <assert.h>
+#include <stdio.h>
+#include "jigsaw.h"
+
+// 0 1 2
+// 3 4 5
+static const jigsaw_Puzzle puzzle = {
+  .columns = 3, .rows = 2, .piece_width = 30, .piece_height = 20, .tab = 4, .snap_distance = 5,
+};
+static const jigsaw_Deal deal = {.seed = 1, .turns_pieces = false};
+static const jigsaw_Rect everywhere = {INT64_MIN, INT64_MIN, INT64_MAX, INT64_MAX};
+
+static jigsaw_Rect body_of(const jigsaw_Table *table, int64_t piece) {
+  jigsaw_SpriteOrProblem sprite = jigsaw_Table_sprite(table, piece);
+  assert(sprite.kind == jigsaw_SpriteOrProblem_ok);
+  return sprite.ok.body;
+}
+
+static void test_view(jigsaw_Table *table) {
+  jigsaw_SpriteList sprites = jigsaw_Table_pieces_in_view(table, &everywhere);
+  assert(sprites.size == 6);
+  for (size_t i = 0; i < sprites.size; i++) {
+    jigsaw_Rect body = sprites.data[i].body;
+    assert(body.right - body.left == 30 && body.bottom - body.top == 20);
+    assert(body.left == body_of(table, sprites.data[i].piece).left);
+  }
+  jigsaw_drop_SpriteList(&sprites);
+
+  jigsaw_SpriteOrProblem missing = jigsaw_Table_sprite(table, 6);
+  assert(missing.kind == jigsaw_SpriteOrProblem_failed);
+  assert(missing.failed == jigsaw_Problem_no_such_piece);
+}
+
+static void test_bad_puzzle(void) {
+  jigsaw_Puzzle flat = puzzle;
+  flat.piece_height = 0;
+  jigsaw_Table table;
+  assert(jigsaw_TRY(NULL, jigsaw_Table_new(&flat, &deal, &table)) != jigsaw_RETURNED);
+}
+
+static void on_new_table(void (*test)(jigsaw_Table *)) {
+  jigsaw_Table table;
+  jigsaw_Table_new(&puzzle, &deal, &table);
+  test(&table);
+  jigsaw_drop_Table(&table);
+}
+
+int main(void) {
+  on_new_table(test_view);
+  test_bad_puzzle();
+  puts("The C tests passed.");
+}

@@ -1,0 +1,13 @@
+#!/bin/sh
+# Builds the library for C, and runs each C caller. It runs in the package's folder.
+set -e
+
+stet build --lib c jigsaw.stet -o dist/c
+
+build() {
+  cc -O2 -Wall -Wextra -Werror -iquote dist/c "$1" dist/c/jigsaw_rt.c dist/c/libjigsaw.a \
+    -pthread -o "$2"
+}
+
+build hosts/c/tests.c dist/tests
+dist/tests
