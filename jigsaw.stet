@@ -5,7 +5,7 @@
 must only panic explicitly
 
 import ./src/clusters { Clusters }
-import ./src/geometry { Rect, Turn }
+import ./src/geometry { PiecePoint, Point, Rect, Turn }
 import ./src/layout { Deal }
 import ./src/puzzle { Piece, Puzzle }
 
@@ -37,6 +37,23 @@ export fn Table.sprite(self, piece: Int) -> Sprite fails Problem {
 // Returns each piece whose body or tabs may reach into `view`, in the order to draw them.
 export fn Table.pieces_in_view(self, view: Rect) -> List<Sprite> {
   @clusters.in_view(view).map(piece => sprite_of(@clusters, piece))
+}
+
+// Returns the topmost piece whose body is under the pointer. This ignores tabs and sockets.
+export fn Table.piece_at(self, pointer: Point) -> Piece? { @clusters.top_at(pointer) }
+
+// The same, by the pieces' real shapes. It asks `is_solid` about each piece that could be under the
+// pointer, from the top down, until that says yes. The point that it passes is in the piece's
+// upright picture, measured from its body's top left corner, so it's negative in a top or left tab.
+export fn Table.piece_at_shape(self, pointer: Point, is_solid: fn(Piece, Point) -> Bool) -> Piece? {
+  Point { x, y } = try PiecePoint.of(pointer)
+  for piece in reverse @clusters.in_view(Rect { left: x, top: y, right: x + 1, bottom: y + 1 }) {
+    pixel = @clusters.pose(piece).to_picture(pointer) else panic("an outline is near its picture")
+    corner = @clusters.puzzle.body(piece).first
+    if is_solid(piece, Point { x: pixel.x - corner.x, y: pixel.y - corner.y }) { return piece }
+  }
+
+  none
 }
 
 fn sprite_of(clusters: Clusters, piece: Piece) -> Sprite {

@@ -3,7 +3,7 @@
 // A piece has no position of its own. It's always worked out from its cluster's pose, so the pieces
 // of a cluster can't drift apart.
 
-import ./geometry { Pose, Rect }
+import ./geometry { Point, Pose, Rect }
 import ./puzzle { Piece, Puzzle }
 
 // A cluster with a higher layer lies on top of one with a lower layer.
@@ -89,6 +89,23 @@ pub fn Clusters.in_view(self, view: Rect) -> List<Piece> {
 
   pieces.sort_by_int(piece => @layer(piece))
   pieces
+}
+
+// Returns the topmost piece whose body has `point`.
+pub fn Clusters.top_at(self, point: Point) -> Piece? {
+  claim if result is some(top) { @has(top) and @body(top).has(point) }
+  claim every piece in 0..@puzzle.piece_count() {
+    if @body(piece).has(point) { result is some(top) and @layer(piece) <= @layer(top) }
+  }
+
+  var found: Piece? = none
+  for piece in 0..@puzzle.piece_count() {
+    if not @body(piece).has(point) { continue }
+    if found is some(top) and @layer(top) >= @layer(piece) { continue }
+    found = piece
+  }
+
+  found
 }
 
 // Puts a piece's whole cluster at `pose`, on top of everything else.

@@ -33,6 +33,25 @@ static void test_view(jigsaw_Table *table) {
   assert(missing.failed == jigsaw_Problem_no_such_piece);
 }
 
+// Every piece has one tab, on its left, and is otherwise solid.
+static bool is_solid(void *calls, int64_t piece, const jigsaw_Point *at) {
+  (void)piece;
+  ++*(int *)calls;
+  return at->x < 30 && at->y >= 0 && at->y < 20;
+}
+
+static void test_pointer(jigsaw_Table *table) {
+  jigsaw_Rect body = body_of(table, 4);
+  jigsaw_Point corner = {body.left, body.top}, tab = {body.left - 4, body.top};
+  jigsaw_IntOrNone found = jigsaw_Table_piece_at(table, &corner);
+  assert(found.is_some && found.value == 4);
+  assert(!jigsaw_Table_piece_at(table, &tab).is_some);
+
+  int calls = 0;
+  found = jigsaw_Table_piece_at_shape(table, &tab, is_solid, &calls);
+  assert(found.is_some && found.value == 4 && calls == 1);
+}
+
 static void test_bad_puzzle(void) {
   jigsaw_Puzzle flat = puzzle;
   flat.piece_height = 0;
@@ -49,6 +68,7 @@ static void on_new_table(void (*test)(jigsaw_Table *)) {
 
 int main(void) {
   on_new_table(test_view);
+  on_new_table(test_pointer);
   test_bad_puzzle();
   puts("The C tests passed.");
 }
