@@ -5,12 +5,19 @@
 must only panic explicitly
 
 import ./src/clusters { Clusters }
-import ./src/geometry { PiecePoint, Point, Rect, Turn }
+import ./src/geometry { PiecePoint, Pixel, Point, Pose, Rect, TablePoint, Turn }
 import ./src/layout { Deal }
 import ./src/puzzle { Piece, Puzzle }
 
 // Why a call did nothing.
-pub type Problem = no_such_piece
+pub type Problem =
+  | no_such_piece
+  | hand_is_full
+  | hand_is_empty
+  // The pointer isn't on the piece's body, or within a tab's length of it.
+  | not_on_piece
+  // A point is beyond `table_reach`.
+  | off_table
 
 // What the game needs to draw a piece: turn its picture by `turn`, and put its body on `body`.
 pub data Sprite {
@@ -21,7 +28,11 @@ pub data Sprite {
   cluster: Piece,
 }
 
-pub type Table { clusters: Clusters }
+// The lifted piece, and the pixel of the picture that stays under the pointer.
+type Hand { piece: Piece, grip: Pixel, pointer: TablePoint }
+
+pub type Table { clusters: Clusters, hand: Hand? = none }
+  claim if @hand is some(hand) { @clusters.has(hand.piece) }
 
 // Deals the pieces around an empty space for the picture, whose top left corner is at (0, 0).
 export fn Table.new(puzzle: Puzzle, deal: Deal) -> Table {
@@ -54,6 +65,48 @@ export fn Table.piece_at_shape(self, pointer: Point, is_solid: fn(Piece, Point) 
   }
 
   none
+}
+
+// Returns the piece that was lifted, until it's dropped.
+export fn Table.held_piece(self) -> Piece? { @hand?.piece }
+
+// Picks a piece up where the pointer touches it. Its whole cluster comes to the top.
+export fn Table.lift(edit self, piece: Int, pointer: Point) fails Problem {
+  if @hand is not none { fail :hand_is_full }
+  if not @clusters.has(piece) { fail :no_such_piece }
+  at = TablePoint.of(pointer) else fail :off_table
+  if not @clusters.outline(piece).has(at) { fail :not_on_piece }
+
+  pose = @clusters.pose(piece)
+  grip = pose.to_picture(at) else panic("an outline is near its picture")
+  @hold(Hand { piece, grip, pointer: at }, pose.turn)
+}
+
+// Moves the lifted cluster along with the pointer. Nothing snaps until it's dropped.
+export fn Table.drag(edit self, pointer: Point) fails Problem {
+  hand = @hand else fail :hand_is_empty
+  at = TablePoint.of(pointer) else fail :off_table
+  @hold(Hand { ..hand, pointer: at }, @clusters.pose(hand.piece).turn)
+}
+
+// Turns the lifted cluster about the pointer: clockwise, or the other way if `quarters` is
+// negative.
+export fn Table.turn(edit self, quarters: Int) fails Problem {
+  hand = @hand else fail :hand_is_empty
+  @hold(hand, @clusters.pose(hand.piece).turn.plus(quarters))
+}
+
+// Lets go of the lifted cluster.
+export fn Table.drop(edit self) fails Problem {
+  if @hand is none { fail :hand_is_empty }
+  @hand = none
+}
+
+fn Table.hold(edit self, hand: Hand, turn: Turn) {
+  require @clusters.has(hand.piece)
+
+  @clusters.put_on_top(hand.piece, Pose.pinning(hand.grip, hand.pointer, turn))
+  @hand = hand
 }
 
 fn sprite_of(clusters: Clusters, piece: Piece) -> Sprite {

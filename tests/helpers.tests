@@ -1,5 +1,5 @@
 import ../jigsaw { Table }
-import ../src/geometry { Rect }
+import ../src/geometry { Point, Rect }
 import ../src/layout { Deal }
 import ../src/puzzle { Puzzle }
 
@@ -23,3 +23,19 @@ pub const everywhere = Rect {
 }
 
 pub fn upright_table() -> Table { Table.new(nine, Deal { seed: 1, turns_pieces: false }) }
+
+pub fn corner_of(game: Table, piece: Int) -> Point {
+  body = game.sprite(piece).body
+  Point { x: body.left, y: body.top }
+}
+
+// Lifts a piece by its top left corner, and drags that to (x, y).
+pub fn carry(edit game: Table, piece: Int, x: Int, y: Int) {
+  game.lift(piece, corner_of(game, piece))
+  game.drag(Point { x, y })
+}
+
+pub fn put(edit game: Table, piece: Int, x: Int, y: Int) {
+  carry(edit game, piece, x, y)
+  game.drop()
+}

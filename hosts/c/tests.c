@@ -18,6 +18,17 @@ static jigsaw_Rect body_of(const jigsaw_Table *table, int64_t piece) {
   return sprite.ok.body;
 }
 
+static void must(jigsaw_NothingOrProblem result) {
+  assert(result.kind == jigsaw_NothingOrProblem_ok);
+}
+
+// Lifts a piece by its top left corner, and drags that to (x, y).
+static void carry(jigsaw_Table *table, int64_t piece, int64_t x, int64_t y) {
+  jigsaw_Rect body = body_of(table, piece);
+  must(jigsaw_Table_lift(table, piece, &(jigsaw_Point){body.left, body.top}));
+  must(jigsaw_Table_drag(table, &(jigsaw_Point){x, y}));
+}
+
 static void test_view(jigsaw_Table *table) {
   jigsaw_SpriteList sprites = jigsaw_Table_pieces_in_view(table, &everywhere);
   assert(sprites.size == 6);
@@ -52,6 +63,17 @@ static void test_pointer(jigsaw_Table *table) {
   assert(found.is_some && found.value == 4 && calls == 1);
 }
 
+static void test_hand(jigsaw_Table *table) {
+  carry(table, 4, 500, 500);
+  must(jigsaw_Table_turn(table, -1));
+  assert(jigsaw_Table_held_piece(table).value == 4);
+  assert(jigsaw_Table_sprite(table, 4).ok.turn == jigsaw_Turn_three_quarters);
+  assert(body_of(table, 4).left == 500 && body_of(table, 4).bottom == 501);
+
+  jigsaw_NothingOrProblem far = jigsaw_Table_drag(table, &(jigsaw_Point){INT64_MIN, 0});
+  assert(far.kind == jigsaw_NothingOrProblem_failed && far.failed == jigsaw_Problem_off_table);
+}
+
 static void test_bad_puzzle(void) {
   jigsaw_Puzzle flat = puzzle;
   flat.piece_height = 0;
@@ -69,6 +91,7 @@ static void on_new_table(void (*test)(jigsaw_Table *)) {
 int main(void) {
   on_new_table(test_view);
   on_new_table(test_pointer);
+  on_new_table(test_hand);
   test_bad_puzzle();
   puts("The C tests passed.");
 }
