@@ -1,4 +1,4 @@
-// Where every piece lies, and what lies on top of what.
+// Where every piece lies, which pieces are joined, and what lies on top of what.
 //
 // A piece has no position of its own. It's always worked out from its cluster's pose, so the pieces
 // of a cluster can't drift apart.
@@ -8,6 +8,9 @@ import ./puzzle { Piece, Puzzle }
 
 // A cluster with a higher layer lies on top of one with a lower layer.
 type Cluster { pose: Pose, layer: Size, members: List<Piece> }
+
+// Two pieces that might join.
+pub data Seam { piece: Piece, neighbor: Piece }
 
 // Each cluster is led by one of its pieces, and is kept at that piece's index. A loose piece is a
 // cluster of one.
@@ -20,6 +23,37 @@ pub type Clusters {
   claim @leaders.size == @puzzle.piece_count() and @clusters.size == @leaders.size
   claim every leader in @leaders { leader < @leaders.size }
   claim every cluster in @clusters { cluster.layer <= @top_layer }
+  // Each piece is listed in its own cluster, and in no other.
+  claim every piece, leader in @leaders { @clusters[leader].members.has(piece) }
+  claim every leader, cluster in @clusters {
+    every member in cluster.members { member < @leaders.size and @leaders[member] == leader }
+  }
+  // Nothing but `join` joins pieces, and nothing parts them.
+  claim every method except [join] { @leaders == old @leaders }
+  claim every method { @keeps_joins_of(old self) }
+
+pub spec fn Clusters.keeps_joins_of(self, before: Clusters) -> Bool {
+  @puzzle == before.puzzle and every a in 0..@puzzle.piece_count() {
+    every b in 0..@puzzle.piece_count() {
+      if before.are_joined(a, b) { @are_joined(a, b) }
+    }
+  }
+}
+
+// The rule for snapping. The distance is between where the neighbor's corner is, and where it would
+// be if it fitted the piece perfectly.
+pub spec fn Clusters.may_join(self, piece: Piece, neighbor: Piece) -> Bool {
+  if not @has(piece) or not @has(neighbor) or @are_joined(piece, neighbor) { return false }
+
+  corner = @puzzle.body(neighbor).first
+  actual = @pose(neighbor).to_table(corner)
+  perfect = @pose(piece).to_table(corner)
+  across = actual.x - perfect.x
+  down = actual.y - perfect.y
+  @puzzle.share_a_side(piece, neighbor)
+    and @pose(piece).turn == @pose(neighbor).turn
+    and across * across + down * down <= @puzzle.snap_distance * @puzzle.snap_distance
+}
 
 // Starts with every piece loose, and all of them in one heap at `pose`.
 pub fn Clusters.new(puzzle: Puzzle, pose: Pose) -> Clusters {
@@ -39,6 +73,22 @@ pub fn Clusters.leader(self, piece: Piece) -> Piece {
   require @has(piece)
 
   @leaders[piece]
+}
+
+pub fn Clusters.are_joined(self, a: Piece, b: Piece) -> Bool {
+  require @has(a), @has(b)
+
+  @leaders[a] == @leaders[b]
+}
+
+// Returns the pieces of a piece's cluster. A cluster that stays put in a join gets its new members
+// at the end.
+pub fn Clusters.members(self, piece: Piece) -> [Piece] {
+  require @has(piece)
+
+  claim every member in result { @has(member) }
+
+  @clusters[@leaders[piece]].members
 }
 
 pub fn Clusters.pose(self, piece: Piece) -> Pose {
@@ -127,4 +177,56 @@ pub fn Clusters.put_on_top(edit self, piece: Piece, pose: Pose) {
   edit cluster = @clusters[@leaders[piece]]
   cluster.pose = pose
   cluster.layer = @top_layer
+}
+
+// If the two pieces may snap together, returns the square of their distance from a perfect fit.
+pub fn Clusters.misfit(self, seam: Seam) -> Int? {
+  claim (result is not none) == @may_join(seam.piece, seam.neighbor)
+
+  Seam { piece, neighbor } = seam
+  if not @has(piece) or not @has(neighbor) or @are_joined(piece, neighbor) { return none }
+  if not @puzzle.are_neighbors(piece, neighbor) { return none }
+
+  a = @pose(piece)
+  b = @pose(neighbor)
+  offset = Point { x: b.origin.x - a.origin.x, y: b.origin.y - a.origin.y }
+  if a.turn == b.turn { offset.squared_length_within(@puzzle.snap_distance) } else { none }
+}
+
+// Joins two clusters. The larger keeps its place and its layer, so that adding a piece neither
+// nudges the picture nor lifts it over the pieces that lie on it. In a tie, the neighbor's does.
+pub fn Clusters.join(edit self, seam: Seam) {
+  require @has(seam.piece), @has(seam.neighbor)
+  proved require @may_join(seam.piece, seam.neighbor)
+
+  spec before = old self
+
+  // The two clusters become one, at the pose of one of them. No other piece is joined or moved.
+  claim @keeps_joins_of(before)
+  claim @pose(seam.piece) == before.pose(seam.piece)
+    or @pose(seam.piece) == before.pose(seam.neighbor)
+  claim every other in 0..@puzzle.piece_count() {
+    if before.are_joined(other, seam.piece) or before.are_joined(other, seam.neighbor) {
+      @are_joined(other, seam.piece)
+    } else {
+      not @are_joined(other, seam.piece)
+        and @leader(other) == before.leader(other)
+        and @pose(other) == before.pose(other)
+    }
+  }
+
+  var staying = @leaders[seam.neighbor], moving = @leaders[seam.piece]
+  if @members(seam.piece).size > @members(seam.neighbor).size { swap(edit staying, edit moving) }
+
+  moved = @clusters[moving].members.take()
+  for at, member in moved {
+    invariant @leaders.size == before.leaders.size
+    invariant every piece, leader in @leaders {
+      leader == if moved[..at].has(piece) { staying } else { before.leaders[piece] }
+    }
+
+    @leaders[member] = staying
+  }
+
+  @clusters[staying].members.extend(moved)
 }

@@ -35,6 +35,21 @@ pub fn Point.is_within(self, reach: Size) -> Bool {
   -reach <= @x <= reach and -reach <= @y <= reach
 }
 
+// Returns the square of the distance from (0, 0), unless that distance is over `limit`.
+pub fn Point.squared_length_within(self, limit: Size) -> Int? {
+  require limit <= picture_reach
+
+  claim (result is not none) == (@x * @x + @y * @y <= limit * limit)
+
+  if not @is_within(limit) {
+    prove @x * @x > limit * limit or @y * @y > limit * limit
+    return none
+  }
+
+  squared = @x * @x + @y * @y
+  if squared <= limit * limit { squared } else { none }
+}
+
 pub fn Rect.has(self, point: Point) -> Bool {
   @left <= point.x < @right and @top <= point.y < @bottom
 }

@@ -59,7 +59,15 @@ pub fn Puzzle.neighbors(self, piece: Piece) -> [Piece?; 4] {
   ]
 }
 
-// True neighbors share a side in the finished picture.
+// True neighbors share a side in the finished picture: one comes right after the other in the same
+// row, or a whole row after it.
+pub spec fn Puzzle.share_a_side(self, a: Int, b: Int) -> Bool {
+  (first, second) = (min(a, b), max(a, b))
+  (second == first + 1 and second % @columns != 0) or second == first + @columns
+}
+
 pub fn Puzzle.are_neighbors(self, a: Piece, b: Piece) -> Bool {
+  claim result == @share_a_side(a, b)
+
   (a % @columns - b % @columns).abs() + (a / @columns - b / @columns).abs() == 1
 }
