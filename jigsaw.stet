@@ -8,6 +8,7 @@ import ./src/clusters { Clusters }
 import ./src/geometry { PiecePoint, Pixel, Point, Pose, Rect, TablePoint, Turn }
 import ./src/layout { Deal }
 import ./src/puzzle { Piece, Puzzle }
+import ./src/snapping
 
 // Why a call did nothing.
 pub type Problem =
@@ -28,11 +29,18 @@ pub data Sprite {
   cluster: Piece,
 }
 
+// Two clusters that became one. `piece` was on the dropped side, and `neighbor` is the piece that
+// it snapped to.
+pub data Join { piece: Piece, neighbor: Piece }
+
 // The lifted piece, and the pixel of the picture that stays under the pointer.
 type Hand { piece: Piece, grip: Pixel, pointer: TablePoint }
 
 pub type Table { clusters: Clusters, hand: Hand? = none }
   claim if @hand is some(hand) { @clusters.has(hand.piece) }
+  // Joined pieces never come apart, and only a drop joins any.
+  claim every method { @clusters.keeps_joins_of(old @clusters) }
+  claim every method except [drop] { (old @clusters).keeps_joins_of(@clusters) }
 
 // Deals the pieces around an empty space for the picture, whose top left corner is at (0, 0).
 export fn Table.new(puzzle: Puzzle, deal: Deal) -> Table {
@@ -44,6 +52,9 @@ export fn Table.sprite(self, piece: Int) -> Sprite fails Problem {
   if not @clusters.has(piece) { fail :no_such_piece }
   sprite_of(@clusters, piece)
 }
+
+// Returns how many separate clusters and loose pieces there are. The puzzle is finished at 1.
+export fn Table.cluster_count(self) -> Size { @clusters.count() }
 
 // Returns each piece whose body or tabs may reach into `view`, in the order to draw them.
 export fn Table.pieces_in_view(self, view: Rect) -> List<Sprite> {
@@ -96,10 +107,15 @@ export fn Table.turn(edit self, quarters: Int) fails Problem {
   @hold(hand, @clusters.pose(hand.piece).turn.plus(quarters))
 }
 
-// Lets go of the lifted cluster.
-export fn Table.drop(edit self) fails Problem {
-  if @hand is none { fail :hand_is_empty }
-  @hand = none
+// Lets go of the lifted cluster, and returns the joins that this makes, in order.
+export fn Table.drop(edit self) -> List<Join> fails Problem {
+  hand = @hand.take() else fail :hand_is_empty
+  var joins = List<Join>()
+  snapping.snap(edit @clusters, hand.piece, (_, seam) => {
+    joins.push(Join { piece: seam.piece, neighbor: seam.neighbor })
+  })
+
+  joins
 }
 
 fn Table.hold(edit self, hand: Hand, turn: Turn) {

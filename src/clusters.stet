@@ -69,6 +69,8 @@ pub fn Clusters.new(puzzle: Puzzle, pose: Pose) -> Clusters {
 
 pub fn Clusters.has(self, piece: Int) -> Bool { 0 <= piece < @puzzle.piece_count() }
 
+pub fn Clusters.count(self) -> Size { @clusters.count(cluster => not cluster.members.is_empty()) }
+
 pub fn Clusters.leader(self, piece: Piece) -> Piece {
   require @has(piece)
 

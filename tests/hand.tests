@@ -8,7 +8,7 @@ test "a lifted piece comes to the top, and keeps its place under the pointer" {
   expect game.held_piece() == 4 and game.pieces_in_view(everywhere).last() == before
 
   game.drag(Point { x: 507, y: 503 })
-  game.drop()
+  expect game.drop() == []
   expect game.held_piece() is none and corner_of(game, 4) == Point { x: 500, y: 500 }
 }
 

@@ -1,4 +1,4 @@
-import ../jigsaw { Table }
+import ../jigsaw { Join, Table }
 import ../src/geometry { Point, Rect }
 import ../src/layout { Deal }
 import ../src/puzzle { Puzzle }
@@ -35,7 +35,7 @@ pub fn carry(edit game: Table, piece: Int, x: Int, y: Int) {
   game.drag(Point { x, y })
 }
 
-pub fn put(edit game: Table, piece: Int, x: Int, y: Int) {
+pub fn put(edit game: Table, piece: Int, x: Int, y: Int) -> ignorable List<Join> {
   carry(edit game, piece, x, y)
   game.drop()
 }

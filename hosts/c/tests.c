@@ -29,6 +29,13 @@ static void carry(jigsaw_Table *table, int64_t piece, int64_t x, int64_t y) {
   must(jigsaw_Table_drag(table, &(jigsaw_Point){x, y}));
 }
 
+static jigsaw_JoinList put(jigsaw_Table *table, int64_t piece, int64_t x, int64_t y) {
+  carry(table, piece, x, y);
+  jigsaw_JoinListOrProblem joins = jigsaw_Table_drop(table);
+  assert(joins.kind == jigsaw_JoinListOrProblem_ok);
+  return joins.ok;
+}
+
 static void test_view(jigsaw_Table *table) {
   jigsaw_SpriteList sprites = jigsaw_Table_pieces_in_view(table, &everywhere);
   assert(sprites.size == 6);
@@ -74,6 +81,17 @@ static void test_hand(jigsaw_Table *table) {
   assert(far.kind == jigsaw_NothingOrProblem_failed && far.failed == jigsaw_Problem_off_table);
 }
 
+static void test_snapping(jigsaw_Table *table) {
+  for (int64_t piece = 0; piece < 6; piece++) {
+    int64_t x = 500 + piece % 3 * 30, y = 500 + piece / 3 * 20, miss = piece == 0 ? 0 : 3;
+    jigsaw_JoinList joins = put(table, piece, x + miss, y - miss);
+    assert(joins.size == (piece == 0 ? 0 : 1));
+    assert(body_of(table, piece).left == x && body_of(table, piece).top == y);
+    jigsaw_drop_JoinList(&joins);
+  }
+  assert(jigsaw_Table_cluster_count(table) == 1);
+}
+
 static void test_bad_puzzle(void) {
   jigsaw_Puzzle flat = puzzle;
   flat.piece_height = 0;
@@ -92,6 +110,7 @@ int main(void) {
   on_new_table(test_view);
   on_new_table(test_pointer);
   on_new_table(test_hand);
+  on_new_table(test_snapping);
   test_bad_puzzle();
   puts("The C tests passed.");
 }

@@ -1,0 +1,53 @@
+// Decides which joins a drop makes, and in what order.
+
+import ./clusters { Clusters, Seam }
+import ./puzzle { Piece }
+
+type Candidate { misfit: Int, seam: Seam }
+
+// Joins the cluster of `dropped` to the neighbor that fits it best, and goes on from where that
+// leaves it until none fits. `before_join` sees the table as it is just before each join.
+pub fn snap(edit clusters: Clusters, dropped: Piece, before_join: fn(Clusters, Seam)) {
+  require clusters.has(dropped)
+
+  claim clusters.keeps_joins_of(old clusters)
+
+  var candidates = Heap<Candidate>()
+  add_candidates(edit candidates, clusters, clusters.members(dropped))
+  while candidates.pop(is_better) is some(Candidate { seam, .. }) {
+    invariant clusters.keeps_joins_of(old clusters)
+
+    // An earlier join may have closed this seam too.
+    if clusters.misfit(seam) is none { continue }
+
+    leader = clusters.leader(dropped)
+    var searched = clusters.members(dropped).size
+    before_join(clusters, seam)
+    clusters.join(seam)
+
+    // If the cluster has moved, every distance has changed. It only moves when it at least doubles,
+    // so all the searches of one drop visit a piece about twice.
+    if clusters.leader(dropped) != leader {
+      candidates.clear()
+      searched = 0
+    }
+
+    members = clusters.members(dropped)
+    if searched > members.size { panic("a cluster never shrinks") }
+    add_candidates(edit candidates, clusters, members[searched..])
+  }
+}
+
+fn add_candidates(edit candidates: Heap<Candidate>, clusters: Clusters, pieces: [Piece]) {
+  for piece in pieces {
+    for side in clusters.puzzle.neighbors(piece) {
+      seam = Seam { piece, neighbor: side else continue }
+      misfit = clusters.misfit(seam) else continue
+      candidates.push(Candidate { misfit, seam }, is_better)
+    }
+  }
+}
+
+fn is_better(a: Candidate, b: Candidate) -> Bool {
+  (a.misfit, a.seam.piece, a.seam.neighbor) < (b.misfit, b.seam.piece, b.seam.neighbor)
+}
