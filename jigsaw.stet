@@ -118,6 +118,17 @@ export fn Table.drop(edit self) -> List<Join> fails Problem {
   joins
 }
 
+// Lays these pieces out in rows from `corner`, in the order given and on top of everything else. A
+// joined piece brings its whole cluster. Rows are at most `width` wide, but always take one
+// cluster. Nothing is turned or joined.
+export fn Table.gather(edit self, pieces: [Int], corner: Point, width: Int) fails Problem {
+  if @hand is not none { fail :hand_is_full }
+  if not pieces.all(piece => @clusters.has(piece)) { fail :no_such_piece }
+  start = TablePoint.of(corner) else fail :off_table
+  moves = layout.plan_rows(@clusters, pieces, start, width) else fail :off_table
+  for move in moves { @clusters.put_on_top(move.piece, move.pose) }
+}
+
 fn Table.hold(edit self, hand: Hand, turn: Turn) {
   require @clusters.has(hand.piece)
 

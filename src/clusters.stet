@@ -3,7 +3,7 @@
 // A piece has no position of its own. It's always worked out from its cluster's pose, so the pieces
 // of a cluster can't drift apart.
 
-import ./geometry { Point, Pose, Rect }
+import ./geometry { Area, Point, Pose, Rect }
 import ./puzzle { Piece, Puzzle }
 
 // A cluster with a higher layer lies on top of one with a lower layer.
@@ -117,6 +117,15 @@ pub fn Clusters.outline(self, piece: Piece) -> Rect {
   require @has(piece)
 
   @pose(piece).place(@puzzle.outline(piece))
+}
+
+// Returns the smallest area of the picture that has all the bodies in a piece's cluster.
+pub fn Clusters.extent(self, piece: Piece) -> Area {
+  require @has(piece)
+
+  var extent = @puzzle.body(piece)
+  for member in @members(piece) { extent = extent.including(@puzzle.body(member)) }
+  extent
 }
 
 // Returns the pieces whose outlines reach into `view`, from the bottom one up.

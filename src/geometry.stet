@@ -59,6 +59,13 @@ pub fn Rect.overlaps(self, other: Rect) -> Bool {
     and max(@top, other.top) < min(@bottom, other.bottom)
 }
 
+pub fn Area.including(self, other: Area) -> Area {
+  Area {
+    first: Point { x: min(@first.x, other.first.x), y: min(@first.y, other.first.y) },
+    last: Point { x: max(@last.x, other.last.x), y: max(@last.y, other.last.y) },
+  }
+}
+
 // Turns further clockwise, or the other way if `quarters` is negative.
 pub fn Turn.plus(self, quarters: Int) -> Turn { Turn.all[(Int(self) + quarters.floor_mod(4)) % 4] }
 

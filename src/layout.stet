@@ -2,7 +2,7 @@
 
 import random
 import ./clusters { Clusters }
-import ./geometry { Point, Pose, TablePoint, Turn }
+import ./geometry { Point, Pose, TablePoint, Turn, table_reach }
 import ./puzzle { Piece, Puzzle }
 
 // The same seed always gives the same deal.
@@ -66,4 +66,43 @@ fn spot(column: Int, row: Int, pitch: Int) -> TablePoint {
   require -2000 <= column <= 2000, -2000 <= row <= 2000, 0 <= pitch <= 300_000
 
   Point { x: column * pitch, y: row * pitch }
+}
+
+// Where a piece's cluster should go.
+pub data Move { piece: Piece, pose: Pose }
+
+// Plans rows of these pieces' clusters, or returns none if one would go past the table's edge.
+pub fn plan_rows(clusters: Clusters, pieces: [Int], start: TablePoint, width: Int) -> List<Move>? {
+  proved require every piece in pieces { clusters.has(piece) }
+
+  claim if result is some(moves) {
+    every move in moves { clusters.has(move.piece) }
+  }
+
+  var moves = List<Move>(), planned = Set<Piece>()
+  var x: Int = start.x, y: Int = start.y, next_row: Int = start.y
+  for piece in pieces {
+    invariant Point { x, y }.is_within(2 * table_reach) and next_row.abs() <= 2 * table_reach
+
+    if not planned.add(clusters.leader(piece)) { continue }
+
+    extent = clusters.extent(piece)
+    pose = clusters.pose(piece)
+    bounds = pose.place(extent)
+    if x > start.x and x - start.x + (bounds.right - bounds.left) > width {
+      (x, y) = (start.x, next_row)
+    }
+
+    corner = try TablePoint.of(Point { x, y })
+    last = try TablePoint.of(Point {
+      x: x + (bounds.right - bounds.left) - 1,
+      y: y + (bounds.bottom - bounds.top) - 1,
+    })
+
+    moves.push(Move { piece, pose: Pose.cornering(extent, corner, pose.turn) })
+    x = last.x + 1 + gap(clusters.puzzle)
+    next_row = max(next_row, last.y + 1 + gap(clusters.puzzle))
+  }
+
+  moves
 }

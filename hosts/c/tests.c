@@ -92,6 +92,14 @@ static void test_snapping(jigsaw_Table *table) {
   assert(jigsaw_Table_cluster_count(table) == 1);
 }
 
+static void test_gathering(jigsaw_Table *table) {
+  const int64_t pieces[] = {5, 0, 3};
+  must(jigsaw_Table_gather(table, (jigsaw_IntSlice){pieces, 3}, &(jigsaw_Point){500, 500}, 80));
+  assert(body_of(table, 5).left == 500 && body_of(table, 0).left == 544);
+  assert(body_of(table, 3).left == 500 && body_of(table, 3).top == 534);
+  must(jigsaw_Table_gather(table, (jigsaw_IntSlice){NULL, 0}, &(jigsaw_Point){0, 0}, 80));
+}
+
 static void test_bad_puzzle(void) {
   jigsaw_Puzzle flat = puzzle;
   flat.piece_height = 0;
@@ -111,6 +119,7 @@ int main(void) {
   on_new_table(test_pointer);
   on_new_table(test_hand);
   on_new_table(test_snapping);
+  on_new_table(test_gathering);
   test_bad_puzzle();
   puts("The C tests passed.");
 }
