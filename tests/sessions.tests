@@ -1,0 +1,131 @@
+// Plays random sessions on the real table and the plain one, and compares them after each action.
+
+import random { Rng }
+import ../jigsaw { Sprite, Table }
+import ../src/geometry { Point, Rect }
+import ../src/layout { Deal }
+import ../src/puzzle { Puzzle }
+import ./helpers { everywhere }
+import ./plain_table { PlainTable, Tile }
+
+type Session { rng: Rng, real: Table, plain: PlainTable, joins: Int = 0 }
+
+fn tile_of(sprite: Sprite) -> Tile {
+  Tile { piece: sprite.piece, body: sprite.body, quarters: Int(sprite.turn), group: sprite.cluster }
+}
+
+// The pieces are tiny, so that edges and ties come up often.
+fn Session.new(seed: u64) -> Session {
+  var rng = random.new(seed)
+  puzzle = Puzzle {
+    columns: 1 + rng.below(5),
+    rows: 1 + rng.below(4),
+    piece_width: 1 + rng.below(9),
+    piece_height: 1 + rng.below(9),
+    tab: rng.below(3),
+    snap_distance: rng.below(4),
+  }
+
+  real = Table.new(puzzle, Deal { seed, turns_pieces: rng.chance(0.5) })
+  plain = PlainTable { puzzle, tiles: real.pieces_in_view(everywhere).map(tile_of) }
+  Session { rng, real, plain }
+}
+
+fn Session.any_piece(edit self) -> Int { @rng.below(@plain.tiles.size) }
+
+fn Session.point_on(edit self, piece: Int, margin: Int) -> Point {
+  Rect { left, top, right, bottom } = @plain.tile(piece).body
+  Point {
+    x: left - margin + @rng.below(right - left + 2 * margin),
+    y: top - margin + @rng.below(bottom - top + 2 * margin),
+  }
+}
+
+fn Session.point_near_a_piece(edit self) -> Point { @point_on(@any_piece(), 3) }
+
+fn Session.any_view(edit self) -> Rect {
+  if @rng.chance(0.3) { return everywhere }
+  Point { x, y } = @point_near_a_piece()
+  Rect { left: x, top: y, right: x + 1 + @rng.below(40), bottom: y + 1 + @rng.below(40) }
+}
+
+// Lifts a piece, and drops it either near its place relative to another, or on top of one.
+fn Session.move_a_piece(edit self) {
+  piece = @any_piece()
+  target = @plain.tile(@any_piece())
+  pointer = @point_on(piece, @plain.puzzle.tab)
+  @real.lift(piece, pointer)
+  @plain.raise(piece)
+
+  quarters = if @rng.chance(0.8) { target.quarters - @plain.tile(piece).quarters } else { 1 }
+  @real.turn(quarters)
+  for _ in 0..quarters.floor_mod(4) { @plain.turn_once(piece, pointer) }
+
+  (x, y) = @plain.miss(@plain.tile(piece), target)
+  goal = if @rng.chance(0.7) {
+    Point { x: pointer.x + x + @rng.below(5) - 2, y: pointer.y + y + @rng.below(5) - 2 }
+  } else {
+    @point_near_a_piece()
+  }
+
+  @real.drag(goal)
+  @plain.shift(piece, goal.x - pointer.x, goal.y - pointer.y)
+  @compare()
+  @drop(piece)
+}
+
+fn Session.drop(edit self, dropped: Int) {
+  for join in @real.drop() {
+    expect @plain.best_fit(dropped) == (Int(join.piece), Int(join.neighbor))
+    @plain.join(join.piece, join.neighbor)
+    @joins += 1
+  }
+
+  expect @plain.best_fit(dropped) is none
+}
+
+fn Session.gather(edit self) {
+  pieces = List.filled_by(@rng.below(6), _ => @any_piece())
+  corner = @point_near_a_piece()
+  width = @rng.below(40)
+  @real.gather(pieces, corner, width)
+  @plain.gather(pieces, corner, width)
+}
+
+fn Session.compare(edit self) {
+  view = @any_view()
+  expect @real.pieces_in_view(everywhere).map(tile_of) == @plain.tiles
+  expect @real.pieces_in_view(view).map(tile_of) == @plain.in_view(view)
+  expect @real.cluster_count() == @plain.tiles.size - @joins
+
+  pointer = @point_near_a_piece()
+  expect @real.piece_at(pointer).map(piece => Int(piece)) == @plain.piece_at(pointer)
+
+  puzzle = @plain.puzzle
+  body = Rect { left: 0, top: 0, right: puzzle.piece_width, bottom: puzzle.piece_height }
+  expect @real.piece_at_shape(pointer, (_, at) => plain_table.covers(body, at))
+    == @real.piece_at(pointer)
+}
+
+fn Session.play(edit self, actions: Int) {
+  for _ in 0..actions {
+    if @rng.chance(0.1) { @gather() } else { @move_a_piece() }
+    @compare()
+  }
+}
+
+test "the table agrees with a plain one" (seed: u64) {
+  var session = Session.new(seed)
+  session.play(60)
+}
+
+test "the sessions make plenty of joins" {
+  var joins = 0
+  for seed in 0..20 {
+    var session = Session.new(u64(seed))
+    session.play(60)
+    joins += session.joins
+  }
+
+  expect joins >= 80
+}
