@@ -93,6 +93,16 @@ pub fn Clusters.members(self, piece: Piece) -> [Piece] {
   @clusters[@leaders[piece]].members
 }
 
+pub fn Clusters.is_loose(self, piece: Piece) -> Bool {
+  require @has(piece)
+
+  claim if result {
+    every other in 0..@puzzle.piece_count() { other == piece or not @are_joined(other, piece) }
+  }
+
+  @members(piece).size == 1
+}
+
 pub fn Clusters.pose(self, piece: Piece) -> Pose {
   require @has(piece)
 
