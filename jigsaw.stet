@@ -4,7 +4,9 @@
 // A panic would end the game, so a release has to prove each index and sum.
 must only panic explicitly
 
+import ./src/callouts { Callout, Callouts, Millis }
 import ./src/clusters { Clusters }
+import ./src/exposure
 import ./src/geometry { PiecePoint, Pixel, Point, Pose, Rect, TablePoint, Turn }
 import ./src/layout { Deal }
 import ./src/puzzle { Piece, Puzzle }
@@ -29,6 +31,17 @@ pub data Sprite {
   cluster: Piece,
 }
 
+pub data ChatRules {
+  // Callouts run from 1 up to this.
+  highest_callout: Callout,
+  // How long a callout is off the screen before it may go to another piece. Make this at least the
+  // stream's delay, plus the time that it takes to type.
+  callout_rest_ms: Size,
+}
+
+// A callout to draw, at the center of its piece.
+pub data Label { callout: Callout, piece: Piece, center: Point }
+
 // Two clusters that became one. `piece` was on the dropped side, and `neighbor` is the piece that
 // it snapped to.
 pub data Join { piece: Piece, neighbor: Piece }
@@ -36,15 +49,19 @@ pub data Join { piece: Piece, neighbor: Piece }
 // The lifted piece, and the pixel of the picture that stays under the pointer.
 type Hand { piece: Piece, grip: Pixel, pointer: TablePoint }
 
-pub type Table { clusters: Clusters, hand: Hand? = none }
+pub type Table { clusters: Clusters, callouts: Callouts, hand: Hand? = none }
+  claim @callouts.piece_count() == @clusters.puzzle.piece_count()
   claim if @hand is some(hand) { @clusters.has(hand.piece) }
   // Joined pieces never come apart, and only a drop joins any.
   claim every method { @clusters.keeps_joins_of(old @clusters) }
   claim every method except [drop] { (old @clusters).keeps_joins_of(@clusters) }
 
 // Deals the pieces around an empty space for the picture, whose top left corner is at (0, 0).
-export fn Table.new(puzzle: Puzzle, deal: Deal) -> Table {
-  Table { clusters: layout.deal_out(puzzle, deal) }
+export fn Table.new(puzzle: Puzzle, deal: Deal, rules: ChatRules) -> Table {
+  Table {
+    clusters: layout.deal_out(puzzle, deal),
+    callouts: Callouts.new(puzzle.piece_count(), rules.highest_callout, rules.callout_rest_ms),
+  }
 }
 
 // Says where one piece lies.
@@ -128,6 +145,25 @@ export fn Table.gather(edit self, pieces: [Int], corner: Point, width: Int) fail
   moves = layout.plan_rows(@clusters, pieces, start, width) else fail :off_table
   for move in moves { @clusters.put_on_top(move.piece, move.pose) }
 }
+
+// Numbers the exposed loose pieces in `view`, and returns their labels. Call this for each frame,
+// with the view that's streamed. If numbers run short, the topmost pieces get the spare ones.
+export fn Table.show_callouts(edit self, view: Rect, now: Millis) -> List<Label> {
+  claim every label in result {
+    @clusters.has(label.piece)
+      and @clusters.is_loose(label.piece)
+      and @called_piece(label.callout) == label.piece
+  }
+
+  exposed = exposure.exposed_pieces(@clusters, view)
+  @callouts.show(exposed.map(each => each.piece), now, piece => @clusters.is_loose(piece))
+  exposed.filter_map(each => {
+    Label { callout: try @callouts.number(each.piece), piece: each.piece, center: each.center }
+  })
+}
+
+// Returns the piece that has this callout, even if it's now hidden or joined.
+export fn Table.called_piece(self, callout: Int) -> Piece? { @callouts.piece(callout) }
 
 fn Table.hold(edit self, hand: Hand, turn: Turn) {
   require @clusters.has(hand.piece)

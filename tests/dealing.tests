@@ -2,7 +2,7 @@ import ../jigsaw { Table }
 import ../src/geometry { Rect, Turn }
 import ../src/layout { Deal }
 import ../src/puzzle { Puzzle }
-import ./helpers { everywhere, nine, upright_table }
+import ./helpers { everywhere, nine, rules, upright_table }
 
 type SmallPuzzle = Puzzle where it.columns <= 12 and it.rows <= 12
 
@@ -19,7 +19,7 @@ test "a deal has each piece once, clear of the others and of the picture's space
   puzzle: SmallPuzzle,
   deal: Deal,
 ) {
-  sprites = Table.new(puzzle, deal).pieces_in_view(everywhere)
+  sprites = Table.new(puzzle, deal, rules).pieces_in_view(everywhere)
   expect sprites.map(sprite => Int(sprite.piece)).sorted()
     == List.filled_by(puzzle.columns * puzzle.rows, piece => piece)
 
@@ -35,9 +35,9 @@ test "a deal has each piece once, clear of the others and of the picture's space
 test "the seed decides the order and the turns" {
   puzzle = Puzzle { ..nine, columns: 10, rows: 10 }
   deal = Deal { seed: 7, turns_pieces: true }
-  sprites = Table.new(puzzle, deal).pieces_in_view(everywhere)
-  expect sprites == Table.new(puzzle, deal).pieces_in_view(everywhere)
-  expect sprites != Table.new(puzzle, Deal { ..deal, seed: 8 }).pieces_in_view(everywhere)
+  sprites = Table.new(puzzle, deal, rules).pieces_in_view(everywhere)
+  expect sprites == Table.new(puzzle, deal, rules).pieces_in_view(everywhere)
+  expect sprites != Table.new(puzzle, Deal { ..deal, seed: 8 }, rules).pieces_in_view(everywhere)
   expect not sprites.map(sprite => sprite.piece).is_sorted()
   expect Turn.all.all(turn => sprites.any(sprite => sprite.turn == turn))
   expect upright_table().pieces_in_view(everywhere).all(sprite => sprite.turn is :upright)

@@ -1,4 +1,4 @@
-import ../jigsaw { Join, Table }
+import ../jigsaw { ChatRules, Join, Table }
 import ../src/geometry { Point, Rect }
 import ../src/layout { Deal }
 import ../src/puzzle { Puzzle }
@@ -15,6 +15,8 @@ pub const nine = Puzzle {
   snap_distance: 5,
 }
 
+pub const rules = ChatRules { highest_callout: 99, callout_rest_ms: 100 }
+
 pub const everywhere = Rect {
   left: Int.min_value(),
   top: Int.min_value(),
@@ -22,7 +24,9 @@ pub const everywhere = Rect {
   bottom: Int.max_value(),
 }
 
-pub fn upright_table() -> Table { Table.new(nine, Deal { seed: 1, turns_pieces: false }) }
+pub fn upright_table() -> Table {
+  Table.new(nine, Deal { seed: 1, turns_pieces: false }, rules)
+}
 
 pub fn corner_of(game: Table, piece: Int) -> Point {
   body = game.sprite(piece).body

@@ -5,7 +5,7 @@ import ../jigsaw { Sprite, Table }
 import ../src/geometry { Point, Rect }
 import ../src/layout { Deal }
 import ../src/puzzle { Puzzle }
-import ./helpers { everywhere }
+import ./helpers { everywhere, rules }
 import ./plain_table { PlainTable, Tile }
 
 type Session { rng: Rng, real: Table, plain: PlainTable, joins: Int = 0 }
@@ -26,7 +26,7 @@ fn Session.new(seed: u64) -> Session {
     snap_distance: rng.below(4),
   }
 
-  real = Table.new(puzzle, Deal { seed, turns_pieces: rng.chance(0.5) })
+  real = Table.new(puzzle, Deal { seed, turns_pieces: rng.chance(0.5) }, rules)
   plain = PlainTable { puzzle, tiles: real.pieces_in_view(everywhere).map(tile_of) }
   Session { rng, real, plain }
 }

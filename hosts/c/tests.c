@@ -10,6 +10,7 @@ static const jigsaw_Puzzle puzzle = {
   .columns = 3, .rows = 2, .piece_width = 30, .piece_height = 20, .tab = 4, .snap_distance = 5,
 };
 static const jigsaw_Deal deal = {.seed = 1, .turns_pieces = false};
+static const jigsaw_ChatRules rules = {.highest_callout = 99, .callout_rest_ms = 100};
 static const jigsaw_Rect everywhere = {INT64_MIN, INT64_MIN, INT64_MAX, INT64_MAX};
 
 static jigsaw_Rect body_of(const jigsaw_Table *table, int64_t piece) {
@@ -100,16 +101,29 @@ static void test_gathering(jigsaw_Table *table) {
   must(jigsaw_Table_gather(table, (jigsaw_IntSlice){NULL, 0}, &(jigsaw_Point){0, 0}, 80));
 }
 
+static void test_callouts(jigsaw_Table *table) {
+  jigsaw_LabelList labels = jigsaw_Table_show_callouts(table, &everywhere, 0);
+  assert(labels.size == 6);
+  for (size_t i = 0; i < labels.size; i++) {
+    jigsaw_Label label = labels.data[i];
+    assert(label.callout == (int64_t)i + 1);
+    assert(jigsaw_Table_called_piece(table, label.callout).value == label.piece);
+    assert(jigsaw_Table_piece_at(table, &label.center).value == label.piece);
+  }
+  jigsaw_drop_LabelList(&labels);
+  assert(!jigsaw_Table_called_piece(table, INT64_MIN).is_some);
+}
+
 static void test_bad_puzzle(void) {
   jigsaw_Puzzle flat = puzzle;
   flat.piece_height = 0;
   jigsaw_Table table;
-  assert(jigsaw_TRY(NULL, jigsaw_Table_new(&flat, &deal, &table)) != jigsaw_RETURNED);
+  assert(jigsaw_TRY(NULL, jigsaw_Table_new(&flat, &deal, &rules, &table)) != jigsaw_RETURNED);
 }
 
 static void on_new_table(void (*test)(jigsaw_Table *)) {
   jigsaw_Table table;
-  jigsaw_Table_new(&puzzle, &deal, &table);
+  jigsaw_Table_new(&puzzle, &deal, &rules, &table);
   test(&table);
   jigsaw_drop_Table(&table);
 }
@@ -120,6 +134,7 @@ int main(void) {
   on_new_table(test_hand);
   on_new_table(test_snapping);
   on_new_table(test_gathering);
+  on_new_table(test_callouts);
   test_bad_puzzle();
   puts("The C tests passed.");
 }

@@ -1,0 +1,52 @@
+// Shows these pieces, and returns their numbers, with 0 for none. Piece 9 counts as joined.
+fn Callouts.frame(edit self, now: Millis, pieces: List<Piece>) -> List<Int> {
+  @show(pieces, now, piece => piece != 9)
+  pieces.map(piece => if @number(piece) is some(callout) { Int(callout) } else { 0 })
+}
+
+test "numbers start at 1, and stay with their pieces" {
+  var callouts = Callouts.new(10, 99, 0)
+  expect callouts.frame(0, [7, 2]) == [1, 2]
+  expect callouts.frame(1, [5]) == [3]
+  expect callouts.frame(2, [2, 5, 7]) == [2, 3, 1]
+  expect callouts.piece(3) == 5
+  expect callouts.piece(each(Int.min_value(), 0, 4, Int.max_value())) is none
+}
+
+test "a piece goes without when every number is on the screen" {
+  var callouts = Callouts.new(10, 2, 0)
+  expect callouts.frame(0, [7, 2, 5]) == [1, 2, 0]
+  expect callouts.frame(9000, [5, 2, 7]) == [0, 2, 1]
+}
+
+test "a number rests from the first frame that doesn't show it" {
+  var callouts = Callouts.new(10, 1, 100)
+  expect callouts.frame(0, [7]) == [1]
+  expect callouts.frame(5000, [2]) == [0]
+  expect callouts.frame(5099, [2]) == [0] and callouts.piece(1) == 7
+  expect callouts.frame(5100, [2]) == [1] and callouts.number(7) is none
+}
+
+test "showing a number again restarts its rest" {
+  var callouts = Callouts.new(10, 1, 100)
+  for (now, piece) in [(0, 7), (10, 2), (50, 7), (60, 2)] {
+    _ = callouts.frame(now, [Piece(piece)])
+  }
+
+  expect callouts.frame(159, [2]) == [0]
+}
+
+test "a joined piece's number is reused first, and then the one that's been hidden longest" {
+  var callouts = Callouts.new(10, 3, 0)
+  expect callouts.frame(0, [0, 1, 9]) == [1, 2, 3]
+  _ = callouts.frame(1, [0, 9])
+  _ = callouts.frame(2, [9])
+  expect callouts.frame(3, [4, 5, 6]) == [3, 2, 1]
+}
+
+test "a clock that jumps doesn't overflow" {
+  var callouts = Callouts.new(10, 1, 100)
+  _ = callouts.frame(0, [7])
+  expect callouts.frame(Int.max_value(), [2]) == [0]
+  expect callouts.frame(Int.min_value(), [2]) == [0]
+}
