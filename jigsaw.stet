@@ -4,7 +4,8 @@
 // A panic would end the game, so a release has to prove each index and sum.
 must only panic explicitly
 
-import ./src/callouts { Callout, Callouts, Millis }
+import ./src/callouts { Callout, Millis }
+import ./src/chat { Chat, ChatRules, Refusal, Suggestion, Viewer }
 import ./src/clusters { Clusters }
 import ./src/exposure
 import ./src/geometry { PiecePoint, Pixel, Point, Pose, Rect, TablePoint, Turn }
@@ -31,14 +32,6 @@ pub data Sprite {
   cluster: Piece,
 }
 
-pub data ChatRules {
-  // Callouts run from 1 up to this.
-  highest_callout: Callout,
-  // How long a callout is off the screen before it may go to another piece. Make this at least the
-  // stream's delay, plus the time that it takes to type.
-  callout_rest_ms: Size,
-}
-
 // A callout to draw, at the center of its piece.
 pub data Label { callout: Callout, piece: Piece, center: Point }
 
@@ -49,8 +42,8 @@ pub data Join { piece: Piece, neighbor: Piece }
 // The lifted piece, and the pixel of the picture that stays under the pointer.
 type Hand { piece: Piece, grip: Pixel, pointer: TablePoint }
 
-pub type Table { clusters: Clusters, callouts: Callouts, hand: Hand? = none }
-  claim @callouts.piece_count() == @clusters.puzzle.piece_count()
+pub type Table { clusters: Clusters, chat: Chat, hand: Hand? = none }
+  claim @chat.callouts.piece_count() == @clusters.puzzle.piece_count()
   claim if @hand is some(hand) { @clusters.has(hand.piece) }
   // Joined pieces never come apart, and only a drop joins any.
   claim every method { @clusters.keeps_joins_of(old @clusters) }
@@ -58,10 +51,7 @@ pub type Table { clusters: Clusters, callouts: Callouts, hand: Hand? = none }
 
 // Deals the pieces around an empty space for the picture, whose top left corner is at (0, 0).
 export fn Table.new(puzzle: Puzzle, deal: Deal, rules: ChatRules) -> Table {
-  Table {
-    clusters: layout.deal_out(puzzle, deal),
-    callouts: Callouts.new(puzzle.piece_count(), rules.highest_callout, rules.callout_rest_ms),
-  }
+  Table { clusters: layout.deal_out(puzzle, deal), chat: Chat.new(puzzle.piece_count(), rules) }
 }
 
 // Says where one piece lies.
@@ -156,14 +146,50 @@ export fn Table.show_callouts(edit self, view: Rect, now: Millis) -> List<Label>
   }
 
   exposed = exposure.exposed_pieces(@clusters, view)
-  @callouts.show(exposed.map(each => each.piece), now, piece => @clusters.is_loose(piece))
+  @chat.show(@clusters, exposed.map(each => each.piece), now)
   exposed.filter_map(each => {
-    Label { callout: try @callouts.number(each.piece), piece: each.piece, center: each.center }
+    Label { callout: try @chat.callouts.number(each.piece), piece: each.piece, center: each.center }
   })
 }
 
 // Returns the piece that has this callout, even if it's now hidden or joined.
-export fn Table.called_piece(self, callout: Int) -> Piece? { @callouts.piece(callout) }
+export fn Table.called_piece(self, callout: Int) -> Piece? { @chat.callouts.piece(callout) }
+
+// Records that a viewer said to try the piece with this callout.
+export fn Table.suggest_piece(edit self, viewer: Viewer, callout: Int, now: Millis) fails Refusal {
+  first = @chat.look_up(callout)
+  if not @clusters.is_loose(first.piece) { fail :already_joined }
+  if @held_piece() == first.piece { fail :in_hand }
+  @chat.add(Suggestion { viewer, first, second: none, made_at: now })
+}
+
+// Records that a viewer said that the pieces with these two callouts fit each other.
+export fn Table.suggest_pair(edit self, viewer: Viewer, a: Int, b: Int, now: Millis) fails Refusal {
+  first = @chat.look_up(a)
+  second = @chat.look_up(b)
+  if a == b { fail :same_piece }
+  if @clusters.are_joined(first.piece, second.piece) { fail :already_joined }
+  @chat.add(Suggestion { viewer, first, second, made_at: now })
+}
+
+// Returns the open suggestions, in the order that they arrived.
+export fn Table.suggestions(self) -> List<Suggestion> { @chat.suggestions }
+
+// Ends every viewer's suggestion of the same pieces as this one, as when it's been tried in vain.
+export fn Table.dismiss(edit self, suggestion: Suggestion) {
+  @chat.end_where(open => open.has_pieces_of(suggestion))
+}
+
+// Ends all of one viewer's suggestions.
+export fn Table.withdraw(edit self, viewer: Viewer) {
+  @chat.end_where(open => open.viewer == viewer)
+}
+
+// Ends the suggestions that were made before a time. Call this now and then, since a wrong
+// suggestion holds its callouts until it ends.
+export fn Table.expire(edit self, made_before: Millis) {
+  @chat.end_where(open => open.made_at < made_before)
+}
 
 fn Table.hold(edit self, hand: Hand, turn: Turn) {
   require @clusters.has(hand.piece)

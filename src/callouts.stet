@@ -13,6 +13,8 @@ pub type Millis = Int
 // `hidden_since` is none while the number is on the screen.
 type Slot { piece: Piece, hidden_since: Millis? = none }
 
+type Spare { callout: Callout, is_loose: Bool, since: Millis }
+
 // The slot for callout n is at n - 1, and `numbers` has an item for each piece.
 pub type Callouts {
   highest: Callout,
@@ -54,10 +56,21 @@ pub fn Callouts.number(self, piece: Piece) -> Callout? {
 }
 
 // Notes that just these pieces are on the screen, and numbers as many of them as it can, in order.
-pub fn Callouts.show(edit self, pieces: [Piece], now: Millis, is_loose: fn(Piece) -> Bool) {
+// The numbers that are `in_use` stay with their pieces.
+pub fn Callouts.show(
+  edit self,
+  pieces: [Piece],
+  in_use: Set<Callout>,
+  now: Millis,
+  is_loose: fn(Piece) -> Bool,
+) {
   proved require every piece in pieces { piece < @piece_count() }
 
   claim @piece_count() == (old self).piece_count()
+
+  claim every callout in in_use {
+    if (old self).piece(callout) is some(piece) { @piece(callout) == piece }
+  }
 
   // A piece on the screen keeps its number.
   claim every piece in pieces {
@@ -67,8 +80,13 @@ pub fn Callouts.show(edit self, pieces: [Piece], now: Millis, is_loose: fn(Piece
   @note_hidden(pieces, now)
   if pieces.all(piece => @number(piece) is not none) { return }
 
-  var spare = @spare_numbers(now, is_loose)
+  var spare = @spare_numbers(in_use, now, is_loose).reversed()
   for piece in pieces {
+    invariant every callout in in_use {
+      not spare.has(callout)
+        and (if (old self).piece(callout) is some(owner) { @piece(callout) == owner })
+    }
+
     invariant every shown in pieces {
       if (old self).numbers[shown] is some(callout) {
         @numbers[shown] == callout and not spare.has(callout)
@@ -106,18 +124,33 @@ fn Callouts.note_hidden(edit self, shown: [Piece], now: Millis) {
   }
 }
 
-// Returns the numbers that may be reused, with the best last. A joined piece's number goes first,
+// Returns the numbers that may be reused, with the best first. A joined piece's number goes first,
 // since it will never be shown again, and then the one that's been hidden longest.
-fn Callouts.spare_numbers(self, now: Millis, is_loose: fn(Piece) -> Bool) -> List<Callout> {
-  claim every callout in result {
-    callout <= @slots.size and @slots[callout - 1].hidden_since is not none
-  }
+fn Callouts.spare_numbers(
+  self,
+  in_use: Set<Callout>,
+  now: Millis,
+  is_loose: fn(Piece) -> Bool,
+) -> List<Callout> {
+  claim every callout in result { @is_spare(callout, in_use) }
 
-  var spare = List<(Bool, Millis, Callout)>()
+  var spare = List<Spare>()
   for at, slot in @slots {
+    invariant every each in spare { @is_spare(each.callout, in_use) }
+
     since = slot.hidden_since else continue
-    if i128(now) - since >= @rest_ms { spare.push((is_loose(slot.piece), since, Callout(at + 1))) }
+    callout = Callout(at + 1)
+    if i128(now) - since >= @rest_ms and not in_use.has(callout) {
+      spare.push(Spare { callout, is_loose: is_loose(slot.piece), since })
+    }
   }
 
-  spare.sorted().reversed().map(((_, _, callout)) => callout)
+  spare.sort_by(each => (each.is_loose, each.since))
+  spare.map(each => each.callout)
+}
+
+spec fn Callouts.is_spare(self, callout: Callout, in_use: Set<Callout>) -> Bool {
+  callout <= @slots.size
+    and @slots[callout - 1].hidden_since is not none
+    and not in_use.has(callout)
 }

@@ -1,6 +1,6 @@
 // Shows these pieces, and returns their numbers, with 0 for none. Piece 9 counts as joined.
 fn Callouts.frame(edit self, now: Millis, pieces: List<Piece>) -> List<Int> {
-  @show(pieces, now, piece => piece != 9)
+  @show(pieces, Set(), now, piece => piece != 9)
   pieces.map(piece => if @number(piece) is some(callout) { Int(callout) } else { 0 })
 }
 

@@ -1,4 +1,5 @@
-import ../jigsaw { ChatRules, Join, Table }
+import ../jigsaw { Join, Table }
+import ../src/chat { ChatRules }
 import ../src/geometry { Point, Rect }
 import ../src/layout { Deal }
 import ../src/puzzle { Puzzle }
@@ -15,7 +16,7 @@ pub const nine = Puzzle {
   snap_distance: 5,
 }
 
-pub const rules = ChatRules { highest_callout: 99, callout_rest_ms: 100 }
+pub const rules = ChatRules { highest_callout: 99, callout_rest_ms: 100, suggestions_per_viewer: 3 }
 
 pub const everywhere = Rect {
   left: Int.min_value(),
@@ -42,4 +43,11 @@ pub fn carry(edit game: Table, piece: Int, x: Int, y: Int) {
 pub fn put(edit game: Table, piece: Int, x: Int, y: Int) -> ignorable List<Join> {
   carry(edit game, piece, x, y)
   game.drop()
+}
+
+// Returns a table with every callout shown, and a list of each piece's callout.
+pub fn numbered_table() -> (Table, List<Int>) {
+  var game = upright_table()
+  labels = game.show_callouts(everywhere, 0).sorted_by(label => label.piece)
+  (game, labels.map(label => Int(label.callout)))
 }

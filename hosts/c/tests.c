@@ -10,7 +10,9 @@ static const jigsaw_Puzzle puzzle = {
   .columns = 3, .rows = 2, .piece_width = 30, .piece_height = 20, .tab = 4, .snap_distance = 5,
 };
 static const jigsaw_Deal deal = {.seed = 1, .turns_pieces = false};
-static const jigsaw_ChatRules rules = {.highest_callout = 99, .callout_rest_ms = 100};
+static const jigsaw_ChatRules rules = {
+  .highest_callout = 99, .callout_rest_ms = 100, .suggestions_per_viewer = 3,
+};
 static const jigsaw_Rect everywhere = {INT64_MIN, INT64_MIN, INT64_MAX, INT64_MAX};
 
 static jigsaw_Rect body_of(const jigsaw_Table *table, int64_t piece) {

@@ -1,0 +1,113 @@
+// Keeps the viewers' open suggestions, and holds their callouts in place.
+
+import ./callouts { Callout, Callouts, Millis }
+import ./clusters { Clusters }
+import ./puzzle { Piece }
+
+// The game's own id for a viewer.
+pub type Viewer = u64
+
+pub data ChatRules {
+  // Callouts run from 1 up to this.
+  highest_callout: Callout,
+  // How long a callout is off the screen before it may go to another piece. Make this at least the
+  // stream's delay, plus the time that it takes to type.
+  callout_rest_ms: Size,
+  // How many suggestions one viewer may have open, so that nobody wins by shouting every number.
+  suggestions_per_viewer: Size,
+}
+
+// A callout, and the piece that it stood for when a viewer used it.
+pub data Called { callout: Callout, piece: Piece }
+
+// That two pieces fit each other, or if there's no `second`, that `first` fits somewhere.
+pub data Suggestion { viewer: Viewer, first: Called, second: Called?, made_at: Millis }
+
+// Why a suggestion wasn't taken. None of these says whether it was right.
+pub type Refusal =
+  | unknown_callout
+  | same_piece
+  // The two pieces are in one cluster, or the one piece is no longer loose.
+  | already_joined
+  // The one piece has been lifted, so it's being tried already.
+  | in_hand
+  // This viewer has the same suggestion open.
+  | repeated
+  | too_many
+
+pub type Chat {
+  suggestions_per_viewer: Size,
+  pub readonly callouts: Callouts,
+  // These are in the order that they arrived.
+  pub readonly suggestions: List<Suggestion> = [],
+}
+  // A callout never switches to another piece while a suggestion uses it.
+  claim every suggestion in @suggestions { suggestion.is_current(@callouts) }
+
+pub spec fn Suggestion.is_current(self, callouts: Callouts) -> Bool {
+  callouts.piece(@first.callout) == @first.piece
+    and (if @second is some(second) { callouts.piece(second.callout) == second.piece })
+}
+
+pub fn Chat.new(piece_count: Size, rules: ChatRules) -> Chat {
+  claim result.callouts.piece_count() == piece_count
+
+  Chat {
+    suggestions_per_viewer: rules.suggestions_per_viewer,
+    callouts: Callouts.new(piece_count, rules.highest_callout, rules.callout_rest_ms),
+  }
+}
+
+// Gives callouts to the pieces on the screen, without taking any that a suggestion uses.
+pub fn Chat.show(edit self, clusters: Clusters, pieces: [Piece], now: Millis) {
+  proved require @callouts.piece_count() == clusters.puzzle.piece_count()
+  proved require every piece in pieces { clusters.has(piece) }
+
+  claim @suggestions == old @suggestions
+
+  var in_use = Set<Callout>()
+  for at, suggestion in @suggestions {
+    invariant every earlier in @suggestions[..at] {
+      in_use.has(earlier.first.callout)
+        and (if earlier.second is some(second) { in_use.has(second.callout) })
+    }
+
+    _ = in_use.add(suggestion.first.callout)
+    if suggestion.second is some(second) { _ = in_use.add(second.callout) }
+  }
+
+  @callouts.show(pieces, in_use, now, piece => clusters.is_loose(piece))
+}
+
+pub fn Chat.look_up(self, callout: Int) -> Called fails Refusal {
+  claim fails == (@callouts.piece(callout) is none)
+  claim if succeeds {
+    result.callout == callout and @callouts.piece(callout) == result.piece
+  }
+
+  piece = @callouts.piece(callout) else fail :unknown_callout
+  Called { callout, piece }
+}
+
+pub fn Chat.add(edit self, suggestion: Suggestion) fails Refusal {
+  proved require suggestion.is_current(@callouts)
+
+  claim @suggestions == if succeeds { old @suggestions + [suggestion] } else { old @suggestions }
+
+  own = @suggestions.filter(open => open.viewer == suggestion.viewer)
+  if own.any(open => open.has_pieces_of(suggestion)) { fail :repeated }
+  if own.size >= @suggestions_per_viewer { fail :too_many }
+  @suggestions.push(suggestion)
+}
+
+pub fn Chat.end_where(edit self, should_end: pure fn(Suggestion) -> Bool) {
+  claim @suggestions == (old @suggestions).filter(open => not should_end(open))
+
+  @suggestions.retain(open => not should_end(open))
+}
+
+// Whether both name the same pieces, in either order.
+pub fn Suggestion.has_pieces_of(self, other: Suggestion) -> Bool {
+  (@first.piece == other.first.piece and @second?.piece == other.second?.piece)
+    or (@second?.piece == other.first.piece and other.second?.piece == @first.piece)
+}

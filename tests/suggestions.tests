@@ -1,0 +1,76 @@
+import ../jigsaw { Table }
+import ../src/chat { ChatRules }
+import ../src/layout { Deal }
+import ./helpers { carry, nine, numbered_table, put, rules }
+
+fn viewers(game: Table) -> List<u64> { game.suggestions().map(open => open.viewer) }
+
+// Looks at just one piece, and returns the callouts on the screen.
+fn look_at(edit game: Table, piece: Int, now: Int) -> List<Int> {
+  game.show_callouts(game.sprite(piece).body, now).map(label => Int(label.callout))
+}
+
+test "a suggestion holds both of its callouts until it ends" {
+  deal = Deal { seed: 1, turns_pieces: false }
+  var game = Table.new(nine, deal, ChatRules { ..rules, highest_callout: 2 })
+  expect look_at(edit game, 0, 0) == [1] and look_at(edit game, 8, 10) == [2]
+  game.suggest_pair(7, 1, 2, 20)
+  expect look_at(edit game, 4, 30) == [] and look_at(edit game, 4, 1_000_000) == []
+  expect game.called_piece(1) == 0 and game.called_piece(2) == 8
+
+  match each("dismiss", "withdraw", "expire") {
+    "dismiss" => game.dismiss(game.suggestions()[0])
+    "withdraw" => game.withdraw(7)
+    else => game.expire(21)
+  }
+
+  expect look_at(edit game, 4, 1_000_001) == [1] and game.called_piece(1) == 4
+}
+
+test "each way of ending suggestions leaves the others open" {
+  var (game, _) = numbered_table()
+  game.suggest_pair(1, 1, 2, 10)
+  game.suggest_pair(2, 2, 1, 20)
+  game.suggest_pair(3, 1, 3, 30)
+  game.suggest_piece(4, 1, 40)
+  game.suggest_piece(5, 2, 50)
+
+  game.dismiss(game.suggestions()[0])
+  expect viewers(game) == [3, 4, 5]
+  game.expire(40)
+  expect viewers(game) == [4, 5]
+  game.withdraw(5)
+  expect viewers(game) == [4]
+}
+
+test "nonsense from chat is refused" {
+  var (game, _) = numbered_table()
+  unknown = each(Int.min_value(), 0, 10, Int.max_value())
+  expect game.suggest_piece(1, unknown, 0) fails :unknown_callout
+  expect game.suggest_pair(1, unknown, 1, 0) fails :unknown_callout
+  expect game.suggest_pair(1, 1, unknown, 0) fails :unknown_callout
+  expect game.suggest_pair(1, 1, 1, 0) fails :same_piece
+  expect viewers(game) == []
+}
+
+test "it's too late to suggest what she has done, or is doing" {
+  var (game, callout) = numbered_table()
+  put(edit game, 0, 500, 500)
+  put(edit game, 1, 530, 500)
+  carry(edit game, 2, 900, 900)
+  expect game.suggest_piece(1, callout[0], 0) fails :already_joined
+  expect game.suggest_pair(1, callout[0], callout[1], 0) fails :already_joined
+  expect game.suggest_piece(1, callout[2], 0) fails :in_hand
+  expect game.suggest_pair(1, callout[2], callout[1], 0) succeeds
+}
+
+test "a viewer can't repeat a suggestion, or shout every number" {
+  var (game, _) = numbered_table()
+  game.suggest_pair(1, 1, 2, 0)
+  expect game.suggest_pair(1, 2, 1, 0) fails :repeated
+  game.suggest_piece(1, 1, 0)
+  expect game.suggest_piece(1, 1, 0) fails :repeated
+  game.suggest_piece(1, 2, 0)
+  expect game.suggest_piece(1, 3, 0) fails :too_many
+  expect game.suggest_piece(2, 3, 0) succeeds
+}
