@@ -11,7 +11,7 @@ import ./src/exposure
 import ./src/geometry { PiecePoint, Pixel, Point, Pose, Rect, TablePoint, Turn }
 import ./src/layout { Deal }
 import ./src/puzzle { Piece, Puzzle }
-import ./src/snapping
+import ./src/snapping { Join }
 
 // Why a call did nothing.
 pub type Problem =
@@ -34,10 +34,6 @@ pub data Sprite {
 
 // A callout to draw, at the center of its piece.
 pub data Label { callout: Callout, piece: Piece, center: Point }
-
-// Two clusters that became one. `piece` was on the dropped side, and `neighbor` is the piece that
-// it snapped to.
-pub data Join { piece: Piece, neighbor: Piece }
 
 // The lifted piece, and the pixel of the picture that stays under the pointer.
 type Hand { piece: Piece, grip: Pixel, pointer: TablePoint }
@@ -117,12 +113,7 @@ export fn Table.turn(edit self, quarters: Int) fails Problem {
 // Lets go of the lifted cluster, and returns the joins that this makes, in order.
 export fn Table.drop(edit self) -> List<Join> fails Problem {
   hand = @hand.take() else fail :hand_is_empty
-  var joins = List<Join>()
-  snapping.snap(edit @clusters, hand.piece, (_, seam) => {
-    joins.push(Join { piece: seam.piece, neighbor: seam.neighbor })
-  })
-
-  joins
+  snapping.snap(edit @clusters, edit @chat, hand.piece)
 }
 
 // Lays these pieces out in rows from `corner`, in the order given and on top of everything else. A

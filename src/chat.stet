@@ -1,7 +1,7 @@
-// Keeps the viewers' open suggestions, and holds their callouts in place.
+// Keeps the viewers' open suggestions, holds their callouts in place, and credits joins.
 
 import ./callouts { Callout, Callouts, Millis }
-import ./clusters { Clusters }
+import ./clusters { Clusters, Seam }
 import ./puzzle { Piece }
 
 // The game's own id for a viewer.
@@ -104,6 +104,69 @@ pub fn Chat.end_where(edit self, should_end: pure fn(Suggestion) -> Bool) {
   claim @suggestions == (old @suggestions).filter(open => not should_end(open))
 
   @suggestions.retain(open => not should_end(open))
+}
+
+// Call this just before a join. It returns the viewer who suggested it first, and ends the
+// suggestions that it settles, whether they were right or wrong.
+pub fn Chat.credit(edit self, clusters: Clusters, seam: Seam) -> Viewer? {
+  proved require @callouts.piece_count() == clusters.puzzle.piece_count()
+  proved require clusters.may_join(seam.piece, seam.neighbor)
+
+  spec before = old @suggestions
+
+  claim match before.find_where(open => open.proposes(clusters, seam)) {
+    some(at) => result == before[at].viewer
+    none => result is none
+  }
+
+  // No suggestion is left to earn this credit again, and none about other pieces is lost.
+  claim every open in @suggestions { not open.proposes(clusters, seam) }
+  claim every open in before {
+    if not is_touched(clusters, seam, open.first.piece) { @suggestions.has(open) }
+  }
+
+  viewer = @suggestions.first_where(open => open.is_borne_out(clusters, seam))?.viewer
+  @suggestions.retain(open => not open.is_settled(clusters, seam))
+  viewer
+}
+
+// What it means to have suggested a join: to have named a loose piece that it joins, or two true
+// neighbors that it brings together.
+pub spec fn Suggestion.proposes(self, clusters: Clusters, seam: Seam) -> Bool {
+  a = @first.piece
+  match @second?.piece {
+    none => clusters.is_loose(a) and (a == seam.piece or a == seam.neighbor)
+    some(b) => clusters.puzzle.share_a_side(a, b)
+      and ((clusters.are_joined(a, seam.piece) and clusters.are_joined(b, seam.neighbor))
+        or (clusters.are_joined(b, seam.piece) and clusters.are_joined(a, seam.neighbor)))
+  }
+}
+
+fn Suggestion.is_borne_out(self, clusters: Clusters, seam: Seam) -> Bool {
+  require @is_about(clusters), clusters.has(seam.piece), clusters.has(seam.neighbor)
+
+  if not @is_settled(clusters, seam) { return false }
+  second = @second else return clusters.is_loose(@first.piece)
+  clusters.puzzle.are_neighbors(@first.piece, second.piece)
+    and not clusters.are_joined(@first.piece, second.piece)
+}
+
+// Whether all of its pieces will be in the cluster that the join makes.
+fn Suggestion.is_settled(self, clusters: Clusters, seam: Seam) -> Bool {
+  require @is_about(clusters), clusters.has(seam.piece), clusters.has(seam.neighbor)
+
+  is_touched(clusters, seam, @first.piece)
+    and (@second is not some(second) or is_touched(clusters, seam, second.piece))
+}
+
+fn Suggestion.is_about(self, clusters: Clusters) -> Bool {
+  clusters.has(@first.piece) and (@second is not some(second) or clusters.has(second.piece))
+}
+
+fn is_touched(clusters: Clusters, seam: Seam, piece: Piece) -> Bool {
+  require clusters.has(piece), clusters.has(seam.piece), clusters.has(seam.neighbor)
+
+  clusters.are_joined(piece, seam.piece) or clusters.are_joined(piece, seam.neighbor)
 }
 
 // Whether both name the same pieces, in either order.

@@ -1,18 +1,30 @@
 // Decides which joins a drop makes, and in what order.
 
+import ./chat { Chat, Viewer }
 import ./clusters { Clusters, Seam }
 import ./puzzle { Piece }
+
+// Two clusters that became one. `piece` was on the dropped side, and `neighbor` is the piece that
+// it snapped to.
+pub data Join {
+  piece: Piece,
+  neighbor: Piece,
+  // Who suggested it first, if anyone did.
+  viewer: Viewer?,
+}
 
 type Candidate { misfit: Int, seam: Seam }
 
 // Joins the cluster of `dropped` to the neighbor that fits it best, and goes on from where that
-// leaves it until none fits. `before_join` sees the table as it is just before each join.
-pub fn snap(edit clusters: Clusters, dropped: Piece, before_join: fn(Clusters, Seam)) {
+// leaves it until none fits.
+pub fn snap(edit clusters: Clusters, edit chat: Chat, dropped: Piece) -> List<Join> {
   require clusters.has(dropped)
+  proved require chat.callouts.piece_count() == clusters.puzzle.piece_count()
 
   claim clusters.keeps_joins_of(old clusters)
+  claim identical(chat.callouts, old chat.callouts)
 
-  var candidates = Heap<Candidate>()
+  var joins = List<Join>(), candidates = Heap<Candidate>()
   add_candidates(edit candidates, clusters, clusters.members(dropped))
   while candidates.pop(is_better) is some(Candidate { seam, .. }) {
     invariant clusters.keeps_joins_of(old clusters)
@@ -22,8 +34,9 @@ pub fn snap(edit clusters: Clusters, dropped: Piece, before_join: fn(Clusters, S
 
     leader = clusters.leader(dropped)
     var searched = clusters.members(dropped).size
-    before_join(clusters, seam)
+    viewer = chat.credit(clusters, seam)
     clusters.join(seam)
+    joins.push(Join { piece: seam.piece, neighbor: seam.neighbor, viewer })
 
     // If the cluster has moved, every distance has changed. It only moves when it at least doubles,
     // so all the searches of one drop visit a piece about twice.
@@ -36,6 +49,8 @@ pub fn snap(edit clusters: Clusters, dropped: Piece, before_join: fn(Clusters, S
     if searched > members.size { panic("a cluster never shrinks") }
     add_candidates(edit candidates, clusters, members[searched..])
   }
+
+  joins
 }
 
 fn add_candidates(edit candidates: Heap<Candidate>, clusters: Clusters, pieces: [Piece]) {

@@ -1,3 +1,4 @@
+import ./chat { ChatRules }
 import ./geometry { Point, Pose }
 import ./puzzle { Puzzle }
 
@@ -12,7 +13,7 @@ test "one drop runs through a whole picture whose pieces are all in place" {
   }
 
   var clusters = Clusters.new(puzzle, Pose { origin: Point { x: 0, y: 0 }, turn: :half })
-  var joins = 0
-  snap(edit clusters, each(0, 517, 999), (_, _) => { joins += 1 })
-  expect joins == 999 and clusters.count() == 1
+  rules = ChatRules { highest_callout: 1, callout_rest_ms: 0, suggestions_per_viewer: 0 }
+  var chat = Chat.new(1000, rules)
+  expect snap(edit clusters, edit chat, each(0, 517, 999)).size == 999 and clusters.count() == 1
 }

@@ -1,8 +1,9 @@
-import ../jigsaw { Join, Table }
+import ../jigsaw { Table }
 import ../src/chat { ChatRules }
 import ../src/geometry { Point, Rect }
 import ../src/layout { Deal }
 import ../src/puzzle { Puzzle }
+import ../src/snapping { Join }
 
 // 0 1 2
 // 3 4 5

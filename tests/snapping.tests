@@ -1,5 +1,5 @@
-import ../jigsaw { Join }
 import ../src/geometry { Point }
+import ../src/snapping { Join }
 import ./helpers { carry, corner_of, put, upright_table }
 
 fn pairs(joins: [Join]) -> List<(Int, Int)> {

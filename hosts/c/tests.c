@@ -116,6 +116,39 @@ static void test_callouts(jigsaw_Table *table) {
   assert(!jigsaw_Table_called_piece(table, INT64_MIN).is_some);
 }
 
+static void test_credit(jigsaw_Table *table) {
+  int64_t callout[6];
+  jigsaw_LabelList labels = jigsaw_Table_show_callouts(table, &everywhere, 0);
+  for (size_t i = 0; i < labels.size; i++) callout[labels.data[i].piece] = labels.data[i].callout;
+  jigsaw_drop_LabelList(&labels);
+
+  const uint8_t ok = jigsaw_NothingOrRefusal_ok;
+  assert(jigsaw_Table_suggest_pair(table, 7, callout[0], callout[5], 10).kind == ok);
+  assert(jigsaw_Table_suggest_pair(table, UINT64_MAX, callout[1], callout[0], 20).kind == ok);
+  assert(jigsaw_Table_suggest_piece(table, 8, callout[1], 30).kind == ok);
+  assert(jigsaw_Table_suggest_piece(table, 9, callout[2], 40).kind == ok);
+  assert(jigsaw_Table_suggest_piece(table, 10, callout[3], 50).kind == ok);
+  jigsaw_NothingOrRefusal nonsense = jigsaw_Table_suggest_piece(table, 7, INT64_MAX, 60);
+  assert(nonsense.kind != ok && nonsense.failed == jigsaw_Refusal_unknown_callout);
+
+  jigsaw_JoinList joins = put(table, 0, 500, 500);
+  jigsaw_drop_JoinList(&joins);
+  joins = put(table, 1, 530, 500);
+  assert(joins.size == 1 && joins.data[0].viewer.is_some);
+  assert(joins.data[0].viewer.value == UINT64_MAX);
+  jigsaw_drop_JoinList(&joins);
+
+  jigsaw_SuggestionList open = jigsaw_Table_suggestions(table);
+  assert(open.size == 3 && open.data[0].viewer == 7 && open.data[0].second.value.piece == 5);
+  jigsaw_Table_dismiss(table, &open.data[0]);
+  jigsaw_drop_SuggestionList(&open);
+  jigsaw_Table_withdraw(table, 10);
+  jigsaw_Table_expire(table, 41);
+  open = jigsaw_Table_suggestions(table);
+  assert(open.size == 0);
+  jigsaw_drop_SuggestionList(&open);
+}
+
 static void test_bad_puzzle(void) {
   jigsaw_Puzzle flat = puzzle;
   flat.piece_height = 0;
@@ -137,6 +170,7 @@ int main(void) {
   on_new_table(test_snapping);
   on_new_table(test_gathering);
   on_new_table(test_callouts);
+  on_new_table(test_credit);
   test_bad_puzzle();
   puts("The C tests passed.");
 }
