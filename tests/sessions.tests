@@ -2,13 +2,24 @@
 
 import random { Rng }
 import ../jigsaw { Sprite, Table }
+import ../src/chat { ChatRules }
 import ../src/geometry { Point, Rect }
 import ../src/layout { Deal }
 import ../src/puzzle { Puzzle }
-import ./helpers { everywhere, rules }
+import ./helpers { everywhere }
+import ./plain_chat { PlainChat }
 import ./plain_table { PlainTable, Tile }
 
-type Session { rng: Rng, real: Table, plain: PlainTable, joins: Int = 0 }
+type Session {
+  rng: Rng,
+  real: Table,
+  plain: PlainTable,
+  chat: PlainChat,
+  now: Int = 0,
+  joins: Int = 0,
+  credits: Int = 0,
+  reuses: Int = 0,
+}
 
 fn tile_of(sprite: Sprite) -> Tile {
   Tile { piece: sprite.piece, body: sprite.body, quarters: Int(sprite.turn), group: sprite.cluster }
@@ -18,17 +29,23 @@ fn tile_of(sprite: Sprite) -> Tile {
 fn Session.new(seed: u64) -> Session {
   var rng = random.new(seed)
   puzzle = Puzzle {
-    columns: 1 + rng.below(5),
-    rows: 1 + rng.below(4),
+    columns: 1 + rng.below(7),
+    rows: 1 + rng.below(5),
     piece_width: 1 + rng.below(9),
     piece_height: 1 + rng.below(9),
     tab: rng.below(3),
     snap_distance: rng.below(4),
   }
 
+  rules = ChatRules {
+    highest_callout: 1 + rng.below(puzzle.columns * puzzle.rows),
+    callout_rest_ms: rng.below(4),
+    suggestions_per_viewer: rng.below(5),
+  }
+
   real = Table.new(puzzle, Deal { seed, turns_pieces: rng.chance(0.5) }, rules)
   plain = PlainTable { puzzle, tiles: real.pieces_in_view(everywhere).map(tile_of) }
-  Session { rng, real, plain }
+  Session { rng, real, plain, chat: PlainChat { rules } }
 }
 
 fn Session.any_piece(edit self) -> Int { @rng.below(@plain.tiles.size) }
@@ -49,10 +66,17 @@ fn Session.any_view(edit self) -> Rect {
   Rect { left: x, top: y, right: x + 1 + @rng.below(40), bottom: y + 1 + @rng.below(40) }
 }
 
+// Returns an error of aim, which may be just over the snapping distance.
+fn Session.slip(edit self) -> Int {
+  reach = @plain.puzzle.snap_distance + 1
+  if @rng.chance(0.5) { 0 } else { @rng.below(2 * reach + 1) - reach }
+}
+
 // Lifts a piece, and drops it either near its place relative to another, or on top of one.
 fn Session.move_a_piece(edit self) {
   piece = @any_piece()
-  target = @plain.tile(@any_piece())
+  neighbors = @plain.tiles.filter(tile => @plain.are_neighbors(piece, tile.piece))
+  target = @rng.choice(neighbors + [@plain.tile(@any_piece())]) else panic("there's a choice")
   pointer = @point_on(piece, @plain.puzzle.tab)
   @real.lift(piece, pointer)
   @plain.raise(piece)
@@ -63,13 +87,14 @@ fn Session.move_a_piece(edit self) {
 
   (x, y) = @plain.miss(@plain.tile(piece), target)
   goal = if @rng.chance(0.7) {
-    Point { x: pointer.x + x + @rng.below(5) - 2, y: pointer.y + y + @rng.below(5) - 2 }
+    Point { x: pointer.x + x + @slip(), y: pointer.y + y + @slip() }
   } else {
     @point_near_a_piece()
   }
 
   @real.drag(goal)
   @plain.shift(piece, goal.x - pointer.x, goal.y - pointer.y)
+  @shout(held: piece)
   @compare()
   @drop(piece)
 }
@@ -78,7 +103,9 @@ fn Session.drop(edit self, dropped: Int) {
   for join in @real.drop() {
     expect @plain.best_fit(dropped) == (Int(join.piece), Int(join.neighbor))
     @plain.join(join.piece, join.neighbor)
+    expect join.viewer == @chat.credit(@plain)
     @joins += 1
+    if join.viewer is not none { @credits += 1 }
   }
 
   expect @plain.best_fit(dropped) is none
@@ -92,8 +119,53 @@ fn Session.gather(edit self) {
   @plain.gather(pieces, corner, width)
 }
 
+fn Session.shout(edit self, held: Int?) {
+  viewer = u64(@rng.below(4))
+  callouts = List.filled_by(1 + @rng.below(2), _ => @rng.below(@chat.rules.highest_callout + 2))
+  expect @is_taken(viewer, callouts) == @chat.suggest(@plain, held, viewer, callouts, @now)
+}
+
+fn Session.is_taken(edit self, viewer: u64, callouts: [Int]) -> Bool {
+  if callouts is [a, b] {
+    @real.suggest_pair(viewer, a, b, @now) catch _ { return false }
+  } else {
+    @real.suggest_piece(viewer, callouts[0], @now) catch _ { return false }
+  }
+
+  true
+}
+
+fn Session.moderate(edit self) {
+  suggestion = @rng.choice(@chat.open) else return
+  match @rng.below(3) {
+    0 => {
+      @real.dismiss(suggestion)
+      @chat.dismiss(suggestion)
+    }
+    1 => {
+      @real.withdraw(suggestion.viewer)
+      @chat.open.retain(other => other.viewer != suggestion.viewer)
+    }
+    else => {
+      @real.expire(suggestion.made_at)
+      @chat.open.retain(other => other.made_at >= suggestion.made_at)
+    }
+  }
+}
+
+fn Session.show_a_frame(edit self, view: Rect) {
+  @now += @rng.below(3)
+  tags = copy @chat.tags
+  labels = @real.show_callouts(view, @now)
+  expect labels.map(label => (Int(label.callout), Int(label.piece), label.center))
+    == @chat.show(@plain, view, @now)
+  expect @real.suggestions() == @chat.open
+  @reuses += tags.count(tag => @real.called_piece(tag.callout) != tag.piece)
+}
+
 fn Session.compare(edit self) {
   view = @any_view()
+  @show_a_frame(view)
   expect @real.pieces_in_view(everywhere).map(tile_of) == @plain.tiles
   expect @real.pieces_in_view(view).map(tile_of) == @plain.in_view(view)
   expect @real.cluster_count() == @plain.tiles.size - @joins
@@ -109,6 +181,8 @@ fn Session.compare(edit self) {
 
 fn Session.play(edit self, actions: Int) {
   for _ in 0..actions {
+    for _ in 0..@rng.below(4) { @shout(held: none) }
+    if @rng.chance(0.5) { @moderate() }
     if @rng.chance(0.1) { @gather() } else { @move_a_piece() }
     @compare()
   }
@@ -119,13 +193,15 @@ test "the table agrees with a plain one" (seed: u64) {
   session.play(60)
 }
 
-test "the sessions make plenty of joins" {
-  var joins = 0
-  for seed in 0..20 {
+test "the sessions make plenty of joins, credits and reuses of a callout" {
+  var joins = 0, credits = 0, reuses = 0
+  for seed in 0..60 {
     var session = Session.new(u64(seed))
     session.play(60)
     joins += session.joins
+    credits += session.credits
+    reuses += session.reuses
   }
 
-  expect joins >= 80
+  expect joins >= 240 and credits >= 20 and reuses >= 50
 }

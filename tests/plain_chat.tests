@@ -1,0 +1,106 @@
+// A slow, plain version of callouts and suggestions, to go with the plain table.
+
+import ../src/chat { Called, ChatRules, Suggestion }
+import ../src/geometry { Point, Rect }
+import ./plain_table { PlainTable, covers }
+
+pub data Tag { callout: Int, piece: Int, hidden_since: Int? }
+pub data PlainChat { rules: ChatRules, tags: List<Tag> = [], open: List<Suggestion> = [] }
+
+fn center(body: Rect) -> Point {
+  Point { x: body.left + (body.right - body.left) / 2, y: body.top + (body.bottom - body.top) / 2 }
+}
+
+fn pieces_of(suggestion: Suggestion) -> List<Int> {
+  var pieces: List<Int> = [suggestion.first.piece]
+  if suggestion.second is some(second) { pieces.push(second.piece) }
+  pieces.sorted()
+}
+
+fn is_settled(pieces: [Int], plain: PlainTable) -> Bool {
+  group = plain.group(pieces[0])
+  if pieces.size == 1 { group.size > 1 } else { group.any(tile => tile.piece == pieces[1]) }
+}
+
+// Returns each label's callout, piece and center.
+pub fn PlainChat.show(
+  edit self,
+  plain: PlainTable,
+  view: Rect,
+  now: Int,
+) -> List<(Int, Int, Point)> {
+  exposed = plain.tiles.reversed().filter(tile => {
+    plain.group(tile.piece).size == 1
+      and covers(view, center(tile.body))
+      and plain.piece_at(center(tile.body)) == tile.piece
+  })
+
+  for edit tag in @tags {
+    is_shown = exposed.any(tile => tile.piece == tag.piece)
+    tag.hidden_since = if is_shown { none } else { tag.hidden_since else now }
+  }
+
+  var labels = List<(Int, Int, Point)>()
+  for tile in exposed {
+    own = @tags.first_where(tag => tag.piece == tile.piece)?.callout
+    callout = own else @spare(plain, now) else continue
+    @tags.retain(tag => tag.callout != callout)
+    @tags.push(Tag { callout, piece: tile.piece, hidden_since: none })
+    labels.push((callout, tile.piece, center(tile.body)))
+  }
+
+  labels
+}
+
+fn PlainChat.spare(self, plain: PlainTable, now: Int) -> Int? {
+  if @tags.size < @rules.highest_callout { return @tags.size + 1 }
+
+  rested = @tags.filter(tag => {
+    tag.hidden_since is some(since)
+      and since + @rules.callout_rest_ms <= now
+      and not @open.any(suggestion => pieces_of(suggestion).has(tag.piece))
+  })
+
+  rested.min_by(
+    tag => (plain.group(tag.piece).size == 1, tag.hidden_since else 0, tag.callout)
+  )?.callout
+}
+
+// Returns whether the suggestion was taken.
+pub fn PlainChat.suggest(
+  edit self,
+  plain: PlainTable,
+  held: Int?,
+  viewer: u64,
+  callouts: [Int],
+  now: Int,
+) -> Bool {
+  var called = List<Called>()
+  for callout in callouts {
+    tag = @tags.first_where(tag => tag.callout == callout) else return false
+    called.push(Called { callout, piece: tag.piece })
+  }
+
+  suggestion = Suggestion { viewer, first: called[0], second: called.get(1), made_at: now }
+  pieces = pieces_of(suggestion)
+  own = @open.filter(other => other.viewer == viewer).map(pieces_of)
+  if is_settled(pieces, plain) or (pieces.size == 1 and held == pieces[0]) { return false }
+  if own.has(pieces) or own.size >= @rules.suggestions_per_viewer { return false }
+  @open.push(suggestion)
+  true
+}
+
+pub fn PlainChat.dismiss(edit self, suggestion: Suggestion) {
+  @open.retain(other => pieces_of(other) != pieces_of(suggestion))
+}
+
+// Unlike the library, this looks at the table after the join, for suggestions that have come true.
+pub fn PlainChat.credit(edit self, plain: PlainTable) -> u64? {
+  right = @open.filter(suggestion => {
+    pieces = pieces_of(suggestion)
+    is_settled(pieces, plain) and (pieces.size == 1 or plain.are_neighbors(pieces[0], pieces[1]))
+  })
+
+  @open.retain(suggestion => not is_settled(pieces_of(suggestion), plain))
+  right.first()?.viewer
+}
