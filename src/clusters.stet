@@ -83,8 +83,7 @@ pub fn Clusters.are_joined(self, a: Piece, b: Piece) -> Bool {
   @leaders[a] == @leaders[b]
 }
 
-// Returns the pieces of a piece's cluster. A cluster that stays put in a join gets its new members
-// at the end.
+// Returns the pieces of a piece's cluster.
 pub fn Clusters.members(self, piece: Piece) -> [Piece] {
   require @has(piece)
 
@@ -216,7 +215,8 @@ pub fn Clusters.misfit(self, seam: Seam) -> Int? {
 
 // Joins two clusters. The larger keeps its place and its layer, so that adding a piece neither
 // nudges the picture nor lifts it over the pieces that lie on it. In a tie, the neighbor's does.
-pub fn Clusters.join(edit self, seam: Seam) {
+// Returns the pieces of the other.
+pub fn Clusters.join(edit self, seam: Seam) -> ignorable List<Piece> {
   require @has(seam.piece), @has(seam.neighbor)
   proved require @may_join(seam.piece, seam.neighbor)
 
@@ -250,4 +250,5 @@ pub fn Clusters.join(edit self, seam: Seam) {
   }
 
   @clusters[staying].members.extend(moved)
+  moved
 }

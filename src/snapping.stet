@@ -16,7 +16,8 @@ pub data Join {
 type Candidate { misfit: Int, seam: Seam }
 
 // Joins the cluster of `dropped` to the neighbor that fits it best, and goes on from where that
-// leaves it until none fits.
+// leaves it until none fits. Only pieces that have moved look for a fit, so a drop at one edge of
+// the picture neither searches the rest nor joins anything there.
 pub fn snap(edit clusters: Clusters, edit chat: Chat, dropped: Piece) -> List<Join> {
   require clusters.has(dropped)
   proved require chat.callouts.piece_count() == clusters.puzzle.piece_count()
@@ -33,21 +34,13 @@ pub fn snap(edit clusters: Clusters, edit chat: Chat, dropped: Piece) -> List<Jo
     if clusters.misfit(seam) is none { continue }
 
     leader = clusters.leader(dropped)
-    var searched = clusters.members(dropped).size
     viewer = chat.credit(clusters, seam)
-    clusters.join(seam)
+    moved = clusters.join(seam)
     joins.push(Join { piece: seam.piece, neighbor: seam.neighbor, viewer })
 
-    // If the cluster has moved, every distance has changed. It only moves when it at least doubles,
-    // so all the searches of one drop visit a piece about twice.
-    if clusters.leader(dropped) != leader {
-      candidates.clear()
-      searched = 0
-    }
-
-    members = clusters.members(dropped)
-    if searched > members.size { panic("a cluster never shrinks") }
-    add_candidates(edit candidates, clusters, members[searched..])
+    // If it was the dropped side that moved, all the distances so far are out of date.
+    if clusters.leader(dropped) != leader { candidates.clear() }
+    add_candidates(edit candidates, clusters, moved)
   }
 
   joins

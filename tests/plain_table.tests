@@ -84,10 +84,10 @@ pub fn PlainTable.miss(self, a: Tile, b: Tile) -> (Int, Int) {
   (b.body.left - x - a.body.left, b.body.top - y - a.body.top)
 }
 
-// Returns the nearest pair that may snap, of which the first is in the group of `dropped`.
-pub fn PlainTable.best_fit(self, dropped: Int) -> (Int, Int)? {
+// Returns the nearest pair that may snap, of which the first is one of the pieces that have moved.
+pub fn PlainTable.best_fit(self, moved: [Int]) -> (Int, Int)? {
   var fits = List<(Int, Int, Int)>()
-  for a in @group(dropped) {
+  for a in moved.map(piece => @tile(piece)) {
     for b in @tiles {
       if a.group == b.group or a.quarters != b.quarters { continue }
       (x, y) = @miss(a, b)
@@ -101,11 +101,13 @@ pub fn PlainTable.best_fit(self, dropped: Int) -> (Int, Int)? {
   (piece, neighbor)
 }
 
-pub fn PlainTable.join(edit self, piece: Int, neighbor: Int) {
+// Returns the pieces that moved.
+pub fn PlainTable.join(edit self, piece: Int, neighbor: Int) -> List<Int> {
   is_larger = @group(piece).size > @group(neighbor).size
   (moving, staying) = if is_larger { (neighbor, piece) } else { (piece, neighbor) }
   (x, y) = @miss(@tile(moving), @tile(staying))
   @shift(moving, x, y)
+  moved = @group(moving).map(tile => tile.piece)
 
   group = @tile(staying).group
   joined = (@group(moving) + @group(staying)).map(tile => Tile { ..tile, group })
@@ -118,6 +120,8 @@ pub fn PlainTable.join(edit self, piece: Int, neighbor: Int) {
       [tile]
     }
   })
+
+  moved
 }
 
 pub fn PlainTable.gather(edit self, pieces: [Int], corner: Point, width: Int) {

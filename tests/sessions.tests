@@ -100,15 +100,16 @@ fn Session.move_a_piece(edit self) {
 }
 
 fn Session.drop(edit self, dropped: Int) {
+  var moved = @plain.group(dropped).map(tile => tile.piece)
   for join in @real.drop() {
-    expect @plain.best_fit(dropped) == (Int(join.piece), Int(join.neighbor))
-    @plain.join(join.piece, join.neighbor)
+    expect @plain.best_fit(moved) == (Int(join.piece), Int(join.neighbor))
+    moved.append(@plain.join(join.piece, join.neighbor))
     expect join.viewer == @chat.credit(@plain)
     @joins += 1
     if join.viewer is not none { @credits += 1 }
   }
 
-  expect @plain.best_fit(dropped) is none
+  expect @plain.best_fit(moved) is none
 }
 
 fn Session.gather(edit self) {

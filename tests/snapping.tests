@@ -71,3 +71,11 @@ test "adding to a cluster doesn't bury the pieces that lie on it" {
   put(edit game, 2, 560, 500)
   expect game.cluster_count() == 7 and game.piece_at(Point { x: 505, y: 505 }) == 8
 }
+
+test "a drop doesn't join pieces that it left where they were" {
+  var game = upright_table()
+  put(edit game, 1, 530, 500)
+  game.gather([2], Point { x: 560, y: 500 }, 0)
+  expect pairs(put(edit game, 0, 500, 500)) == [(0, 1)]
+  expect pairs(put(edit game, 0, 500, 500)) == [(1, 2)]
+}
