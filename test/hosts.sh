@@ -11,3 +11,7 @@ build() {
 
 build hosts/c/tests.c dist/tests
 dist/tests
+
+build hosts/c/load.c dist/load
+dist/load 100 100
+dist/load 1000 1000  # This is the largest puzzle.
