@@ -12,6 +12,10 @@ build() {
 build hosts/c/tests.c dist/tests
 dist/tests
 
+build hosts/c/demo.c dist/demo
+dist/demo < hosts/c/stream.txt > dist/stream.out
+diff hosts/c/stream.expected dist/stream.out
+
 build hosts/c/load.c dist/load
 dist/load 100 100
 dist/load 1000 1000  # This is the largest puzzle.

@@ -1,0 +1,182 @@
+// A small game without a window. It reads the mouse and the chat from standard input, an event to
+// a line, as in stream.txt:
+//   press X Y, move X Y, turn QUARTERS, release    the mouse
+//   NAME: A, or NAME: A B                          a viewer suggests one callout, or a pair
+//   gather                                         brings the suggested pieces to the tray
+//   wait SECONDS                                   lets time pass
+//   look                                           prints the callouts on the screen
+#include <inttypes.h>
+#include <stdio.h>
+#include <stdlib.h>
+#include <string.h>
+#include "jigsaw.h"
+
+enum { SUGGESTION_LIFE_MS = 120000, TRAY_WIDTH = 480 };
+
+static const jigsaw_Puzzle puzzle = {
+  .columns = 3, .rows = 2, .piece_width = 60, .piece_height = 50, .tab = 12, .snap_distance = 15,
+};
+static const jigsaw_ChatRules rules = {
+  .highest_callout = 999, .callout_rest_ms = 30000, .suggestions_per_viewer = 3,
+};
+static const jigsaw_Rect screen = {.left = -130, .top = -130, .right = 400, .bottom = 430};
+static const jigsaw_Point tray = {.x = -100, .y = 330};
+
+static jigsaw_Table table;
+static int64_t now;
+
+// A viewer's id is the position of their name here.
+static char **names;
+static size_t name_count;
+
+static void *allocated(void *memory) {
+  if (!memory) abort();
+  return memory;
+}
+
+static uint64_t viewer_id(const char *name) {
+  for (size_t id = 0; id < name_count; id++) {
+    if (strcmp(names[id], name) == 0) return id;
+  }
+  names = allocated(realloc(names, (name_count + 1) * sizeof *names));
+  names[name_count] = allocated(strdup(name));
+  return name_count++;
+}
+
+static void explain(jigsaw_Problem problem) {
+  static const char *const messages[] = {
+    [jigsaw_Problem_no_such_piece] = "There's no such piece.",
+    [jigsaw_Problem_hand_is_full] = "Put that piece down first.",
+    [jigsaw_Problem_hand_is_empty] = "Pick a piece up first.",
+    [jigsaw_Problem_not_on_piece] = "The pointer isn't on that piece.",
+    [jigsaw_Problem_off_table] = "That's off the table.",
+  };
+  puts(messages[problem]);
+}
+
+static void check(jigsaw_NothingOrProblem result) {
+  if (result.kind == jigsaw_NothingOrProblem_failed) explain(result.failed);
+}
+
+static void press(jigsaw_Point pointer) {
+  jigsaw_IntOrNone piece = jigsaw_Table_piece_at(&table, &pointer);
+  if (piece.is_some) check(jigsaw_Table_lift(&table, piece.value, &pointer));
+}
+
+static void release(void) {
+  jigsaw_JoinListOrProblem joins = jigsaw_Table_drop(&table);
+  if (joins.kind == jigsaw_JoinListOrProblem_failed) {
+    explain(joins.failed);
+    return;
+  }
+  for (size_t i = 0; i < joins.ok.size; i++) {
+    jigsaw_U64OrNone viewer = joins.ok.data[i].viewer;
+    if (viewer.is_some) printf("Snap! %s called it.\n", names[viewer.value]);
+    else puts("Snap!");
+  }
+  if (joins.ok.size > 0 && jigsaw_Table_cluster_count(&table) == 1) puts("The puzzle is finished.");
+  jigsaw_drop_JoinList(&joins.ok);
+}
+
+// A message that's just one or two numbers is a suggestion. Anything else is conversation.
+static void hear(const char *name, const char *message) {
+  static const char *const refusals[] = {
+    [jigsaw_Refusal_unknown_callout] = "no piece has that number",
+    [jigsaw_Refusal_same_piece] = "that's the same piece twice",
+    [jigsaw_Refusal_already_joined] = "that's joined already",
+    [jigsaw_Refusal_in_hand] = "she's trying that one now",
+    [jigsaw_Refusal_repeated] = "you've said that already",
+    [jigsaw_Refusal_too_many] = "you have too many suggestions open",
+  };
+  char *after_a, *after_b;
+  int64_t a = strtoll(message, &after_a, 10), b = strtoll(after_a, &after_b, 10);
+  if (after_a == message || after_b[strspn(after_b, " ")] != '\0') return;
+
+  jigsaw_NothingOrRefusal result = after_b == after_a
+    ? jigsaw_Table_suggest_piece(&table, viewer_id(name), a, now)
+    : jigsaw_Table_suggest_pair(&table, viewer_id(name), a, b, now);
+  if (result.kind == jigsaw_NothingOrRefusal_failed) {
+    printf("Sorry, %s, %s.\n", name, refusals[result.failed]);
+  }
+}
+
+static void gather_suggested(void) {
+  jigsaw_SuggestionList open = jigsaw_Table_suggestions(&table);
+  int64_t *pieces = allocated(calloc(2 * open.size + 1, sizeof *pieces));
+  size_t count = 0;
+  for (size_t i = 0; i < open.size; i++) {
+    pieces[count++] = open.data[i].first.piece;
+    if (open.data[i].second.is_some) pieces[count++] = open.data[i].second.value.piece;
+  }
+  check(jigsaw_Table_gather(&table, (jigsaw_IntSlice){pieces, count}, &tray, TRAY_WIDTH));
+  free(pieces);
+  jigsaw_drop_SuggestionList(&open);
+}
+
+static void look(jigsaw_LabelList labels) {
+  printf("Callouts:");
+  for (size_t i = 0; i < labels.size; i++) {
+    jigsaw_Label label = labels.data[i];
+    printf(" %" PRId64 " at (%" PRId64 ", %" PRId64 ")", label.callout, label.center.x,
+           label.center.y);
+  }
+  puts(labels.size == 0 ? " none" : "");
+}
+
+// Returns false if the line isn't an event.
+static bool handle(char *line, jigsaw_LabelList labels) {
+  if (line[0] == '\0' || line[0] == '#') return true;
+
+  char *colon = strchr(line, ':');
+  if (colon) {
+    *colon = '\0';
+    hear(line, colon + 1);
+    return true;
+  }
+
+  jigsaw_Point at;
+  int count;
+  if (sscanf(line, "press %" SCNd64 " %" SCNd64, &at.x, &at.y) == 2) {
+    press(at);
+  } else if (sscanf(line, "move %" SCNd64 " %" SCNd64, &at.x, &at.y) == 2) {
+    check(jigsaw_Table_drag(&table, &at));
+  } else if (sscanf(line, "turn %d", &count) == 1) {
+    check(jigsaw_Table_turn(&table, count));
+  } else if (strcmp(line, "release") == 0) {
+    release();
+  } else if (strcmp(line, "gather") == 0) {
+    gather_suggested();
+  } else if (sscanf(line, "wait %d", &count) == 1 && count >= 0) {
+    now += count * INT64_C(1000);
+  } else if (strcmp(line, "look") == 0) {
+    look(labels);
+  } else {
+    return false;
+  }
+  return true;
+}
+
+int main(void) {
+  jigsaw_Table_new(&puzzle, &(jigsaw_Deal){.seed = 3, .turns_pieces = true}, &rules, &table);
+
+  char *line = NULL;
+  size_t capacity = 0;
+  bool is_understood = true;
+  while (is_understood && getline(&line, &capacity, stdin) >= 0) {
+    line[strcspn(line, "\r\n")] = '\0';
+
+    // A game makes these two calls for each frame.
+    jigsaw_Table_expire(&table, now - SUGGESTION_LIFE_MS);
+    jigsaw_LabelList labels = jigsaw_Table_show_callouts(&table, &screen, now);
+
+    is_understood = handle(line, labels);
+    jigsaw_drop_LabelList(&labels);
+  }
+  if (!is_understood) fprintf(stderr, "This isn't an event: %s\n", line);
+
+  free(line);
+  while (name_count > 0) free(names[--name_count]);
+  free(names);
+  jigsaw_drop_Table(&table);
+  return is_understood ? 0 : 1;
+}
