@@ -52,6 +52,12 @@ export fn Table.new(puzzle: Puzzle, deal: Deal, rules: ChatRules) -> Table {
 
 // Says where one piece lies.
 export fn Table.sprite(self, piece: Int) -> Sprite fails Problem {
+  claim if @clusters.has(piece) {
+    succeeds and result == sprite_of(@clusters, piece)
+  } else {
+    fails
+  }
+
   if not @clusters.has(piece) { fail :no_such_piece }
   sprite_of(@clusters, piece)
 }
@@ -61,6 +67,12 @@ export fn Table.cluster_count(self) -> Size { @clusters.count() }
 
 // Returns each piece whose body or tabs may reach into `view`, in the order to draw them.
 export fn Table.pieces_in_view(self, view: Rect) -> List<Sprite> {
+  claim every sprite in result {
+    @clusters.has(sprite.piece) and sprite == sprite_of(@clusters, sprite.piece)
+  }
+
+  claim result.map(sprite => sprite.piece) == @clusters.in_view(view)
+
   @clusters.in_view(view).map(piece => sprite_of(@clusters, piece))
 }
 
@@ -198,4 +210,22 @@ fn sprite_of(clusters: Clusters, piece: Piece) -> Sprite {
     turn: clusters.pose(piece).turn,
     cluster: clusters.leader(piece),
   }
+}
+
+// Whatever has been done to them, two joined pieces are drawn equally turned, and exactly as far
+// apart as they are in the picture.
+pub proof fn joined_pieces_keep_their_places(clusters: Clusters, a: Piece, b: Piece) {
+  require clusters.has(a), clusters.has(b), clusters.are_joined(a, b)
+
+  spec puzzle = clusters.puzzle
+  spec first = sprite_of(clusters, a)
+  spec second = sprite_of(clusters, b)
+  spec in_picture = Point {
+    x: b % puzzle.columns * puzzle.piece_width - a % puzzle.columns * puzzle.piece_width,
+    y: b / puzzle.columns * puzzle.piece_height - a / puzzle.columns * puzzle.piece_height,
+  }
+
+  claim second.turn == first.turn
+  claim second.body.left - first.body.left == first.turn.apply(in_picture).x
+  claim second.body.top - first.body.top == first.turn.apply(in_picture).y
 }
