@@ -124,6 +124,13 @@ export fn Table.turn(edit self, quarters: Int) fails Problem {
 
 // Lets go of the lifted cluster, and returns the joins that this makes, in order.
 export fn Table.drop(edit self) -> List<Join> fails Problem {
+  claim fails == (old @hand is none)
+  claim if succeeds {
+    every join in result { join.is_true(old @clusters, @clusters) }
+  }
+
+  claim if succeeds and result.is_empty() { identical(@clusters, old @clusters) }
+
   hand = @hand.take() else fail :hand_is_empty
   snapping.snap(edit @clusters, edit @chat, hand.piece)
 }

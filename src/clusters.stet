@@ -40,6 +40,11 @@ pub spec fn Clusters.keeps_joins_of(self, before: Clusters) -> Bool {
   }
 }
 
+pub spec fn Clusters.keeps_turns_of(self, before: Clusters) -> Bool {
+  @puzzle == before.puzzle
+    and every piece in 0..@puzzle.piece_count() { @pose(piece).turn == before.pose(piece).turn }
+}
+
 // The rule for snapping. The distance is between where the neighbor's corner is, and where it would
 // be if it fitted the piece perfectly.
 pub spec fn Clusters.may_join(self, piece: Piece, neighbor: Piece) -> Bool {
@@ -223,7 +228,7 @@ pub fn Clusters.join(edit self, seam: Seam) -> ignorable List<Piece> {
   spec before = old self
 
   // The two clusters become one, at the pose of one of them. No other piece is joined or moved.
-  claim @keeps_joins_of(before)
+  claim @keeps_joins_of(before) and @keeps_turns_of(before)
   claim @pose(seam.piece) == before.pose(seam.piece)
     or @pose(seam.piece) == before.pose(seam.neighbor)
   claim every other in 0..@puzzle.piece_count() {

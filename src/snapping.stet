@@ -13,6 +13,17 @@ pub data Join {
   viewer: Viewer?,
 }
 
+// Whether a join is of two true neighbors that were apart and equally turned, and are now joined.
+pub spec fn Join.is_true(self, before: Clusters, after: Clusters) -> Bool {
+  after.puzzle == before.puzzle
+    and before.has(@piece)
+    and before.has(@neighbor)
+    and before.puzzle.share_a_side(@piece, @neighbor)
+    and before.pose(@piece).turn == before.pose(@neighbor).turn
+    and not before.are_joined(@piece, @neighbor)
+    and after.are_joined(@piece, @neighbor)
+}
+
 type Candidate { misfit: Int, seam: Seam }
 
 // Joins the cluster of `dropped` to the neighbor that fits it best, and goes on from where that
@@ -23,12 +34,18 @@ pub fn snap(edit clusters: Clusters, edit chat: Chat, dropped: Piece) -> List<Jo
   proved require chat.callouts.piece_count() == clusters.puzzle.piece_count()
 
   claim clusters.keeps_joins_of(old clusters)
+  claim clusters.keeps_turns_of(old clusters)
+  claim every join in result { join.is_true(old clusters, clusters) }
+  claim if result.is_empty() { identical(clusters, old clusters) }
   claim identical(chat.callouts, old chat.callouts)
 
   var joins = List<Join>(), candidates = Heap<Candidate>()
   add_candidates(edit candidates, clusters, clusters.members(dropped))
   while candidates.pop(is_better) is some(Candidate { seam, .. }) {
     invariant clusters.keeps_joins_of(old clusters)
+    invariant clusters.keeps_turns_of(old clusters)
+    invariant every join in joins { join.is_true(old clusters, clusters) }
+    invariant if joins.is_empty() { identical(clusters, old clusters) }
 
     // An earlier join may have closed this seam too.
     if clusters.misfit(seam) is none { continue }
