@@ -44,6 +44,12 @@ pub type Table { clusters: Clusters, chat: Chat, hand: Hand? = none }
   // Joined pieces never come apart, and only a drop joins any.
   claim every method { @clusters.keeps_joins_of(old @clusters) }
   claim every method except [drop] { (old @clusters).keeps_joins_of(@clusters) }
+  // No call takes a callout from a suggestion that was open when the call began.
+  claim every method {
+    every open in old @chat.suggestions { open.is_current(@chat.callouts) }
+  }
+  // Nothing rewrites a suggestion, or makes one up.
+  claim every method except [suggest_piece, suggest_pair] { @chat.adds_nothing_to(old @chat) }
 
 // Deals the pieces around an empty space for the picture, whose top left corner is at (0, 0).
 export fn Table.new(puzzle: Puzzle, deal: Deal, rules: ChatRules) -> Table {
@@ -127,6 +133,10 @@ export fn Table.drop(edit self) -> List<Join> fails Problem {
   claim fails == (old @hand is none)
   claim if succeeds {
     every join in result { join.is_true(old @clusters, @clusters) }
+  }
+
+  claim if succeeds {
+    every join in result { join.is_earned(old @chat, @clusters) }
   }
 
   claim if succeeds and result.is_empty() { identical(@clusters, old @clusters) }

@@ -49,6 +49,10 @@ pub spec fn Suggestion.is_current(self, callouts: Callouts) -> Bool {
     and (if @second is some(second) { callouts.piece(second.callout) == second.piece })
 }
 
+pub spec fn Chat.adds_nothing_to(self, before: Chat) -> Bool {
+  every open in @suggestions { before.suggestions.has(open) }
+}
+
 pub fn Chat.new(piece_count: Size, rules: ChatRules) -> Chat {
   claim result.callouts.piece_count() == piece_count
 
@@ -118,6 +122,8 @@ pub fn Chat.credit(edit self, clusters: Clusters, seam: Seam) -> Viewer? {
     some(at) => result == before[at].viewer
     none => result is none
   }
+
+  claim @adds_nothing_to(old self)
 
   // No suggestion is left to earn this credit again, and none about other pieces is lost.
   claim every open in @suggestions { not open.proposes(clusters, seam) }

@@ -24,6 +24,17 @@ pub spec fn Join.is_true(self, before: Clusters, after: Clusters) -> Bool {
     and after.are_joined(@piece, @neighbor)
 }
 
+// Whether a join's viewer, if it has one, had an open suggestion about the cluster that it made.
+pub spec fn Join.is_earned(self, before: Chat, after: Clusters) -> Bool {
+  viewer = @viewer else return true
+  any open in before.suggestions {
+    open.viewer == viewer
+      and after.has(open.first.piece)
+      and after.has(@piece)
+      and after.are_joined(open.first.piece, @piece)
+  }
+}
+
 type Candidate { misfit: Int, seam: Seam }
 
 // Joins the cluster of `dropped` to the neighbor that fits it best, and goes on from where that
@@ -37,7 +48,9 @@ pub fn snap(edit clusters: Clusters, edit chat: Chat, dropped: Piece) -> List<Jo
   claim clusters.keeps_turns_of(old clusters)
   claim every join in result { join.is_true(old clusters, clusters) }
   claim if result.is_empty() { identical(clusters, old clusters) }
-  claim identical(chat.callouts, old chat.callouts)
+
+  claim identical(chat.callouts, old chat.callouts) and chat.adds_nothing_to(old chat)
+  claim every join in result { join.is_earned(old chat, clusters) }
 
   var joins = List<Join>(), candidates = Heap<Candidate>()
   add_candidates(edit candidates, clusters, clusters.members(dropped))
@@ -46,6 +59,8 @@ pub fn snap(edit clusters: Clusters, edit chat: Chat, dropped: Piece) -> List<Jo
     invariant clusters.keeps_turns_of(old clusters)
     invariant every join in joins { join.is_true(old clusters, clusters) }
     invariant if joins.is_empty() { identical(clusters, old clusters) }
+    invariant chat.adds_nothing_to(old chat)
+    invariant every join in joins { join.is_earned(old chat, clusters) }
 
     // An earlier join may have closed this seam too.
     if clusters.misfit(seam) is none { continue }
