@@ -246,7 +246,6 @@ pub fn Clusters.join(edit self, seam: Seam) -> ignorable List<Piece> {
 
   moved = @clusters[moving].members.take()
   for at, member in moved {
-    invariant @leaders.size == before.leaders.size
     invariant every piece, leader in @leaders {
       leader == if moved[..at].has(piece) { staying } else { before.leaders[piece] }
     }

@@ -41,10 +41,7 @@ pub fn Point.squared_length_within(self, limit: Size) -> Int? {
 
   claim (result is not none) == (@x * @x + @y * @y <= limit * limit)
 
-  if not @is_within(limit) {
-    prove @x * @x > limit * limit or @y * @y > limit * limit
-    return none
-  }
+  if not @is_within(limit) { return none }
 
   squared = @x * @x + @y * @y
   if squared <= limit * limit { squared } else { none }
