@@ -18,3 +18,24 @@
 5. No piece is ever lost or doubled, and I pick up the piece that I see on top.
 6. Only exposed loose pieces show a callout, and no two show the same one.
 7. Nothing that chat types or the mouse does can crash the game.
+
+## Other rules
+- Pieces are dealt apart from each other, in rings around an empty space for the picture.
+- In a join, the larger cluster keeps its place and its height in the stack. In a tie, the one that
+  she didn't drop does.
+- A drop joins the nearest fit first, and goes on from where that leaves the pieces. So a snap can
+  bring another neighbor within reach, or take one out of it.
+- Only the pieces that she dropped, or that a snap has moved, look for a fit. A neighbor snaps even
+  if other pieces lie on it.
+- A loose piece is exposed when its center is in view and under no other piece's body. Tabs don't
+  hide it, and neither does being lifted.
+- A piece keeps its callout, even when it's hidden or joined, until every number is taken and
+  another piece needs one. Joined pieces' numbers go first, and then the one hidden longest.
+- A callout isn't reused until it has been off the screen for `callout_rest_ms`. If none is spare,
+  an exposed piece goes without.
+- "First" is the order in which suggestions reached the library, whatever their times say.
+- A pair earns a join if its pieces are true neighbors and that join brings them together, along any
+  of its seams.
+- A wrong pair is taken like a right one, so that a refusal gives nothing away. It ends without
+  credit once its pieces are in one cluster.
+- A suggestion that has ended earns nothing.
