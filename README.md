@@ -36,7 +36,7 @@ dist/c/jigsaw.h describes each call. Their names begin with `jigsaw_Table_`.
 
 With 10,000 pieces, the calls for one frame of a 4K screen take about half a millisecond, or about
 4 ms with every piece in view. Each frame looks at every piece, so with a million, that screen takes
-about 20 ms. [load.c](hosts/c/load.c) measures these.
+about 25 ms. [load.c](hosts/c/load.c) measures these.
 
 ## What's proved
 - Pieces join only in a drop, and only if they're true neighbors, equally turned and within
@@ -48,7 +48,8 @@ about 20 ms. [load.c](hosts/c/load.c) measures these.
   function that picks the viewer picks the earliest suggestion of that join, and leaves none to earn
   it again. That a drop reports that very viewer is only tested.
 - Each piece that reaches into a view is listed exactly once, with lower pieces first. `piece_at`
-  finds a piece whenever a body is under the pointer, and no body there lies higher.
+  finds a piece whenever a body is under the pointer, and no body there lies higher. Working out
+  a piece's rectangle, and whether that meets a view or a point, is only tested.
 - Only loose pieces show a callout, and two pieces never show the same one.
 - No index or sum goes out of range.
 

@@ -53,6 +53,9 @@ pub type Table { clusters: Clusters, chat: Chat, hand: Hand? = none }
 
 // Deals the pieces around an empty space for the picture, whose top left corner is at (0, 0).
 export fn Table.new(puzzle: Puzzle, deal: Deal, rules: ChatRules) -> Table {
+  claim result.clusters.puzzle == puzzle
+  claim every piece in 0..puzzle.piece_count() { result.clusters.leader(piece) == piece }
+
   Table { clusters: layout.deal_out(puzzle, deal), chat: Chat.new(puzzle.piece_count(), rules) }
 }
 
@@ -83,7 +86,16 @@ export fn Table.pieces_in_view(self, view: Rect) -> List<Sprite> {
 }
 
 // Returns the topmost piece whose body is under the pointer. This ignores tabs and sockets.
-export fn Table.piece_at(self, pointer: Point) -> Piece? { @clusters.top_at(pointer) }
+export fn Table.piece_at(self, pointer: Point) -> Piece? {
+  claim if result is some(top) { @clusters.has(top) and @clusters.body(top).has(pointer) }
+  claim every piece in 0..@clusters.puzzle.piece_count() {
+    if @clusters.body(piece).has(pointer) {
+      result is some(top) and @clusters.layer(piece) <= @clusters.layer(top)
+    }
+  }
+
+  @clusters.top_at(pointer)
+}
 
 // The same, by the pieces' real shapes. It asks `is_solid` about each piece that could be under the
 // pointer, from the top down, until that says yes. The point that it passes is in the piece's
