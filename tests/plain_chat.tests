@@ -1,6 +1,6 @@
 // A slow, plain version of callouts and suggestions, to go with the plain table.
 
-import ../src/chat { Called, ChatRules, Suggestion }
+import ../src/chat { Called, ChatRules, Refusal, Suggestion }
 import ../src/geometry { Point, Rect }
 import ./plain_table { PlainTable, covers }
 
@@ -66,7 +66,7 @@ fn PlainChat.spare(self, plain: PlainTable, now: Int) -> Int? {
   )?.callout
 }
 
-// Returns whether the suggestion was taken.
+// Returns why the suggestion was refused, or none if it was taken.
 pub fn PlainChat.suggest(
   edit self,
   plain: PlainTable,
@@ -74,20 +74,23 @@ pub fn PlainChat.suggest(
   viewer: u64,
   callouts: [Int],
   now: Int,
-) -> Bool {
+) -> Refusal? {
   var called = List<Called>()
   for callout in callouts {
-    tag = @tags.first_where(tag => tag.callout == callout) else return false
+    tag = @tags.first_where(tag => tag.callout == callout) else return :unknown_callout
     called.push(Called { callout, piece: tag.piece })
   }
 
   suggestion = Suggestion { viewer, first: called[0], second: called.get(1), made_at: now }
   pieces = pieces_of(suggestion)
   own = @open.filter(other => other.viewer == viewer).map(pieces_of)
-  if is_settled(pieces, plain) or (pieces.size == 1 and held == pieces[0]) { return false }
-  if own.has(pieces) or own.size >= @rules.suggestions_per_viewer { return false }
+  if pieces is [a, b] and a == b { return :same_piece }
+  if is_settled(pieces, plain) { return :already_joined }
+  if pieces is [piece] and held == piece { return :in_hand }
+  if own.has(pieces) { return :repeated }
+  if own.size >= @rules.suggestions_per_viewer { return :too_many }
   @open.push(suggestion)
-  true
+  none
 }
 
 pub fn PlainChat.dismiss(edit self, suggestion: Suggestion) {

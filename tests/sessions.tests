@@ -2,7 +2,7 @@
 
 import random { Rng }
 import ../jigsaw { Sprite, Table }
-import ../src/chat { ChatRules }
+import ../src/chat { ChatRules, Refusal }
 import ../src/geometry { Point, Rect }
 import ../src/layout { Deal }
 import ../src/puzzle { Puzzle }
@@ -19,6 +19,7 @@ type Session {
   joins: Int = 0,
   credits: Int = 0,
   reuses: Int = 0,
+  refusals: List<Refusal> = [],
 }
 
 fn tile_of(sprite: Sprite) -> Tile {
@@ -123,17 +124,20 @@ fn Session.gather(edit self) {
 fn Session.shout(edit self, held: Int?) {
   viewer = u64(@rng.below(4))
   callouts = List.filled_by(1 + @rng.below(2), _ => @rng.below(@chat.rules.highest_callout + 2))
-  expect @is_taken(viewer, callouts) == @chat.suggest(@plain, held, viewer, callouts, @now)
+  refusal = @suggest(viewer, callouts)
+  expect refusal == @chat.suggest(@plain, held, viewer, callouts, @now)
+  expect @real.suggestions() == @chat.open
+  if refusal is some(reason) { @refusals.push(reason) }
 }
 
-fn Session.is_taken(edit self, viewer: u64, callouts: [Int]) -> Bool {
+fn Session.suggest(edit self, viewer: u64, callouts: [Int]) -> Refusal? {
   if callouts is [a, b] {
-    @real.suggest_pair(viewer, a, b, @now) catch _ { return false }
+    @real.suggest_pair(viewer, a, b, @now) catch reason { return reason }
   } else {
-    @real.suggest_piece(viewer, callouts[0], @now) catch _ { return false }
+    @real.suggest_piece(viewer, callouts[0], @now) catch reason { return reason }
   }
 
-  true
+  none
 }
 
 fn Session.moderate(edit self) {
@@ -194,15 +198,17 @@ test "the table agrees with a plain one" (seed: u64) {
   session.play(60)
 }
 
-test "the sessions make plenty of joins, credits and reuses of a callout" {
-  var joins = 0, credits = 0, reuses = 0
+test "the sessions make plenty of joins, credits, refusals and reuses of a callout" {
+  var joins = 0, credits = 0, reuses = 0, refusals = List<Refusal>()
   for seed in 0..60 {
     var session = Session.new(u64(seed))
     session.play(60)
     joins += session.joins
     credits += session.credits
     reuses += session.reuses
+    refusals.extend(session.refusals)
   }
 
   expect joins >= 240 and credits >= 20 and reuses >= 50
+  for reason in Refusal.all { expect refusals.count(seen => seen == reason) >= 20 }
 }
