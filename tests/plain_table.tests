@@ -75,6 +75,10 @@ pub fn PlainTable.are_neighbors(self, a: Int, b: Int) -> Bool {
   @steps(a, b) is (0, 1) | (0, -1) | (1, 0) | (-1, 0)
 }
 
+pub fn PlainTable.neighbors(self, piece: Int) -> List<Tile> {
+  @tiles.filter(tile => @are_neighbors(piece, tile.piece))
+}
+
 // Returns how far `a` would have to move to be in its place relative to `b`, if they're equally
 // turned.
 pub fn PlainTable.miss(self, a: Tile, b: Tile) -> (Int, Int) {

@@ -2,24 +2,38 @@
 
 import random { Rng }
 import ../jigsaw { Sprite, Table }
-import ../src/chat { ChatRules, Refusal }
+import ../src/chat { ChatRules, Refusal, Suggestion }
 import ../src/geometry { Point, Rect }
 import ../src/layout { Deal }
 import ../src/puzzle { Puzzle }
+import ../src/snapping { Join }
 import ./helpers { everywhere }
 import ./plain_chat { PlainChat }
 import ./plain_table { PlainTable, Tile }
+
+// The kinds of join at which credit could go astray.
+type Occasion =
+  | credited
+  | won_by_a_piece
+  | won_by_a_pair
+  | won_on_another_seam
+  | won_later_in_a_drop
+  // Another viewer was right too, but later.
+  | contested
+  | wrong_pair_came_first
+  | only_wrong_pairs
 
 type Session {
   rng: Rng,
   real: Table,
   plain: PlainTable,
   chat: PlainChat,
+  viewers: Int,
   now: Int = 0,
   joins: Int = 0,
-  credits: Int = 0,
   reuses: Int = 0,
   refusals: List<Refusal> = [],
+  occasions: List<Occasion> = [],
 }
 
 fn tile_of(sprite: Sprite) -> Tile {
@@ -38,15 +52,17 @@ fn Session.new(seed: u64) -> Session {
     snap_distance: rng.below(4),
   }
 
+  count = puzzle.columns * puzzle.rows
   rules = ChatRules {
-    highest_callout: 1 + rng.below(puzzle.columns * puzzle.rows),
+    highest_callout: if rng.chance(0.3) { count } else { 1 + rng.below(count) },
     callout_rest_ms: rng.below(4),
     suggestions_per_viewer: rng.below(5),
   }
 
   real = Table.new(puzzle, Deal { seed, turns_pieces: rng.chance(0.5) }, rules)
   plain = PlainTable { puzzle, tiles: real.pieces_in_view(everywhere).map(tile_of) }
-  Session { rng, real, plain, chat: PlainChat { rules } }
+  viewers = if rng.chance(0.3) { 4 } else { 16 }
+  Session { rng, real, plain, chat: PlainChat { rules }, viewers }
 }
 
 fn Session.any_piece(edit self) -> Int { @rng.below(@plain.tiles.size) }
@@ -76,7 +92,7 @@ fn Session.slip(edit self) -> Int {
 // Lifts a piece, and drops it either near its place relative to another, or on top of one.
 fn Session.move_a_piece(edit self) {
   piece = @any_piece()
-  neighbors = @plain.tiles.filter(tile => @plain.are_neighbors(piece, tile.piece))
+  neighbors = @plain.neighbors(piece)
   target = @rng.choice(neighbors + [@plain.tile(@any_piece())]) else panic("there's a choice")
   pointer = @point_on(piece, @plain.puzzle.tab)
   @real.lift(piece, pointer)
@@ -100,17 +116,54 @@ fn Session.move_a_piece(edit self) {
   @drop(piece)
 }
 
+// Gathers a piece's loose neighbors around it, which joins nothing, and then lifts and drops it.
+// That often makes several joins at once.
+fn Session.fill_a_gap(edit self) {
+  piece = @any_piece()
+  for tile in @plain.neighbors(piece) {
+    if @plain.group(tile.piece).size > 1 { continue }
+    (x, y) = @plain.miss(tile, @plain.tile(piece))
+    corner = Point { x: tile.body.left + x + @slip(), y: tile.body.top + y + @slip() }
+    @real.gather([tile.piece], corner, 0)
+    @plain.gather([tile.piece], corner, 0)
+  }
+
+  @real.lift(piece, @point_on(piece, 0))
+  @plain.raise(piece)
+  @drop(piece)
+}
+
 fn Session.drop(edit self, dropped: Int) {
   var moved = @plain.group(dropped).map(tile => tile.piece)
-  for join in @real.drop() {
+  for at, join in @real.drop() {
     expect @plain.best_fit(moved) == (Int(join.piece), Int(join.neighbor))
     moved.append(@plain.join(join.piece, join.neighbor))
+    open = copy @chat.open
     expect join.viewer == @chat.credit(@plain)
     @joins += 1
-    if join.viewer is not none { @credits += 1 }
+    @note_occasions(join, at, open.filter(suggestion => not @chat.open.has(suggestion)))
   }
 
   expect @plain.best_fit(moved) is none
+}
+
+// `settled` has the suggestions that the join ended, and `at` is its position in its drop.
+fn Session.note_occasions(edit self, join: Join, at: Int, settled: [Suggestion]) {
+  earliest = settled.first() else return
+  right = settled.filter(open => {
+    open.second is not some(second) or @plain.are_neighbors(open.first.piece, second.piece)
+  })
+
+  winner = right.first() else return @occasions.push(:only_wrong_pairs)
+  @occasions.push(:credited)
+  @occasions.push(if winner.second is none { :won_by_a_piece } else { :won_by_a_pair })
+  if not [join.piece, join.neighbor].has(winner.first.piece) {
+    @occasions.push(:won_on_another_seam)
+  }
+
+  if at > 0 { @occasions.push(:won_later_in_a_drop) }
+  if right.any(open => open.viewer != winner.viewer) { @occasions.push(:contested) }
+  if earliest.viewer != winner.viewer { @occasions.push(:wrong_pair_came_first) }
 }
 
 fn Session.gather(edit self) {
@@ -121,9 +174,25 @@ fn Session.gather(edit self) {
   @plain.gather(pieces, corner, width)
 }
 
+// Numbers that are drawn blindly seldom fit, so half of these are aimed at a piece, and either a
+// neighbor of it or a near miss.
+fn Session.any_callouts(edit self) -> List<Int> {
+  if @rng.chance(0.5) and @rng.choice(@chat.tags) is some(tag) {
+    var targets = @plain.neighbors(tag.piece)
+    if @rng.chance(0.3) {
+      targets = targets.flat_map(tile => @plain.neighbors(tile.piece))
+    }
+
+    others = @chat.tags.filter(other => targets.any(tile => tile.piece == other.piece))
+    if @rng.choice(others) is some(other) { return [tag.callout, other.callout] }
+  }
+
+  List.filled_by(1 + @rng.below(2), _ => @rng.below(@chat.rules.highest_callout + 2))
+}
+
 fn Session.shout(edit self, held: Int?) {
-  viewer = u64(@rng.below(4))
-  callouts = List.filled_by(1 + @rng.below(2), _ => @rng.below(@chat.rules.highest_callout + 2))
+  viewer = u64(@rng.below(@viewers))
+  callouts = @any_callouts()
   refusal = @suggest(viewer, callouts)
   expect refusal == @chat.suggest(@plain, held, viewer, callouts, @now)
   expect @real.suggestions() == @chat.open
@@ -185,10 +254,17 @@ fn Session.compare(edit self) {
 }
 
 fn Session.play(edit self, actions: Int) {
+  // With a lax moderator, suggestions stay open for long enough to compete.
+  strictness = if @rng.chance(0.3) { 0.5 } else { 0.1 }
   for _ in 0..actions {
-    for _ in 0..@rng.below(4) { @shout(held: none) }
-    if @rng.chance(0.5) { @moderate() }
-    if @rng.chance(0.1) { @gather() } else { @move_a_piece() }
+    for _ in 0..@rng.below(8) { @shout(held: none) }
+    if @rng.chance(strictness) { @moderate() }
+    match @rng.below(10) {
+      0 => @gather()
+      1 | 2 => @fill_a_gap()
+      else => @move_a_piece()
+    }
+
     @compare()
   }
 }
@@ -198,17 +274,18 @@ test "the table agrees with a plain one" (seed: u64) {
   session.play(60)
 }
 
-test "the sessions make plenty of joins, credits, refusals and reuses of a callout" {
-  var joins = 0, credits = 0, reuses = 0, refusals = List<Refusal>()
+test "the sessions have plenty of joins, reuses of a callout, and each kind of credit and refusal" {
+  var joins = 0, reuses = 0, refusals = List<Refusal>(), occasions = List<Occasion>()
   for seed in 0..60 {
     var session = Session.new(u64(seed))
     session.play(60)
     joins += session.joins
-    credits += session.credits
     reuses += session.reuses
     refusals.extend(session.refusals)
+    occasions.extend(session.occasions)
   }
 
-  expect joins >= 240 and credits >= 20 and reuses >= 50
+  expect joins >= 240 and reuses >= 50 and occasions.count(seen => seen is :credited) >= 150
+  for occasion in Occasion.all { expect occasions.count(seen => seen == occasion) >= 10 }
   for reason in Refusal.all { expect refusals.count(seen => seen == reason) >= 20 }
 }
