@@ -5,7 +5,7 @@
 must only panic explicitly
 
 import ./src/callouts { Callout, Millis }
-import ./src/chat { Chat, ChatRules, Refusal, Suggestion, Viewer }
+import ./src/chat { Called, Chat, ChatRules, Refusal, Suggestion, Viewer }
 import ./src/clusters { Clusters }
 import ./src/exposure
 import ./src/geometry { PiecePoint, Pixel, Point, Pose, Rect, TablePoint, Turn }
@@ -50,11 +50,20 @@ pub type Table { clusters: Clusters, chat: Chat, hand: Hand? = none }
   }
   // Nothing rewrites a suggestion, or makes one up.
   claim every method except [suggest_piece, suggest_pair] { @chat.adds_nothing_to(old @chat) }
+  // A suggestion stays open, and keeps its place in line, until a drop or the game ends it.
+  claim every method except [drop, dismiss, withdraw, expire] {
+    (old @chat.suggestions).is_prefix_of(@chat.suggestions)
+  }
+  claim every method {
+    @chat.suggestions_per_viewer == old @chat.suggestions_per_viewer
+  }
 
 // Deals the pieces around an empty space for the picture, whose top left corner is at (0, 0).
 export fn Table.new(puzzle: Puzzle, deal: Deal, rules: ChatRules) -> Table {
   claim result.clusters.puzzle == puzzle
   claim every piece in 0..puzzle.piece_count() { result.clusters.leader(piece) == piece }
+  claim result.suggestions() == []
+  claim result.chat.suggestions_per_viewer == rules.suggestions_per_viewer
 
   Table { clusters: layout.deal_out(puzzle, deal), chat: Chat.new(puzzle.piece_count(), rules) }
 }
@@ -189,6 +198,14 @@ export fn Table.called_piece(self, callout: Int) -> Piece? { @chat.callouts.piec
 
 // Records that a viewer said to try the piece with this callout.
 export fn Table.suggest_piece(edit self, viewer: Viewer, callout: Int, now: Millis) fails Refusal {
+  spec verdict = (old self).judge_piece(viewer, callout, now)
+
+  claim if verdict returns taken {
+    succeeds and @suggestions() == old @chat.suggestions + [taken]
+  }
+
+  claim if verdict fails reason { fails reason and identical(self, old self) }
+
   first = @chat.look_up(callout)
   if not @clusters.is_loose(first.piece) { fail :already_joined }
   if @held_piece() == first.piece { fail :in_hand }
@@ -197,6 +214,14 @@ export fn Table.suggest_piece(edit self, viewer: Viewer, callout: Int, now: Mill
 
 // Records that a viewer said that the pieces with these two callouts fit each other.
 export fn Table.suggest_pair(edit self, viewer: Viewer, a: Int, b: Int, now: Millis) fails Refusal {
+  spec verdict = (old self).judge_pair(viewer, a, b, now)
+
+  claim if verdict returns taken {
+    succeeds and @suggestions() == old @chat.suggestions + [taken]
+  }
+
+  claim if verdict fails reason { fails reason and identical(self, old self) }
+
   first = @chat.look_up(a)
   second = @chat.look_up(b)
   if a == b { fail :same_piece }
@@ -204,22 +229,54 @@ export fn Table.suggest_pair(edit self, viewer: Viewer, a: Int, b: Int, now: Mil
   @chat.add(Suggestion { viewer, first, second, made_at: now })
 }
 
+// What should be recorded for "try 12", or why it's refused.
+spec fn Table.judge_piece(self, viewer: Viewer, callout: Int, now: Millis) -> Suggestion
+    fails Refusal {
+  piece = @called_piece(callout) else fail :unknown_callout
+  if not @clusters.is_alone(piece) { fail :already_joined }
+  if @held_piece() == piece { fail :in_hand }
+
+  suggestion = Suggestion { viewer, first: Called { callout, piece }, second: none, made_at: now }
+  if @chat.objection_to(suggestion) is some(reason) { fail reason }
+  suggestion
+}
+
+// The same for "12 fits 47". It never asks whether the pieces are neighbors.
+spec fn Table.judge_pair(self, viewer: Viewer, a: Int, b: Int, now: Millis) -> Suggestion
+    fails Refusal {
+  one = @called_piece(a) else fail :unknown_callout
+  other = @called_piece(b) else fail :unknown_callout
+  if one == other { fail :same_piece }
+  if @clusters.are_joined(one, other) { fail :already_joined }
+
+  (first, second) = (Called { callout: a, piece: one }, Called { callout: b, piece: other })
+  suggestion = Suggestion { viewer, first, second, made_at: now }
+  if @chat.objection_to(suggestion) is some(reason) { fail reason }
+  suggestion
+}
+
 // Returns the open suggestions, in the order that they arrived.
 export fn Table.suggestions(self) -> List<Suggestion> { @chat.suggestions }
 
 // Ends every viewer's suggestion of the same pieces as this one, as when it's been tried in vain.
 export fn Table.dismiss(edit self, suggestion: Suggestion) {
+  claim @suggestions() == (old @chat.suggestions).filter(open => not open.has_pieces_of(suggestion))
+
   @chat.end_where(open => open.has_pieces_of(suggestion))
 }
 
 // Ends all of one viewer's suggestions.
 export fn Table.withdraw(edit self, viewer: Viewer) {
+  claim @suggestions() == (old @chat.suggestions).filter(open => open.viewer != viewer)
+
   @chat.end_where(open => open.viewer == viewer)
 }
 
 // Ends the suggestions that were made before a time. Call this now and then, since a wrong
 // suggestion holds its callouts until it ends.
 export fn Table.expire(edit self, made_before: Millis) {
+  claim @suggestions() == (old @chat.suggestions).filter(open => open.made_at >= made_before)
+
   @chat.end_where(open => open.made_at < made_before)
 }
 

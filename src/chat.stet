@@ -36,7 +36,7 @@ pub type Refusal =
   | too_many
 
 pub type Chat {
-  suggestions_per_viewer: Size,
+  pub readonly suggestions_per_viewer: Size,
   pub readonly callouts: Callouts,
   // These are in the order that they arrived.
   pub readonly suggestions: List<Suggestion> = [],
@@ -53,8 +53,27 @@ pub spec fn Chat.adds_nothing_to(self, before: Chat) -> Bool {
   every open in @suggestions { before.suggestions.has(open) }
 }
 
+// Why a viewer may not make a suggestion that someone else could.
+pub spec fn Chat.objection_to(self, suggestion: Suggestion) -> Refusal? {
+  if any open in @suggestions {
+    open.viewer == suggestion.viewer and open.has_pieces_of(suggestion)
+  } {
+    :repeated
+  } else if @suggestions.count(open => open.viewer == suggestion.viewer)
+      >= @suggestions_per_viewer {
+    :too_many
+  } else {
+    none
+  }
+}
+
+spec fn Suggestion.names(self, piece: Piece) -> Bool {
+  @first.piece == piece or @second?.piece == piece
+}
+
 pub fn Chat.new(piece_count: Size, rules: ChatRules) -> Chat {
   claim result.callouts.piece_count() == piece_count
+  claim result.suggestions == [] and result.suggestions_per_viewer == rules.suggestions_per_viewer
 
   Chat {
     suggestions_per_viewer: rules.suggestions_per_viewer,
@@ -97,6 +116,10 @@ pub fn Chat.add(edit self, suggestion: Suggestion) fails Refusal {
   proved require suggestion.is_current(@callouts)
 
   claim @suggestions == if succeeds { old @suggestions + [suggestion] } else { old @suggestions }
+  claim match (old self).objection_to(suggestion) {
+    some(reason) => fails refusal and refusal == reason
+    none => succeeds
+  }
 
   own = @suggestions.filter(open => open.viewer == suggestion.viewer)
   if own.any(open => open.has_pieces_of(suggestion)) { fail :repeated }
@@ -177,6 +200,10 @@ fn is_touched(clusters: Clusters, seam: Seam, piece: Piece) -> Bool {
 
 // Whether both name the same pieces, in either order.
 pub fn Suggestion.has_pieces_of(self, other: Suggestion) -> Bool {
+  claim result
+    == ((@second is none) == (other.second is none)
+      and every piece: Piece { @names(piece) == other.names(piece) })
+
   (@first.piece == other.first.piece and @second?.piece == other.second?.piece)
     or (@second?.piece == other.first.piece and other.second?.piece == @first.piece)
 }

@@ -23,14 +23,27 @@ pub type Clusters {
   claim @leaders.size == @puzzle.piece_count() and @clusters.size == @leaders.size
   claim every leader in @leaders { leader < @leaders.size }
   claim every cluster in @clusters { cluster.layer <= @top_layer }
-  // Each piece is listed in its own cluster, and in no other.
+  // Each piece is listed once in its own cluster, and in no other.
   claim every piece, leader in @leaders { @clusters[leader].members.has(piece) }
   claim every leader, cluster in @clusters {
     every member in cluster.members { member < @leaders.size and @leaders[member] == leader }
   }
+  claim every cluster in @clusters { has_no_repeats(cluster.members) }
   // Nothing but `join` joins pieces, and nothing parts them.
   claim every method except [join] { @leaders == old @leaders }
   claim every method { @keeps_joins_of(old self) }
+
+spec fn has_no_repeats(pieces: [Piece]) -> Bool {
+  every j in 0..pieces.size {
+    every i in 0..j { pieces[i] != pieces[j] }
+  }
+}
+
+// What it means to be loose.
+pub spec fn Clusters.is_alone(self, piece: Piece) -> Bool {
+  @has(piece)
+    and every other in 0..@puzzle.piece_count() { other == piece or not @are_joined(other, piece) }
+}
 
 pub spec fn Clusters.keeps_joins_of(self, before: Clusters) -> Bool {
   @puzzle == before.puzzle and every a in 0..@puzzle.piece_count() {
@@ -100,8 +113,11 @@ pub fn Clusters.members(self, piece: Piece) -> [Piece] {
 pub fn Clusters.is_loose(self, piece: Piece) -> Bool {
   require @has(piece)
 
-  claim if result {
-    every other in 0..@puzzle.piece_count() { other == piece or not @are_joined(other, piece) }
+  claim result == @is_alone(piece)
+
+  spec members = @members(piece)
+  prove if members.size > 1 {
+    members[0] != members[1] and @are_joined(members[0], piece) and @are_joined(members[1], piece)
   }
 
   @members(piece).size == 1
