@@ -290,6 +290,10 @@ fn Table.hold(edit self, hand: Hand, turn: Turn) {
 fn sprite_of(clusters: Clusters, piece: Piece) -> Sprite {
   require clusters.has(piece)
 
+  // What's drawn is the rectangle and the turn that the other claims are about.
+  claim result.piece == piece and result.body == clusters.body(piece)
+  claim result.turn == clusters.pose(piece).turn and result.cluster == clusters.leader(piece)
+
   Sprite {
     piece,
     body: clusters.body(piece),

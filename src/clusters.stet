@@ -139,12 +139,29 @@ pub fn Clusters.layer(self, piece: Piece) -> Size {
 pub fn Clusters.body(self, piece: Piece) -> Rect {
   require @has(piece)
 
+  // It covers just the points where the piece's own pixels lie.
+  claim every point: Point {
+    result.has(point)
+      == (@pose(piece).to_picture(point) is some(pixel) and @puzzle.is_part_of(pixel, piece))
+  }
+
+  claim if @pose(piece).turn is :upright | :half {
+    result.width() == @puzzle.piece_width and result.height() == @puzzle.piece_height
+  } else {
+    result.width() == @puzzle.piece_height and result.height() == @puzzle.piece_width
+  }
+
   @pose(piece).place(@puzzle.body(piece))
 }
 
 // Returns the same with room for the tabs.
 pub fn Clusters.outline(self, piece: Piece) -> Rect {
   require @has(piece)
+
+  spec body = @body(piece)
+
+  claim result.left == body.left - @puzzle.tab and result.right == body.right + @puzzle.tab
+  claim result.top == body.top - @puzzle.tab and result.bottom == body.bottom + @puzzle.tab
 
   @pose(piece).place(@puzzle.outline(piece))
 }

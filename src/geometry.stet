@@ -47,13 +47,29 @@ pub fn Point.squared_length_within(self, limit: Size) -> Int? {
   if squared <= limit * limit { squared } else { none }
 }
 
+pub spec fn Rect.width(self) -> Int { @right - @left }
+
+pub spec fn Rect.height(self) -> Int { @bottom - @top }
+
 pub fn Rect.has(self, point: Point) -> Bool {
+  // It has its left and top edges, and not its right and bottom ones.
+  claim result == (0 <= point.x - @left < @width() and 0 <= point.y - @top < @height())
+
   @left <= point.x < @right and @top <= point.y < @bottom
 }
 
 pub fn Rect.overlaps(self, other: Rect) -> Bool {
+  claim result == any point: Point { @has(point) and other.has(point) }
+
+  spec corner = Point { x: max(@left, other.left), y: max(@top, other.top) }
+  prove (@has(corner) and other.has(corner))
+    == (corner.x < min(@right, other.right) and corner.y < min(@bottom, other.bottom))
   max(@left, other.left) < min(@right, other.right)
     and max(@top, other.top) < min(@bottom, other.bottom)
+}
+
+pub spec fn Area.has(self, pixel: Point) -> Bool {
+  @first.x <= pixel.x <= @last.x and @first.y <= pixel.y <= @last.y
 }
 
 pub fn Area.including(self, other: Area) -> Area {
@@ -64,11 +80,22 @@ pub fn Area.including(self, other: Area) -> Area {
 }
 
 // Turns further clockwise, or the other way if `quarters` is negative.
-pub fn Turn.plus(self, quarters: Int) -> Turn { Turn.all[(Int(self) + quarters.floor_mod(4)) % 4] }
+pub fn Turn.plus(self, quarters: Int) -> Turn {
+  claim Int(result) == (Int(self) + quarters).floor_mod(4)
+
+  Turn.all[(Int(self) + quarters.floor_mod(4)) % 4]
+}
+
+// With y down, each quarter turn clockwise takes right to down, and down to left.
+pub spec fn clockwise(x: Int, y: Int, quarters: Int) -> (Int, Int) {
+  if quarters <= 0 { (x, y) } else { clockwise(-y, x, quarters - 1) }
+}
 
 // Turns a point about (0, 0).
 pub fn Turn.apply(self, point: Point) -> Point {
   require point.is_within(1 << 40)
+
+  claim (result.x, result.y) == clockwise(point.x, point.y, Int(self))
 
   match self {
     :upright => point
@@ -118,6 +145,12 @@ pub fn Pose.to_picture(self, point: Point) -> Pixel? {
 
 // Returns the part of the table that an area of the picture covers.
 pub fn Pose.place(self, area: Area) -> Rect {
+  claim if area.has(area.first) {
+    every point: Point {
+      result.has(point) == (@to_picture(point) is some(pixel) and area.has(pixel))
+    }
+  }
+
   a = @to_table(area.first)
   b = @to_table(area.last)
   Rect {

@@ -23,8 +23,18 @@ pub data Puzzle {
 
 pub fn Puzzle.piece_count(self) -> Size { @columns * @rows }
 
+// Whether the cut puts a pixel of the picture in this piece's body.
+pub spec fn Puzzle.is_part_of(self, pixel: Point, piece: Piece) -> Bool {
+  pixel.x >= 0
+    and pixel.y >= 0
+    and pixel.x / @piece_width < @columns
+    and piece == pixel.y / @piece_height * @columns + pixel.x / @piece_width
+}
+
 pub fn Puzzle.body(self, piece: Piece) -> Area {
   require piece < @piece_count()
+
+  claim every pixel: Point { result.has(pixel) == @is_part_of(pixel, piece) }
 
   first = Point { x: piece % @columns * @piece_width, y: piece / @columns * @piece_height }
   Area { first, last: Point { x: first.x + @piece_width - 1, y: first.y + @piece_height - 1 } }
