@@ -99,7 +99,7 @@ export fn Table.piece_at(self, pointer: Point) -> Piece? {
   claim if result is some(top) { @clusters.has(top) and @clusters.body(top).has(pointer) }
   claim every piece in 0..@clusters.puzzle.piece_count() {
     if @clusters.body(piece).has(pointer) {
-      result is some(top) and @clusters.layer(piece) <= @clusters.layer(top)
+      result is some(top) and (piece == top or @clusters.layer(piece) < @clusters.layer(top))
     }
   }
 
@@ -318,4 +318,12 @@ pub proof fn joined_pieces_keep_their_places(clusters: Clusters, a: Piece, b: Pi
   claim second.turn == first.turn
   claim second.body.left - first.body.left == first.turn.apply(in_picture).x
   claim second.body.top - first.body.top == first.turn.apply(in_picture).y
+}
+
+// The piece under the pointer is the one that she sees there: the last whose body is drawn over it.
+pub proof fn she_points_at_what_she_sees(game: Table, view: Rect, pointer: Point) {
+  require view.has(pointer)
+
+  claim game.piece_at(pointer)
+    == game.pieces_in_view(view).last_where(sprite => sprite.body.has(pointer))?.piece
 }

@@ -18,11 +18,15 @@ pub type Clusters {
   pub readonly puzzle: Puzzle,
   leaders: List<Piece>,
   clusters: List<Cluster>,
-  top_layer: Size = 0,
+  top_layer: Size,
 }
   claim @leaders.size == @puzzle.piece_count() and @clusters.size == @leaders.size
   claim every leader in @leaders { leader < @leaders.size }
   claim every cluster in @clusters { cluster.layer <= @top_layer }
+  // No two clusters lie at the same height.
+  claim every j in 0..@clusters.size {
+    every i in 0..j { @clusters[i].layer != @clusters[j].layer }
+  }
   // Each piece is listed once in its own cluster, and in no other.
   claim every piece, leader in @leaders { @clusters[leader].members.has(piece) }
   claim every leader, cluster in @clusters {
@@ -81,7 +85,12 @@ pub fn Clusters.new(puzzle: Puzzle, pose: Pose) -> Clusters {
   Clusters {
     puzzle,
     leaders: List.filled_by(count, piece => Piece(piece)),
-    clusters: List.filled_by(count, piece => Cluster { pose, layer: 0, members: [Piece(piece)] }),
+    clusters: List.filled_by(count, piece => Cluster {
+      pose,
+      layer: piece,
+      members: [Piece(piece)],
+    }),
+    top_layer: count,
   }
 }
 

@@ -36,7 +36,7 @@ test "the larger cluster stays put, or in a tie the neighbor" {
   var clusters = Clusters.new(six, pose_at(0, 0))
   clusters.put_on_top(0, pose_at(1, 1))
   clusters.join(Seam { piece: 0, neighbor: 1 })
-  expect clusters.pose(0) == pose_at(0, 0) and clusters.layer(0) == 0
+  expect clusters.pose(0) == pose_at(0, 0) and clusters.layer(0) == 1
 
   clusters.put_on_top(0, pose_at(2, 2))
   clusters.join(Seam { piece: 1, neighbor: 2 })
