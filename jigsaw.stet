@@ -8,7 +8,7 @@ import ./src/callouts { Callout, Millis }
 import ./src/chat { Called, Chat, ChatRules, Refusal, Suggestion, Viewer }
 import ./src/clusters { Clusters }
 import ./src/exposure
-import ./src/geometry { PiecePoint, Pixel, Point, Pose, Rect, TablePoint, Turn }
+import ./src/geometry { PiecePoint, Pixel, Point, Pose, Rect, TablePoint, Turn, table_reach }
 import ./src/layout { Deal }
 import ./src/puzzle { Piece, Puzzle }
 import ./src/snapping { Join }
@@ -41,6 +41,15 @@ type Hand { piece: Piece, grip: Pixel, pointer: TablePoint }
 pub type Table { clusters: Clusters, chat: Chat, hand: Hand? = none }
   claim @chat.callouts.piece_count() == @clusters.puzzle.piece_count()
   claim if @hand is some(hand) { @clusters.has(hand.piece) }
+  // What she holds is on top, with the pixel that she took it by under the pointer.
+  claim if @hand is some(hand) {
+    @clusters.is_on_top(hand.piece)
+      and @clusters.pose(hand.piece).to_table(hand.grip) == hand.pointer
+  }
+  // Neither a frame nor the chat moves a piece, or changes what she holds.
+  claim every method except [lift, drag, turn, hold, drop, gather] {
+    identical(@clusters, old @clusters) and @hand == old @hand
+  }
   // Joined pieces never come apart, and only a drop joins any.
   claim every method { @clusters.keeps_joins_of(old @clusters) }
   claim every method except [drop] { (old @clusters).keeps_joins_of(@clusters) }
@@ -62,7 +71,7 @@ pub type Table { clusters: Clusters, chat: Chat, hand: Hand? = none }
 export fn Table.new(puzzle: Puzzle, deal: Deal, rules: ChatRules) -> Table {
   claim result.clusters.puzzle == puzzle
   claim every piece in 0..puzzle.piece_count() { result.clusters.leader(piece) == piece }
-  claim result.suggestions() == []
+  claim result.suggestions() == [] and result.held_piece() is none
   claim result.chat.suggestions_per_viewer == rules.suggestions_per_viewer
 
   Table { clusters: layout.deal_out(puzzle, deal), chat: Chat.new(puzzle.piece_count(), rules) }
@@ -125,6 +134,19 @@ export fn Table.held_piece(self) -> Piece? { @hand?.piece }
 
 // Picks a piece up where the pointer touches it. Its whole cluster comes to the top.
 export fn Table.lift(edit self, piece: Int, pointer: Point) fails Problem {
+  spec before = old @clusters
+
+  claim succeeds
+    == (old @hand is none
+      and before.has(piece)
+      and pointer.is_within(table_reach)
+      and before.outline(piece).has(pointer))
+  claim if fails { identical(self, old self) }
+  claim if succeeds { @held_piece() == piece and @hand?.pointer == pointer }
+  claim if succeeds {
+    @clusters.pose(piece) == before.pose(piece) and @clusters.disturbs_only(piece, before)
+  }
+
   if @hand is not none { fail :hand_is_full }
   if not @clusters.has(piece) { fail :no_such_piece }
   at = TablePoint.of(pointer) else fail :off_table
@@ -137,6 +159,16 @@ export fn Table.lift(edit self, piece: Int, pointer: Point) fails Problem {
 
 // Moves the lifted cluster along with the pointer. Nothing snaps until it's dropped.
 export fn Table.drag(edit self, pointer: Point) fails Problem {
+  spec before = old @clusters
+
+  claim succeeds == (old @hand is not none and pointer.is_within(table_reach))
+  claim if fails { identical(self, old self) }
+  claim if succeeds and old @hand is some(held) {
+    @hand == Hand { ..held, pointer }
+      and @clusters.pose(held.piece).is_dragged(before.pose(held.piece), held.pointer, pointer)
+      and @clusters.disturbs_only(held.piece, before)
+  }
+
   hand = @hand else fail :hand_is_empty
   at = TablePoint.of(pointer) else fail :off_table
   @hold(Hand { ..hand, pointer: at }, @clusters.pose(hand.piece).turn)
@@ -145,6 +177,16 @@ export fn Table.drag(edit self, pointer: Point) fails Problem {
 // Turns the lifted cluster about the pointer: clockwise, or the other way if `quarters` is
 // negative.
 export fn Table.turn(edit self, quarters: Int) fails Problem {
+  spec before = old @clusters
+
+  claim succeeds == (old @hand is not none)
+  claim if fails { identical(self, old self) }
+  claim if old @hand is some(held) {
+    @hand == held
+      and @clusters.pose(held.piece).is_turned(before.pose(held.piece), held.pointer, quarters)
+      and @clusters.disturbs_only(held.piece, before)
+  }
+
   hand = @hand else fail :hand_is_empty
   @hold(hand, @clusters.pose(hand.piece).turn.plus(quarters))
 }

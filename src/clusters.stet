@@ -62,6 +62,27 @@ pub spec fn Clusters.keeps_turns_of(self, before: Clusters) -> Bool {
     and every piece in 0..@puzzle.piece_count() { @pose(piece).turn == before.pose(piece).turn }
 }
 
+pub spec fn Clusters.is_on_top(self, piece: Piece) -> Bool {
+  @has(piece) and every other in 0..@puzzle.piece_count() {
+    @are_joined(other, piece) or @layer(other) < @layer(piece)
+  }
+}
+
+// Whether a piece has kept its place, its turn and its height in the stack.
+pub spec fn Clusters.lies_as_in(self, before: Clusters, piece: Piece) -> Bool {
+  @has(piece)
+    and before.has(piece)
+    and @pose(piece) == before.pose(piece)
+    and @layer(piece) == before.layer(piece)
+}
+
+// Whether everything outside a piece's cluster lies as it did.
+pub spec fn Clusters.disturbs_only(self, piece: Piece, before: Clusters) -> Bool {
+  @has(piece) and every other in 0..@puzzle.piece_count() {
+    @are_joined(other, piece) or @lies_as_in(before, other)
+  }
+}
+
 // The rule for snapping. The distance is between where the neighbor's corner is, and where it would
 // be if it fitted the piece perfectly.
 pub spec fn Clusters.may_join(self, piece: Piece, neighbor: Piece) -> Bool {

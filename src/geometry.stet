@@ -113,6 +113,23 @@ fn Turn.opposite(self) -> Turn {
   }
 }
 
+// Whether every pixel has moved just as the pointer did, in going from `start` to `end`.
+pub spec fn Pose.is_dragged(self, before: Pose, start: Point, end: Point) -> Bool {
+  @turn == before.turn and every pixel: Pixel {
+    @to_table(pixel).x - before.to_table(pixel).x == end.x - start.x
+      and @to_table(pixel).y - before.to_table(pixel).y == end.y - start.y
+  }
+}
+
+// Whether every pixel has gone around `pivot` by that many quarter turns.
+pub spec fn Pose.is_turned(self, before: Pose, pivot: Point, quarters: Int) -> Bool {
+  @turn == before.turn.plus(quarters) and every pixel: Pixel {
+    (was, now) = (before.to_table(pixel), @to_table(pixel))
+    (now.x - pivot.x, now.y - pivot.y)
+      == clockwise(was.x - pivot.x, was.y - pivot.y, quarters.floor_mod(4))
+  }
+}
+
 // Returns the pose that puts `pixel` at `point`.
 pub fn Pose.pinning(pixel: Pixel, point: TablePoint, turn: Turn) -> Pose {
   claim result.turn == turn and result.to_table(pixel) == point
