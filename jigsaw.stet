@@ -212,11 +212,36 @@ export fn Table.drop(edit self) -> List<Join> fails Problem {
 // joined piece brings its whole cluster. Rows are at most `width` wide, but always take one
 // cluster. Nothing is turned or joined.
 export fn Table.gather(edit self, pieces: [Int], corner: Point, width: Int) fails Problem {
+  spec before = old @clusters
+  spec places = layout.in_rows(before, pieces, corner, width)
+
+  claim succeeds
+    == (old @hand is none
+      and corner.is_within(table_reach)
+      and (every piece in pieces { before.has(piece) })
+      and every place in places { place.is_on_table() })
+  claim if fails { identical(self, old self) }
+  claim if succeeds { layout.is_gathered(before, @clusters, places) }
+
+  // No piece that she asked for is left under another cluster, or even under one of its tabs.
+  claim if succeeds {
+    every piece in pieces { @clusters.is_uncovered(piece) }
+  }
+
   if @hand is not none { fail :hand_is_full }
   if not pieces.all(piece => @clusters.has(piece)) { fail :no_such_piece }
   start = TablePoint.of(corner) else fail :off_table
   moves = layout.plan_rows(@clusters, pieces, start, width) else fail :off_table
-  for move in moves { @clusters.put_on_top(move.piece, move.pose) }
+  for at, move in moves {
+    invariant layout.is_gathered(before, @clusters, places[..at])
+    invariant every piece in 0..before.puzzle.piece_count() {
+      @clusters.extent(piece) == before.extent(piece)
+    }
+
+    @clusters.put_on_top(move.piece, move.pose)
+  }
+
+  proof layout.gathering_covers_nothing(before, @clusters, places)
 }
 
 // Numbers the exposed loose pieces in `view`, and returns their labels. Call this for each frame,

@@ -68,6 +68,12 @@ pub spec fn Clusters.is_on_top(self, piece: Piece) -> Bool {
   }
 }
 
+pub spec fn Clusters.is_uncovered(self, piece: Int) -> Bool {
+  @has(piece) and every other in 0..@puzzle.piece_count() {
+    if @layer(other) > @layer(piece) { not @outline(other).overlaps(@outline(piece)) }
+  }
+}
+
 // Whether a piece has kept its place, its turn and its height in the stack.
 pub spec fn Clusters.lies_as_in(self, before: Clusters, piece: Piece) -> Bool {
   @has(piece)
@@ -136,6 +142,7 @@ pub fn Clusters.members(self, piece: Piece) -> [Piece] {
   require @has(piece)
 
   claim every member in result { @has(member) }
+  claim every other in 0..@puzzle.piece_count() { result.has(other) == @are_joined(other, piece) }
 
   @clusters[@leaders[piece]].members
 }
@@ -200,9 +207,29 @@ pub fn Clusters.outline(self, piece: Piece) -> Rect {
 pub fn Clusters.extent(self, piece: Piece) -> Area {
   require @has(piece)
 
+  claim @puzzle.is_extent(result, @members(piece))
+
   var extent = @puzzle.body(piece)
-  for member in @members(piece) { extent = extent.including(@puzzle.body(member)) }
+  for at, member in @members(piece) {
+    invariant @puzzle.is_extent(extent, [piece] + @members(piece)[..at])
+
+    extent = extent.including(@puzzle.body(member))
+  }
+
   extent
+}
+
+// The smallest rectangle of the table that has all the bodies in a piece's cluster.
+pub spec fn Clusters.bounds(self, piece: Piece) -> Rect {
+  require @has(piece)
+
+  claim every other in 0..@puzzle.piece_count() {
+    if @are_joined(other, piece) { result.encloses(@body(other)) }
+  }
+
+  claim result.width() > 0 and result.height() > 0
+
+  @pose(piece).place(@extent(piece))
 }
 
 // Returns the pieces whose outlines reach into `view`, from the bottom one up.
@@ -251,6 +278,7 @@ pub fn Clusters.put_on_top(edit self, piece: Piece, pose: Pose) {
   require @has(piece)
 
   claim @puzzle == old @puzzle and @leaders == old @leaders
+  claim every other in 0..@puzzle.piece_count() { @extent(other) == (old self).extent(other) }
   claim every other in 0..@puzzle.piece_count() {
     if @leader(other) == @leader(piece) {
       @pose(other) == pose

@@ -68,6 +68,10 @@ pub fn Rect.overlaps(self, other: Rect) -> Bool {
     and max(@top, other.top) < min(@bottom, other.bottom)
 }
 
+pub spec fn Rect.encloses(self, inner: Rect) -> Bool {
+  @left <= inner.left and @top <= inner.top and inner.right <= @right and inner.bottom <= @bottom
+}
+
 pub spec fn Area.has(self, pixel: Point) -> Bool {
   @first.x <= pixel.x <= @last.x and @first.y <= pixel.y <= @last.y
 }

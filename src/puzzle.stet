@@ -40,6 +40,17 @@ pub fn Puzzle.body(self, piece: Piece) -> Area {
   Area { first, last: Point { x: first.x + @piece_width - 1, y: first.y + @piece_height - 1 } }
 }
 
+// Whether `area` has the bodies of all these pieces, and one of them touches each of its sides.
+pub spec fn Puzzle.is_extent(self, area: Area, pieces: [Piece]) -> Bool {
+  (every piece in pieces {
+    piece < @piece_count() and area.has(@body(piece).first) and area.has(@body(piece).last)
+  })
+    and (any piece in pieces { @body(piece).first.x == area.first.x })
+    and (any piece in pieces { @body(piece).first.y == area.first.y })
+    and (any piece in pieces { @body(piece).last.x == area.last.x })
+    and (any piece in pieces { @body(piece).last.y == area.last.y })
+}
+
 // Returns the body with room for a tab on each side.
 pub fn Puzzle.outline(self, piece: Piece) -> Area {
   require piece < @piece_count()
