@@ -194,12 +194,20 @@ export fn Table.turn(edit self, quarters: Int) fails Problem {
 // Lets go of the lifted cluster, and returns the joins that this makes, in order.
 export fn Table.drop(edit self) -> List<Join> fails Problem {
   claim fails == (old @hand is none)
+  claim if fails { identical(self, old self) } else { @held_piece() is none }
   claim if succeeds {
     every join in result { join.is_true(old @clusters, @clusters) }
   }
 
   claim if succeeds {
     every join in result { join.is_earned(old @chat, @clusters) }
+  }
+
+  // Each join that it makes is reported, once.
+  claim if succeeds {
+    snapping.is_full_report(result, old @clusters, @clusters)
+      and snapping.repeats_no_join(result, old @clusters)
+      and @cluster_count() == (old self).cluster_count() - result.size
   }
 
   claim if succeeds and result.is_empty() { identical(@clusters, old @clusters) }

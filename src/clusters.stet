@@ -123,7 +123,11 @@ pub fn Clusters.new(puzzle: Puzzle, pose: Pose) -> Clusters {
 
 pub fn Clusters.has(self, piece: Int) -> Bool { 0 <= piece < @puzzle.piece_count() }
 
-pub fn Clusters.count(self) -> Size { @clusters.count(cluster => not cluster.members.is_empty()) }
+pub fn Clusters.count(self) -> Size {
+  claim (result == 1) == every piece in 0..@puzzle.piece_count() { @are_joined(piece, 0) }
+
+  @clusters.count(cluster => not cluster.members.is_empty())
+}
 
 pub fn Clusters.leader(self, piece: Piece) -> Piece {
   require @has(piece)
@@ -320,6 +324,7 @@ pub fn Clusters.join(edit self, seam: Seam) -> ignorable List<Piece> {
 
   // The two clusters become one, at the pose of one of them. No other piece is joined or moved.
   claim @keeps_joins_of(before) and @keeps_turns_of(before)
+  claim @count() == before.count() - 1
   claim @pose(seam.piece) == before.pose(seam.piece)
     or @pose(seam.piece) == before.pose(seam.neighbor)
   claim every other in 0..@puzzle.piece_count() {

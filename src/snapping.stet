@@ -35,6 +35,38 @@ pub spec fn Join.is_earned(self, before: Chat, after: Clusters) -> Bool {
   }
 }
 
+// Names the cluster that a piece would be in after just these joins.
+spec fn cluster_after(before: Clusters, joins: [Join], piece: Piece) -> Int {
+  last = joins.last() else return if before.has(piece) { before.leader(piece) } else { piece }
+  earlier = joins[..joins.size - 1]
+  own = cluster_after(before, earlier, piece)
+  if own == cluster_after(before, earlier, last.piece) {
+    cluster_after(before, earlier, last.neighbor)
+  } else {
+    own
+  }
+}
+
+spec fn are_joined_after(before: Clusters, joins: [Join], a: Piece, b: Piece) -> Bool {
+  cluster_after(before, joins, a) == cluster_after(before, joins, b)
+}
+
+// Whether a game that replays these joins ends up with the very clusters that the table has.
+pub spec fn is_full_report(joins: [Join], before: Clusters, after: Clusters) -> Bool {
+  every a in 0..after.puzzle.piece_count() {
+    every b in 0..after.puzzle.piece_count() {
+      after.are_joined(a, b) == are_joined_after(before, joins, a, b)
+    }
+  }
+}
+
+// Whether each join is of two clusters that the earlier ones had left apart.
+pub spec fn repeats_no_join(joins: [Join], before: Clusters) -> Bool {
+  every at, join in joins {
+    not are_joined_after(before, joins[..at], join.piece, join.neighbor)
+  }
+}
+
 type Candidate { misfit: Int, seam: Seam }
 
 // Joins the cluster of `dropped` to the neighbor that fits it best, and goes on from where that
@@ -48,6 +80,8 @@ pub fn snap(edit clusters: Clusters, edit chat: Chat, dropped: Piece) -> List<Jo
   claim clusters.keeps_turns_of(old clusters)
   claim every join in result { join.is_true(old clusters, clusters) }
   claim if result.is_empty() { identical(clusters, old clusters) }
+  claim is_full_report(result, old clusters, clusters) and repeats_no_join(result, old clusters)
+  claim clusters.count() == (old clusters).count() - result.size
 
   claim identical(chat.callouts, old chat.callouts) and chat.adds_nothing_to(old chat)
   claim every join in result { join.is_earned(old chat, clusters) }
@@ -59,6 +93,9 @@ pub fn snap(edit clusters: Clusters, edit chat: Chat, dropped: Piece) -> List<Jo
     invariant clusters.keeps_turns_of(old clusters)
     invariant every join in joins { join.is_true(old clusters, clusters) }
     invariant if joins.is_empty() { identical(clusters, old clusters) }
+    invariant is_full_report(joins, old clusters, clusters)
+    invariant repeats_no_join(joins, old clusters)
+    invariant clusters.count() == (old clusters).count() - joins.size
     invariant chat.adds_nothing_to(old chat)
     invariant every join in joins { join.is_earned(old chat, clusters) }
 
