@@ -57,6 +57,8 @@ pub type Table { clusters: Clusters, chat: Chat, hand: Hand? = none }
   claim every method {
     every open in old @chat.suggestions { open.is_current(@chat.callouts) }
   }
+  // No suggestion stays open once a join has settled it, so none can earn a later one.
+  claim every open in @chat.suggestions { open.is_pending(@clusters) }
   // Nothing rewrites a suggestion, or makes one up.
   claim every method except [suggest_piece, suggest_pair] { @chat.adds_nothing_to(old @chat) }
   // A suggestion stays open, and keeps its place in line, until a drop or the game ends it.
@@ -209,6 +211,14 @@ export fn Table.drop(edit self) -> List<Join> fails Problem {
       and snapping.repeats_no_join(result, old @clusters)
       and @cluster_count() == (old self).cluster_count() - result.size
   }
+
+  // Each join credits the viewer who suggested it first, or nobody if nobody did.
+  claim if succeeds {
+    snapping.credits_are_right(result, old @chat.suggestions, old @clusters)
+  }
+
+  // It ends the suggestions that its joins settle, and leaves the others in their order.
+  claim @suggestions() == snapping.still_pending(old @chat.suggestions, @clusters)
 
   claim if succeeds and result.is_empty() { identical(@clusters, old @clusters) }
 

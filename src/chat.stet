@@ -49,6 +49,12 @@ pub spec fn Suggestion.is_current(self, callouts: Callouts) -> Bool {
     and (if @second is some(second) { callouts.piece(second.callout) == second.piece })
 }
 
+// Whether no join has settled it: its one piece is still loose, or its two are still apart.
+pub spec fn Suggestion.is_pending(self, clusters: Clusters) -> Bool {
+  second = @second else return clusters.is_alone(@first.piece)
+  @is_about(clusters) and not clusters.are_joined(@first.piece, second.piece)
+}
+
 pub spec fn Chat.adds_nothing_to(self, before: Chat) -> Bool {
   every open in @suggestions { before.suggestions.has(open) }
 }
@@ -147,6 +153,7 @@ pub fn Chat.credit(edit self, clusters: Clusters, seam: Seam) -> Viewer? {
   }
 
   claim @adds_nothing_to(old self)
+  claim @suggestions == before.filter(open => open.outlasts(clusters, seam))
 
   // No suggestion is left to earn this credit again, and none about other pieces is lost.
   claim every open in @suggestions { not open.proposes(clusters, seam) }
@@ -162,6 +169,10 @@ pub fn Chat.credit(edit self, clusters: Clusters, seam: Seam) -> Viewer? {
 // What it means to have suggested a join: to have named a loose piece that it joins, or two true
 // neighbors that it brings together.
 pub spec fn Suggestion.proposes(self, clusters: Clusters, seam: Seam) -> Bool {
+  if not @is_about(clusters) or not clusters.has(seam.piece) or not clusters.has(seam.neighbor) {
+    return false
+  }
+
   a = @first.piece
   match @second?.piece {
     none => clusters.is_loose(a) and (a == seam.piece or a == seam.neighbor)
@@ -169,6 +180,14 @@ pub spec fn Suggestion.proposes(self, clusters: Clusters, seam: Seam) -> Bool {
       and ((clusters.are_joined(a, seam.piece) and clusters.are_joined(b, seam.neighbor))
         or (clusters.are_joined(b, seam.piece) and clusters.are_joined(a, seam.neighbor)))
   }
+}
+
+// Whether it names a piece that's outside the cluster that the join makes.
+pub spec fn Suggestion.outlasts(self, clusters: Clusters, seam: Seam) -> Bool {
+  @is_about(clusters)
+    and clusters.has(seam.piece)
+    and clusters.has(seam.neighbor)
+    and not @is_settled(clusters, seam)
 }
 
 fn Suggestion.is_borne_out(self, clusters: Clusters, seam: Seam) -> Bool {

@@ -62,6 +62,20 @@ pub spec fn Clusters.keeps_turns_of(self, before: Clusters) -> Bool {
     and every piece in 0..@puzzle.piece_count() { @pose(piece).turn == before.pose(piece).turn }
 }
 
+// Whether the two clusters at a seam have become one, and no others have.
+pub spec fn Clusters.has_closed(self, seam: Seam, before: Clusters) -> Bool {
+  @puzzle == before.puzzle
+    and @has(seam.piece)
+    and @has(seam.neighbor)
+    and every other in 0..@puzzle.piece_count() {
+      if before.are_joined(other, seam.piece) or before.are_joined(other, seam.neighbor) {
+        @are_joined(other, seam.piece)
+      } else {
+        not @are_joined(other, seam.piece) and @leader(other) == before.leader(other)
+      }
+    }
+}
+
 pub spec fn Clusters.is_on_top(self, piece: Piece) -> Bool {
   @has(piece) and every other in 0..@puzzle.piece_count() {
     @are_joined(other, piece) or @layer(other) < @layer(piece)
@@ -327,15 +341,7 @@ pub fn Clusters.join(edit self, seam: Seam) -> ignorable List<Piece> {
   claim @count() == before.count() - 1
   claim @pose(seam.piece) == before.pose(seam.piece)
     or @pose(seam.piece) == before.pose(seam.neighbor)
-  claim every other in 0..@puzzle.piece_count() {
-    if before.are_joined(other, seam.piece) or before.are_joined(other, seam.neighbor) {
-      @are_joined(other, seam.piece)
-    } else {
-      not @are_joined(other, seam.piece)
-        and @leader(other) == before.leader(other)
-        and @pose(other) == before.pose(other)
-    }
-  }
+  claim @has_closed(seam, before) and @disturbs_only(seam.piece, before)
 
   var staying = @leaders[seam.neighbor], moving = @leaders[seam.piece]
   if @members(seam.piece).size > @members(seam.neighbor).size { swap(edit staying, edit moving) }

@@ -1,6 +1,8 @@
 // Decides which joins a drop makes, and in what order.
 
-import ./chat { Chat, Viewer }
+part proofs/snapping
+
+import ./chat { Chat, Suggestion, Viewer }
 import ./clusters { Clusters, Seam }
 import ./puzzle { Piece }
 
@@ -67,6 +69,41 @@ pub spec fn repeats_no_join(joins: [Join], before: Clusters) -> Bool {
   }
 }
 
+spec fn Join.names(self, piece: Piece) -> Bool { @piece == piece or @neighbor == piece }
+
+// Whether a suggestion was of this join, which came after the `earlier` ones in its drop. One piece
+// stands for its first join, and two true neighbors for the join that brings them together.
+spec fn Join.fulfills(self, open: Suggestion, before: Clusters, earlier: [Join]) -> Bool {
+  a = open.first.piece
+  match open.second?.piece {
+    none => @names(a) and before.is_alone(a) and every other in earlier { not other.names(a) }
+    some(b) => before.puzzle.share_a_side(a, b)
+      and not are_joined_after(before, earlier, a, b)
+      and are_joined_after(before, earlier + [self], a, b)
+  }
+}
+
+// The viewer who suggested it first, if any did.
+spec fn Join.rightful_viewer(
+  self,
+  suggestions: [Suggestion],
+  before: Clusters,
+  earlier: [Join],
+) -> Viewer? {
+  at = try suggestions.find_where(open => @fulfills(open, before, earlier))
+  suggestions[at].viewer
+}
+
+pub spec fn credits_are_right(joins: [Join], suggestions: [Suggestion], before: Clusters) -> Bool {
+  every at, join in joins {
+    join.viewer == join.rightful_viewer(suggestions, before, joins[..at])
+  }
+}
+
+pub spec fn still_pending(suggestions: [Suggestion], clusters: Clusters) -> [Suggestion] {
+  suggestions.filter(open => open.is_pending(clusters))
+}
+
 type Candidate { misfit: Int, seam: Seam }
 
 // Joins the cluster of `dropped` to the neighbor that fits it best, and goes on from where that
@@ -75,6 +112,7 @@ type Candidate { misfit: Int, seam: Seam }
 pub fn snap(edit clusters: Clusters, edit chat: Chat, dropped: Piece) -> List<Join> {
   require clusters.has(dropped)
   proved require chat.callouts.piece_count() == clusters.puzzle.piece_count()
+  proved require every open in chat.suggestions { open.is_pending(clusters) }
 
   claim clusters.keeps_joins_of(old clusters)
   claim clusters.keeps_turns_of(old clusters)
@@ -85,6 +123,8 @@ pub fn snap(edit clusters: Clusters, edit chat: Chat, dropped: Piece) -> List<Jo
 
   claim identical(chat.callouts, old chat.callouts) and chat.adds_nothing_to(old chat)
   claim every join in result { join.is_earned(old chat, clusters) }
+  claim credits_are_right(result, old chat.suggestions, old clusters)
+  claim chat.suggestions == still_pending(old chat.suggestions, clusters)
 
   var joins = List<Join>(), candidates = Heap<Candidate>()
   add_candidates(edit candidates, clusters, clusters.members(dropped))
@@ -93,19 +133,23 @@ pub fn snap(edit clusters: Clusters, edit chat: Chat, dropped: Piece) -> List<Jo
     invariant clusters.keeps_turns_of(old clusters)
     invariant every join in joins { join.is_true(old clusters, clusters) }
     invariant if joins.is_empty() { identical(clusters, old clusters) }
-    invariant is_full_report(joins, old clusters, clusters)
-    invariant repeats_no_join(joins, old clusters)
+    invariant is_reported(joins, old clusters, clusters)
     invariant clusters.count() == (old clusters).count() - joins.size
     invariant chat.adds_nothing_to(old chat)
     invariant every join in joins { join.is_earned(old chat, clusters) }
+    invariant is_credited(joins, old chat.suggestions, chat.suggestions, old clusters, clusters)
 
     // An earlier join may have closed this seam too.
     if clusters.misfit(seam) is none { continue }
 
+    spec step = Step { start: old clusters, joins, clusters, seam }
+    spec open = chat.suggestions
     leader = clusters.leader(dropped)
     viewer = chat.credit(clusters, seam)
     moved = clusters.join(seam)
     joins.push(Join { piece: seam.piece, neighbor: seam.neighbor, viewer })
+    proof step.keeps_report(clusters, viewer)
+    proof step.keeps_credit(clusters, viewer, old chat.suggestions, open, chat.suggestions)
 
     // If it was the dropped side that moved, all the distances so far are out of date.
     if clusters.leader(dropped) != leader { candidates.clear() }

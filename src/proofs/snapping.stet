@@ -1,0 +1,157 @@
+// The invariants of `snap`, and why each join keeps them.
+
+part of snapping
+
+// A drop that began at `start` has made `joins`, which led to `clusters`, and will now close
+// `seam`.
+spec data Step { start: Clusters, joins: List<Join>, clusters: Clusters, seam: Seam }
+
+spec fn Step.join(self, viewer: Viewer?) -> Join {
+  Join { piece: @seam.piece, neighbor: @seam.neighbor, viewer }
+}
+
+spec fn Step.leads_to(self, after: Clusters) -> Bool {
+  is_reported(@joins, @start, @clusters)
+    and after.has_closed(@seam, @clusters)
+    and not @clusters.are_joined(@seam.piece, @seam.neighbor)
+}
+
+spec fn is_reported(joins: [Join], before: Clusters, after: Clusters) -> Bool {
+  opaque
+
+  after.puzzle == before.puzzle
+    and is_full_report(joins, before, after)
+    and repeats_no_join(joins, before)
+    and tells_what_is_loose(joins, before, after)
+}
+
+// A piece is loose until a join names it.
+spec fn tells_what_is_loose(joins: [Join], before: Clusters, after: Clusters) -> Bool {
+  every piece in 0..after.puzzle.piece_count() {
+    after.is_alone(piece)
+      == (before.is_alone(piece) and every join in joins { not join.names(piece) })
+  }
+}
+
+// `all` were open when the drop began, and `open` still are.
+spec fn is_credited(
+  joins: [Join],
+  all: [Suggestion],
+  open: [Suggestion],
+  before: Clusters,
+  after: Clusters,
+) -> Bool {
+  opaque
+
+  credits_are_right(joins, all, before) and open == still_pending(all, after)
+}
+
+proof fn Step.keeps_report(self, after: Clusters, viewer: Viewer?) {
+  require @leads_to(after)
+
+  spec joins = @joins + [@join(viewer)]
+
+  claim is_reported(joins, @start, after)
+
+  only_the_seam_stops_being_loose(@clusters, after, @seam)
+  prove joins[..@joins.size] == @joins
+  prove is_full_report(joins, @start, after)
+  prove every at in 0..@joins.size { joins[..at] == @joins[..at] }
+  prove repeats_no_join(joins, @start)
+  prove tells_what_is_loose(joins, @start, after)
+}
+
+proof fn only_the_seam_stops_being_loose(before: Clusters, after: Clusters, seam: Seam) {
+  require after.has_closed(seam, before), seam.piece != seam.neighbor
+
+  claim every piece in 0..after.puzzle.piece_count() {
+    after.is_alone(piece)
+      == (before.is_alone(piece) and piece != seam.piece and piece != seam.neighbor)
+  }
+}
+
+// `viewer` and `left` are what `Chat.credit` makes of `open`.
+proof fn Step.keeps_credit(
+  self,
+  after: Clusters,
+  viewer: Viewer?,
+  all: [Suggestion],
+  open: [Suggestion],
+  left: [Suggestion],
+) {
+  require @leads_to(after), is_credited(@joins, all, open, @start, @clusters)
+  require every each in all { each.is_pending(@start) }
+  require left == open.filter(each => each.outlasts(@clusters, @seam))
+  require match open.find_where(each => each.proposes(@clusters, @seam)) {
+    some(at) => viewer == open[at].viewer
+    none => viewer is none
+  }
+
+  spec join = @join(viewer)
+
+  claim is_credited(@joins + [join], all, left, @start, after)
+
+  prove every each in all { @sorts(each, after, viewer) } by {
+    @sorts_suggestion(each, after, viewer)
+  }
+
+  prove open == still_pending(all, @clusters)
+  filter_twice(
+    all,
+    each => each.is_pending(@clusters),
+    each => each.outlasts(@clusters, @seam),
+    each => each.is_pending(after),
+  )
+  find_in_filtered(
+    all,
+    each => each.is_pending(@clusters),
+    each => each.proposes(@clusters, @seam),
+    each => join.fulfills(each, @start, @joins),
+  )
+  prove left == still_pending(all, after)
+  prove viewer == join.rightful_viewer(all, @start, @joins)
+  prove every at in 0..=@joins.size { (@joins + [join])[..at] == @joins[..at] }
+}
+
+// What the chat can tell before a join agrees with what the claims say after it.
+spec fn Step.sorts(self, open: Suggestion, after: Clusters, viewer: Viewer?) -> Bool {
+  open.is_pending(after) == (open.is_pending(@clusters) and open.outlasts(@clusters, @seam))
+    and @join(viewer).fulfills(open, @start, @joins)
+      == (open.is_pending(@clusters) and open.proposes(@clusters, @seam))
+}
+
+proof fn Step.sorts_suggestion(self, open: Suggestion, after: Clusters, viewer: Viewer?) {
+  require @leads_to(after), open.is_pending(@start)
+
+  claim @sorts(open, after, viewer)
+
+  @keeps_report(after, viewer)
+  only_the_seam_stops_being_loose(@clusters, after, @seam)
+}
+
+proof fn filter_twice(
+  all: [Suggestion],
+  first: fn(Suggestion) -> Bool,
+  second: fn(Suggestion) -> Bool,
+  both: fn(Suggestion) -> Bool,
+) {
+  require every each in all { both(each) == (first(each) and second(each)) }
+
+  claim all.filter(first).filter(second) == all.filter(both)
+}
+
+proof fn find_in_filtered(
+  all: [Suggestion],
+  first: fn(Suggestion) -> Bool,
+  second: fn(Suggestion) -> Bool,
+  both: fn(Suggestion) -> Bool,
+) {
+  require every each in all { both(each) == (first(each) and second(each)) }
+
+  spec kept = all.filter(first)
+
+  claim match all.find_where(both) {
+    some(at) => kept.find_where(second) is some(found) and kept[found] == all[at]
+    none => kept.find_where(second) is none
+  }
+}
