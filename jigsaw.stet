@@ -205,6 +205,19 @@ export fn Table.drop(edit self) -> List<Join> fails Problem {
     every join in result { join.is_earned(old @chat, @clusters) }
   }
 
+  // It snaps if any piece that she held has a fit, and goes on until no piece that moved has one.
+  claim if old @hand is some(held) {
+    every piece in (old @clusters).members(held.piece) {
+      if (old @clusters).has_a_fit(piece) { succeeds and not result.is_empty() }
+    }
+  }
+
+  claim if old @hand is some(held) {
+    snapping.leaves_no_fit(old @clusters, @clusters, held.piece)
+      and @clusters.disturbs_only(held.piece, old @clusters)
+      and @clusters.keeps_turns_of(old @clusters)
+  }
+
   // Each join that it makes is reported, once.
   claim if succeeds {
     snapping.is_full_report(result, old @clusters, @clusters)

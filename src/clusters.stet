@@ -76,6 +76,22 @@ pub spec fn Clusters.has_closed(self, seam: Seam, before: Clusters) -> Bool {
     }
 }
 
+// Whether `moved` was the cluster on one side of a seam, and only its pieces have a new leader or
+// pose.
+pub spec fn Clusters.has_moved_only(self, moved: [Piece], seam: Seam, before: Clusters) -> Bool {
+  @puzzle == before.puzzle
+    and @has(seam.piece)
+    and @has(seam.neighbor)
+    and (moved == before.members(seam.piece) or moved == before.members(seam.neighbor))
+    and every piece in 0..@puzzle.piece_count() {
+      if moved.has(piece) {
+        @leader(piece) != before.leader(piece)
+      } else {
+        @leader(piece) == before.leader(piece) and @lies_as_in(before, piece)
+      }
+    }
+}
+
 pub spec fn Clusters.is_on_top(self, piece: Piece) -> Bool {
   @has(piece) and every other in 0..@puzzle.piece_count() {
     @are_joined(other, piece) or @layer(other) < @layer(piece)
@@ -116,6 +132,10 @@ pub spec fn Clusters.may_join(self, piece: Piece, neighbor: Piece) -> Bool {
   @puzzle.share_a_side(piece, neighbor)
     and @pose(piece).turn == @pose(neighbor).turn
     and across * across + down * down <= @puzzle.snap_distance * @puzzle.snap_distance
+}
+
+pub spec fn Clusters.has_a_fit(self, piece: Piece) -> Bool {
+  any neighbor in 0..@puzzle.piece_count() { @may_join(piece, neighbor) }
 }
 
 // Starts with every piece loose, and all of them in one heap at `pose`.
@@ -342,6 +362,7 @@ pub fn Clusters.join(edit self, seam: Seam) -> ignorable List<Piece> {
   claim @pose(seam.piece) == before.pose(seam.piece)
     or @pose(seam.piece) == before.pose(seam.neighbor)
   claim @has_closed(seam, before) and @disturbs_only(seam.piece, before)
+  claim @has_moved_only(result, seam, before)
 
   var staying = @leaders[seam.neighbor], moving = @leaders[seam.piece]
   if @members(seam.piece).size > @members(seam.neighbor).size { swap(edit staying, edit moving) }

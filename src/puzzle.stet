@@ -70,6 +70,10 @@ fn Puzzle.piece_in(self, column: Int, row: Int) -> Piece? {
 
 // Returns the pieces above, to the left, to the right and below.
 pub fn Puzzle.neighbors(self, piece: Piece) -> [Piece?; 4] {
+  claim every other in 0..@piece_count() {
+    result.has(some(Piece(other))) == @share_a_side(piece, other)
+  }
+
   column = piece % @columns
   row = piece / @columns
   [

@@ -104,6 +104,20 @@ pub spec fn still_pending(suggestions: [Suggestion], clusters: Clusters) -> [Sug
   suggestions.filter(open => open.is_pending(clusters))
 }
 
+// Whether none of the pieces that she dropped, or that a snap has moved, is left with a fit.
+pub spec fn leaves_no_fit(before: Clusters, after: Clusters, dropped: Piece) -> Bool {
+  every piece in 0..after.puzzle.piece_count() {
+    if has_moved(before, after, dropped, piece) { not after.has_a_fit(piece) }
+  }
+}
+
+spec fn has_moved(before: Clusters, after: Clusters, dropped: Piece, piece: Piece) -> Bool {
+  before.has(dropped)
+    and before.has(piece)
+    and after.has(piece)
+    and (before.are_joined(piece, dropped) or after.pose(piece) != before.pose(piece))
+}
+
 type Candidate { misfit: Int, seam: Seam }
 
 // Joins the cluster of `dropped` to the neighbor that fits it best, and goes on from where that
@@ -120,6 +134,9 @@ pub fn snap(edit clusters: Clusters, edit chat: Chat, dropped: Piece) -> List<Jo
   claim if result.is_empty() { identical(clusters, old clusters) }
   claim is_full_report(result, old clusters, clusters) and repeats_no_join(result, old clusters)
   claim clusters.count() == (old clusters).count() - result.size
+  claim leaves_no_fit(old clusters, clusters, dropped)
+  claim clusters.disturbs_only(dropped, old clusters)
+  claim terminates
 
   claim identical(chat.callouts, old chat.callouts) and chat.adds_nothing_to(old chat)
   claim every join in result { join.is_earned(old chat, clusters) }
@@ -138,12 +155,15 @@ pub fn snap(edit clusters: Clusters, edit chat: Chat, dropped: Piece) -> List<Jo
     invariant chat.adds_nothing_to(old chat)
     invariant every join in joins { join.is_earned(old chat, clusters) }
     invariant is_credited(joins, old chat.suggestions, chat.suggestions, old clusters, clusters)
+    invariant lists_every_fit(candidates.items(), old clusters, clusters, dropped)
+    decreases (clusters.count(), candidates.size)
 
     // An earlier join may have closed this seam too.
     if clusters.misfit(seam) is none { continue }
 
     spec step = Step { start: old clusters, joins, clusters, seam }
     spec open = chat.suggestions
+    spec waiting = candidates.items()
     leader = clusters.leader(dropped)
     viewer = chat.credit(clusters, seam)
     moved = clusters.join(seam)
@@ -153,15 +173,31 @@ pub fn snap(edit clusters: Clusters, edit chat: Chat, dropped: Piece) -> List<Jo
 
     // If it was the dropped side that moved, all the distances so far are out of date.
     if clusters.leader(dropped) != leader { candidates.clear() }
+    spec kept = candidates.items()
     add_candidates(edit candidates, clusters, moved)
+    proof step.keeps_fits(clusters, dropped, moved, waiting, kept, candidates.items())
   }
 
   joins
 }
 
 fn add_candidates(edit candidates: Heap<Candidate>, clusters: Clusters, pieces: [Piece]) {
-  for piece in pieces {
-    for side in clusters.puzzle.neighbors(piece) {
+  claim adds_fits(old candidates.items(), candidates.items(), clusters, pieces)
+
+  for at, piece in pieces {
+    invariant adds_fits(old candidates.items(), candidates.items(), clusters, pieces[..at])
+
+    spec earlier = candidates.items()
+    sides = clusters.puzzle.neighbors(piece)
+    for tried, side in sides {
+      invariant every each in earlier { candidates.items().has(each) }
+      invariant every each in candidates.items() { earlier.has(each) or each.seam.piece == piece }
+      invariant every done in sides[..tried] {
+        if done is some(neighbor) and clusters.may_join(piece, neighbor) {
+          lists(candidates.items(), piece, neighbor)
+        }
+      }
+
       seam = Seam { piece, neighbor: side else continue }
       misfit = clusters.misfit(seam) else continue
       candidates.push(Candidate { misfit, seam }, is_better)

@@ -129,6 +129,86 @@ proof fn Step.sorts_suggestion(self, open: Suggestion, after: Clusters, viewer: 
   only_the_seam_stops_being_loose(@clusters, after, @seam)
 }
 
+spec fn lists(candidates: [Candidate], piece: Piece, neighbor: Piece) -> Bool {
+  any each in candidates { each.seam.piece == piece and each.seam.neighbor == neighbor }
+}
+
+spec fn lists_fits_of(candidates: [Candidate], clusters: Clusters, piece: Piece) -> Bool {
+  every neighbor in 0..clusters.puzzle.piece_count() {
+    if clusters.may_join(piece, neighbor) { lists(candidates, piece, neighbor) }
+  }
+}
+
+spec fn adds_fits(
+  before: [Candidate],
+  after: [Candidate],
+  clusters: Clusters,
+  pieces: [Piece],
+) -> Bool {
+  (every each in before { after.has(each) })
+    and (every each in after { before.has(each) or pieces.has(each.seam.piece) })
+    and every piece in pieces { lists_fits_of(after, clusters, piece) }
+}
+
+// Each fit of a piece that has moved is a candidate, and the drop has kept to its own cluster.
+spec fn lists_every_fit(
+  candidates: [Candidate],
+  before: Clusters,
+  after: Clusters,
+  dropped: Piece,
+) -> Bool {
+  after.disturbs_only(dropped, before)
+    and (every each in candidates {
+      after.has(each.seam.piece) and after.are_joined(each.seam.piece, dropped)
+    })
+    and every piece in 0..after.puzzle.piece_count() {
+      if has_moved(before, after, dropped, piece) {
+        after.are_joined(piece, dropped) and lists_fits_of(candidates, after, piece)
+      }
+    }
+}
+
+// `waiting` were the other candidates before the join, `kept` survived it, and `next` has the new
+// ones too.
+proof fn Step.keeps_fits(
+  self,
+  after: Clusters,
+  dropped: Piece,
+  moved: [Piece],
+  waiting: [Candidate],
+  kept: [Candidate],
+  next: [Candidate],
+) {
+  require after.has_closed(@seam, @clusters), after.has_moved_only(moved, @seam, @clusters)
+  require lists_every_fit(
+    waiting + [Candidate { misfit: 0, seam: @seam }],
+    @start,
+    @clusters,
+    dropped,
+  )
+  require kept == if after.leader(dropped) == @clusters.leader(dropped) { waiting } else { [] }
+  require adds_fits(kept, next, after, moved)
+
+  claim lists_every_fit(next, @start, after, dropped)
+
+  prove @clusters.are_joined(@seam.piece, dropped)
+  prove every piece in moved { after.has(piece) and after.are_joined(piece, dropped) }
+  prove after.disturbs_only(dropped, @start)
+  prove every piece in 0..after.puzzle.piece_count() {
+    if has_moved(@start, after, dropped, piece) and not moved.has(piece) {
+      lists_fits_of(next, after, piece)
+    }
+  } by {
+    prove has_moved(@start, @clusters, dropped, piece)
+    prove not moved.has(dropped)
+    prove every neighbor in 0..after.puzzle.piece_count() {
+      if after.may_join(piece, neighbor) { lists(waiting, piece, neighbor) }
+    } by {
+      prove @clusters.may_join(piece, neighbor)
+    }
+  }
+}
+
 proof fn filter_twice(
   all: [Suggestion],
   first: fn(Suggestion) -> Bool,
