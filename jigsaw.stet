@@ -282,6 +282,8 @@ export fn Table.show_callouts(edit self, view: Rect, now: Millis) -> List<Label>
     @clusters.has(label.piece)
       and @clusters.is_loose(label.piece)
       and @called_piece(label.callout) == label.piece
+      and exposure.is_exposed(@clusters, view, label.piece)
+      and label.center == exposure.center_of(@clusters, label.piece)
   }
 
   exposed = exposure.exposed_pieces(@clusters, view)
