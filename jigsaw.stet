@@ -65,16 +65,17 @@ pub type Table { clusters: Clusters, chat: Chat, hand: Hand? = none }
   claim every method except [drop, dismiss, withdraw, expire] {
     (old @chat.suggestions).is_prefix_of(@chat.suggestions)
   }
-  claim every method {
-    @chat.suggestions_per_viewer == old @chat.suggestions_per_viewer
-  }
+  // Only a frame hands out callouts, and nothing changes the game's rules.
+  claim every method except [show_callouts] { identical(@chat.callouts, old @chat.callouts) }
+  claim every method { @chat.rules() == (old @chat).rules() }
 
 // Deals the pieces around an empty space for the picture, whose top left corner is at (0, 0).
 export fn Table.new(puzzle: Puzzle, deal: Deal, rules: ChatRules) -> Table {
   claim result.clusters.puzzle == puzzle
   claim every piece in 0..puzzle.piece_count() { result.clusters.leader(piece) == piece }
   claim result.suggestions() == [] and result.held_piece() is none
-  claim result.chat.suggestions_per_viewer == rules.suggestions_per_viewer
+  claim result.chat.rules() == rules
+  claim every callout: Int { result.called_piece(callout) is none }
 
   Table { clusters: layout.deal_out(puzzle, deal), chat: Chat.new(puzzle.piece_count(), rules) }
 }
@@ -285,6 +286,25 @@ export fn Table.show_callouts(edit self, view: Rect, now: Millis) -> List<Label>
       and exposure.is_exposed(@clusters, view, label.piece)
       and label.center == exposure.center_of(@clusters, label.piece)
   }
+
+  // Each exposed piece gets a label, unless every number is on the screen, in use or resting.
+  claim every piece in 0..@clusters.puzzle.piece_count() {
+    if exposure.is_exposed(@clusters, view, piece)
+        and every label in result { label.piece != piece } {
+      every callout in 1..=@chat.rules().highest_callout {
+        (any label in result { label.callout == callout })
+          or @chat.is_in_use(callout)
+          or @chat.callouts.is_resting(callout, now)
+      }
+    }
+  }
+
+  // A viewer who sees the table late can still rely on a number.
+  claim @chat.callouts.respects_rests(
+    old @chat.callouts,
+    now,
+    piece => exposure.is_exposed(@clusters, view, piece),
+  )
 
   exposed = exposure.exposed_pieces(@clusters, view)
   @chat.show(@clusters, exposed.map(each => each.piece), now)

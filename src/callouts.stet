@@ -17,8 +17,8 @@ type Spare { callout: Callout, is_loose: Bool, since: Millis }
 
 // The slot for callout n is at n - 1, and `numbers` has an item for each piece.
 pub type Callouts {
-  highest: Callout,
-  rest_ms: Size,
+  pub readonly highest: Callout,
+  pub readonly rest_ms: Size,
   slots: List<Slot> = [],
   numbers: List<Callout?>,
 }
@@ -32,8 +32,45 @@ pub type Callouts {
     }
   }
 
+// The time of the first frame that didn't show a number, unless one has shown it since.
+spec fn Callouts.hidden_since(self, callout: Int) -> Millis? {
+  if 1 <= callout <= @slots.size { @slots[callout - 1].hidden_since } else { none }
+}
+
+// Whether a number will have been off the screen for long enough, if it isn't shown `now`.
+pub spec fn Callouts.has_rested(self, callout: Int, now: Millis) -> Bool {
+  now - (@hidden_since(callout) else now) >= @rest_ms
+}
+
+pub spec fn Callouts.is_resting(self, callout: Int, now: Millis) -> Bool {
+  @hidden_since(callout) is not none and not @has_rested(callout, now)
+}
+
+// The rules for one frame. It notes which numbers are hidden, gives numbers only to pieces that it
+// shows, and takes one from its piece only if it has rested and every other number is taken.
+pub spec fn Callouts.respects_rests(
+  self,
+  before: Callouts,
+  now: Millis,
+  is_shown: fn(Piece) -> Bool,
+) -> Bool {
+  every callout in 1..=@highest {
+    match @piece(callout) {
+      none => before.piece(callout) is none
+      some(piece) if not is_shown(piece) => before.piece(callout) == piece
+        and @hidden_since(callout) == (before.hidden_since(callout) else now)
+      some(piece) => @hidden_since(callout) is none
+        and (if before.piece(callout) is some(owner) and owner != piece {
+          not is_shown(owner) and before.has_rested(callout, now) and @slots.size == @highest
+        })
+    }
+  }
+}
+
 pub fn Callouts.new(piece_count: Size, highest: Callout, rest_ms: Size) -> Callouts {
   claim result.piece_count() == piece_count
+  claim result.highest == highest and result.rest_ms == rest_ms
+  claim every callout: Int { result.piece(callout) is none }
 
   Callouts { highest, rest_ms, numbers: List.filled<Callout?>(piece_count, none) }
 }
@@ -43,6 +80,7 @@ pub fn Callouts.piece_count(self) -> Size { @numbers.size }
 // Returns the piece that a number stands for. The number may be anything that a viewer typed.
 pub fn Callouts.piece(self, callout: Int) -> Piece? {
   claim if result is some(piece) { piece < @piece_count() and @number(piece) == callout }
+  claim if result is not none { 1 <= callout <= @highest }
 
   if 1 <= callout <= @slots.size { @slots[callout - 1].piece } else { none }
 }
@@ -77,11 +115,23 @@ pub fn Callouts.show(
     if (old self).number(piece) is some(callout) { @number(piece) == callout }
   }
 
+  claim @highest == old @highest and @rest_ms == old @rest_ms
+  claim @respects_rests(old self, now, piece => pieces.has(piece))
+
+  // A piece only goes without if every number is on the screen, in use or resting.
+  claim if any piece in pieces { @number(piece) is none } {
+    every callout in 1..=@highest {
+      @piece(callout) is some(owner)
+        and (pieces.has(owner) or in_use.has(callout) or not (old self).has_rested(callout, now))
+    }
+  }
+
   @note_hidden(pieces, now)
   if pieces.all(piece => @number(piece) is not none) { return }
 
   var spare = @spare_numbers(in_use, now, is_loose).reversed()
-  for piece in pieces {
+  spec noted = @slots
+  for done, piece in pieces {
     invariant every callout in in_use {
       not spare.has(callout)
         and (if (old self).piece(callout) is some(owner) { @piece(callout) == owner })
@@ -90,6 +140,26 @@ pub fn Callouts.show(
     invariant every shown in pieces {
       if (old self).numbers[shown] is some(callout) {
         @numbers[shown] == callout and not spare.has(callout)
+      }
+    }
+
+    invariant every earlier in pieces[..done] { @numbers[earlier] is not none }
+    invariant noted.size <= @slots.size
+    invariant every j in 0..spare.size {
+      every i in 0..j { spare[i] != spare[j] }
+    }
+
+    invariant every callout: Callout { spare.has(callout) == @is_spare(callout, in_use, now) }
+    invariant every slot in @slots { pieces.has(slot.piece) == (slot.hidden_since is none) }
+
+    invariant every at, slot in @slots {
+      if at >= noted.size {
+        slot.hidden_since is none
+      } else if slot != noted[at] {
+        slot.hidden_since is none
+          and not pieces.has(noted[at].piece)
+          and (old self).has_rested(at + 1, now)
+          and @slots.size == @highest
       }
     }
 
@@ -110,12 +180,16 @@ fn Callouts.note_hidden(edit self, shown: [Piece], now: Millis) {
   proved require every piece in shown { piece < @piece_count() }
 
   claim @numbers == old @numbers and @slots.size == old @slots.size
-  claim every piece in shown {
-    if @number(piece) is some(callout) { @slots[callout - 1].hidden_since is none }
+  claim every at, slot in @slots {
+    slot.piece == (old @slots)[at].piece
+      and slot.hidden_since
+        == if shown.has(slot.piece) { none } else { some((old @slots)[at].hidden_since else now) }
   }
 
   var is_shown = List.filled(@slots.size, false)
-  for piece in shown {
+  for done, piece in shown {
+    invariant every at, slot in @slots { is_shown[at] == shown[..done].has(slot.piece) }
+
     if @number(piece) is some(callout) { is_shown[callout - 1] = true }
   }
 
@@ -132,11 +206,23 @@ fn Callouts.spare_numbers(
   now: Millis,
   is_loose: fn(Piece) -> Bool,
 ) -> List<Callout> {
-  claim every callout in result { @is_spare(callout, in_use) }
+  claim every callout: Callout { result.has(callout) == @is_spare(callout, in_use, now) }
+  claim every j in 0..result.size {
+    every i in 0..j { result[i] != result[j] }
+  }
 
   var spare = List<Spare>()
   for at, slot in @slots {
-    invariant every each in spare { @is_spare(each.callout, in_use) }
+    invariant every each in spare { each.callout <= at and @is_spare(each.callout, in_use, now) }
+    invariant every earlier in 1..=at {
+      if @is_spare(earlier, in_use, now) {
+        any each in spare { each.callout == earlier }
+      }
+    }
+
+    invariant every j in 0..spare.size {
+      every i in 0..j { spare[i].callout != spare[j].callout }
+    }
 
     since = slot.hidden_since else continue
     callout = Callout(at + 1)
@@ -149,8 +235,6 @@ fn Callouts.spare_numbers(
   spare.map(each => each.callout)
 }
 
-spec fn Callouts.is_spare(self, callout: Callout, in_use: Set<Callout>) -> Bool {
-  callout <= @slots.size
-    and @slots[callout - 1].hidden_since is not none
-    and not in_use.has(callout)
+spec fn Callouts.is_spare(self, callout: Callout, in_use: Set<Callout>, now: Millis) -> Bool {
+  @hidden_since(callout) is not none and @has_rested(callout, now) and not in_use.has(callout)
 }

@@ -36,13 +36,21 @@ pub type Refusal =
   | too_many
 
 pub type Chat {
-  pub readonly suggestions_per_viewer: Size,
+  suggestions_per_viewer: Size,
   pub readonly callouts: Callouts,
   // These are in the order that they arrived.
   pub readonly suggestions: List<Suggestion> = [],
 }
   // A callout never switches to another piece while a suggestion uses it.
   claim every suggestion in @suggestions { suggestion.is_current(@callouts) }
+
+pub spec fn Chat.rules(self) -> ChatRules {
+  ChatRules {
+    highest_callout: @callouts.highest,
+    callout_rest_ms: @callouts.rest_ms,
+    suggestions_per_viewer: @suggestions_per_viewer,
+  }
+}
 
 pub spec fn Suggestion.is_current(self, callouts: Callouts) -> Bool {
   callouts.piece(@first.callout) == @first.piece
@@ -73,13 +81,21 @@ pub spec fn Chat.objection_to(self, suggestion: Suggestion) -> Refusal? {
   }
 }
 
+pub spec fn Chat.is_in_use(self, callout: Int) -> Bool {
+  any open in @suggestions { open.uses_callout(callout) }
+}
+
+spec fn Suggestion.uses_callout(self, callout: Int) -> Bool {
+  @first.callout == callout or (@second is some(second) and second.callout == callout)
+}
+
 spec fn Suggestion.names(self, piece: Piece) -> Bool {
   @first.piece == piece or @second?.piece == piece
 }
 
 pub fn Chat.new(piece_count: Size, rules: ChatRules) -> Chat {
   claim result.callouts.piece_count() == piece_count
-  claim result.suggestions == [] and result.suggestions_per_viewer == rules.suggestions_per_viewer
+  claim result.suggestions == [] and result.rules() == rules
 
   Chat {
     suggestions_per_viewer: rules.suggestions_per_viewer,
@@ -93,6 +109,15 @@ pub fn Chat.show(edit self, clusters: Clusters, pieces: [Piece], now: Millis) {
   proved require every piece in pieces { clusters.has(piece) }
 
   claim @suggestions == old @suggestions
+  claim @callouts.respects_rests(old @callouts, now, piece => pieces.has(piece))
+  claim if any piece in pieces { @callouts.number(piece) is none } {
+    every callout in 1..=@callouts.highest {
+      @callouts.piece(callout) is some(owner)
+        and (pieces.has(owner)
+          or @is_in_use(callout)
+          or not (old @callouts).has_rested(callout, now))
+    }
+  }
 
   var in_use = Set<Callout>()
   for at, suggestion in @suggestions {
@@ -100,6 +125,8 @@ pub fn Chat.show(edit self, clusters: Clusters, pieces: [Piece], now: Millis) {
       in_use.has(earlier.first.callout)
         and (if earlier.second is some(second) { in_use.has(second.callout) })
     }
+
+    invariant every callout in in_use { @is_in_use(callout) }
 
     _ = in_use.add(suggestion.first.callout)
     if suggestion.second is some(second) { _ = in_use.add(second.callout) }
