@@ -36,6 +36,23 @@ pub fn PlainTable.in_view(self, view: Rect) -> List<Tile> {
   })
 }
 
+// Returns each piece that could be under a point, from the top down, and where the point is in its
+// upright picture.
+pub fn PlainTable.shapes_at(self, point: Point) -> List<(Int, Point)> {
+  pixel = Rect { left: point.x, top: point.y, right: point.x + 1, bottom: point.y + 1 }
+  @in_view(pixel).reversed().map(tile => {
+    Rect { left, top, right, bottom } = tile.body
+    (x, y) = match tile.quarters {
+      0 => (point.x - left, point.y - top)
+      1 => (point.y - top, right - 1 - point.x)
+      2 => (right - 1 - point.x, bottom - 1 - point.y)
+      else => (bottom - 1 - point.y, point.x - left)
+    }
+
+    (tile.piece, Point { x, y })
+  })
+}
+
 pub fn PlainTable.raise(edit self, piece: Int) {
   group = @group(piece)
   @tiles.retain(tile => not group.has(tile))

@@ -251,6 +251,14 @@ fn Session.compare(edit self) {
   body = Rect { left: 0, top: 0, right: puzzle.piece_width, bottom: puzzle.piece_height }
   expect @real.piece_at_shape(pointer, (_, at) => plain_table.covers(body, at))
     == @real.piece_at(pointer)
+
+  var asked = List<(Int, Point)>()
+  found = @real.piece_at_shape(pointer, (piece, at) => {
+    asked.push((piece, at))
+    false
+  })
+
+  expect found is none and asked == @plain.shapes_at(pointer)
 }
 
 fn Session.play(edit self, actions: Int) {
