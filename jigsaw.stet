@@ -73,6 +73,7 @@ pub type Table { clusters: Clusters, chat: Chat, hand: Hand? = none }
 export fn Table.new(puzzle: Puzzle, deal: Deal, rules: ChatRules) -> Table {
   claim result.clusters.puzzle == puzzle
   claim every piece in 0..puzzle.piece_count() { result.clusters.leader(piece) == piece }
+  claim result.cluster_count() == puzzle.piece_count()
   claim result.suggestions() == [] and result.held_piece() is none
   claim result.chat.rules() == rules
   claim every callout: Int { result.called_piece(callout) is none }
@@ -93,7 +94,12 @@ export fn Table.sprite(self, piece: Int) -> Sprite fails Problem {
 }
 
 // Returns how many separate clusters and loose pieces there are. The puzzle is finished at 1.
-export fn Table.cluster_count(self) -> Size { @clusters.count() }
+export fn Table.cluster_count(self) -> Size {
+  claim (result == 1)
+    == every piece in 0..@clusters.puzzle.piece_count() { @clusters.are_joined(piece, 0) }
+
+  @clusters.count()
+}
 
 // Returns each piece whose body or tabs may reach into `view`, in the order to draw them.
 export fn Table.pieces_in_view(self, view: Rect) -> List<Sprite> {
