@@ -130,7 +130,6 @@ pub fn Callouts.show(
   if pieces.all(piece => @number(piece) is not none) { return }
 
   var spare = @spare_numbers(in_use, now, is_loose).reversed()
-  spec noted = @slots
   for done, piece in pieces {
     invariant every callout in in_use {
       not spare.has(callout)
@@ -144,24 +143,12 @@ pub fn Callouts.show(
     }
 
     invariant every earlier in pieces[..done] { @numbers[earlier] is not none }
-    invariant noted.size <= @slots.size
     invariant every j in 0..spare.size {
       every i in 0..j { spare[i] != spare[j] }
     }
 
     invariant every callout: Callout { spare.has(callout) == @is_spare(callout, in_use, now) }
     invariant every slot in @slots { pieces.has(slot.piece) == (slot.hidden_since is none) }
-
-    invariant every at, slot in @slots {
-      if at >= noted.size {
-        slot.hidden_since is none
-      } else if slot != noted[at] {
-        slot.hidden_since is none
-          and not pieces.has(noted[at].piece)
-          and (old self).has_rested(at + 1, now)
-          and @slots.size == @highest
-      }
-    }
 
     if @number(piece) is not none { continue }
     if @slots.size < @highest {

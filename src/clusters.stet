@@ -190,11 +190,6 @@ pub fn Clusters.is_loose(self, piece: Piece) -> Bool {
 
   claim result == @is_alone(piece)
 
-  spec members = @members(piece)
-  prove if members.size > 1 {
-    members[0] != members[1] and @are_joined(members[0], piece) and @are_joined(members[1], piece)
-  }
-
   @members(piece).size == 1
 }
 

@@ -56,7 +56,6 @@ pub fn exposed_pieces(clusters: Clusters, view: Rect) -> List<Exposed> {
   side = max(clusters.puzzle.piece_width, clusters.puzzle.piece_height)
   stack = clusters.in_view(view)
   for at, piece in stack {
-    invariant is_filed(cells, side)
     invariant every each: Exposed {
       holds(cells, side, each) == each.survives(clusters, view, stack[..at])
     }
@@ -68,7 +67,6 @@ pub fn exposed_pieces(clusters: Clusters, view: Rect) -> List<Exposed> {
       y: (body.top + body.bottom).floor_div(2),
     }
 
-    prove center == center_of(clusters, piece)
     if clusters.is_loose(piece) and view.has(center) {
       add(edit cells, side, Exposed { piece, center })
     }

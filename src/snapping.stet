@@ -147,14 +147,16 @@ pub fn snap(edit clusters: Clusters, edit chat: Chat, dropped: Piece) -> List<Jo
   add_candidates(edit candidates, clusters, clusters.members(dropped))
   while candidates.pop(is_better) is some(Candidate { seam, .. }) {
     invariant clusters.keeps_joins_of(old clusters)
-    invariant clusters.keeps_turns_of(old clusters)
-    invariant every join in joins { join.is_true(old clusters, clusters) }
-    invariant if joins.is_empty() { identical(clusters, old clusters) }
-    invariant is_reported(joins, old clusters, clusters)
-    invariant clusters.count() == (old clusters).count() - joins.size
     invariant chat.adds_nothing_to(old chat)
     invariant every join in joins { join.is_earned(old chat, clusters) }
+
+    // The joins so far account for the clusters as they are now.
+    invariant is_reported(joins, old clusters, clusters)
+
+    // Each went to the right viewer, and the suggestions that none has settled are still open.
     invariant is_credited(joins, old chat.suggestions, chat.suggestions, old clusters, clusters)
+
+    // This shows that when the candidates run out, no fit is left.
     invariant lists_every_fit(candidates.items(), old clusters, clusters, dropped)
     decreases (clusters.count(), candidates.size)
 

@@ -57,8 +57,6 @@ proof fn Step.keeps_report(self, after: Clusters, viewer: Viewer?) {
   prove joins[..@joins.size] == @joins
   prove is_full_report(joins, @start, after)
   prove every at in 0..@joins.size { joins[..at] == @joins[..at] }
-  prove repeats_no_join(joins, @start)
-  prove tells_what_is_loose(joins, @start, after)
 }
 
 proof fn only_the_seam_stops_being_loose(before: Clusters, after: Clusters, seam: Seam) {
@@ -95,7 +93,6 @@ proof fn Step.keeps_credit(
     @sorts_suggestion(each, after, viewer)
   }
 
-  prove open == still_pending(all, @clusters)
   filter_twice(
     all,
     each => each.is_pending(@clusters),
@@ -108,9 +105,7 @@ proof fn Step.keeps_credit(
     each => each.proposes(@clusters, @seam),
     each => join.fulfills(each, @start, @joins),
   )
-  prove left == still_pending(all, after)
   prove viewer == join.rightful_viewer(all, @start, @joins)
-  prove every at in 0..=@joins.size { (@joins + [join])[..at] == @joins[..at] }
 }
 
 // What the chat can tell before a join agrees with what the claims say after it.
@@ -124,9 +119,6 @@ proof fn Step.sorts_suggestion(self, open: Suggestion, after: Clusters, viewer: 
   require @leads_to(after), open.is_pending(@start)
 
   claim @sorts(open, after, viewer)
-
-  @keeps_report(after, viewer)
-  only_the_seam_stops_being_loose(@clusters, after, @seam)
 }
 
 spec fn lists(candidates: [Candidate], piece: Piece, neighbor: Piece) -> Bool {
@@ -191,9 +183,6 @@ proof fn Step.keeps_fits(
 
   claim lists_every_fit(next, @start, after, dropped)
 
-  prove @clusters.are_joined(@seam.piece, dropped)
-  prove every piece in moved { after.has(piece) and after.are_joined(piece, dropped) }
-  prove after.disturbs_only(dropped, @start)
   prove every piece in 0..after.puzzle.piece_count() {
     if has_moved(@start, after, dropped, piece) and not moved.has(piece) {
       lists_fits_of(next, after, piece)
@@ -203,8 +192,6 @@ proof fn Step.keeps_fits(
     prove not moved.has(dropped)
     prove every neighbor in 0..after.puzzle.piece_count() {
       if after.may_join(piece, neighbor) { lists(waiting, piece, neighbor) }
-    } by {
-      prove @clusters.may_join(piece, neighbor)
     }
   }
 }
