@@ -38,4 +38,7 @@
   of its seams.
 - A wrong pair is taken like a right one, so that a refusal gives nothing away. It ends without
   credit once its pieces are in one cluster.
+- A pair may name the piece that she's holding, though "try 12" may not.
+- If there are several reasons to refuse a suggestion, the first of these is given:
+  `unknown_callout`, `same_piece`, `already_joined`, `in_hand`, `repeated`, `too_many`.
 - A suggestion that has ended earns nothing.

@@ -39,28 +39,60 @@ With 10,000 pieces, the calls for one frame of a 4K screen take about half a mil
 about 25 ms. [load.c](hosts/c/load.c) measures these.
 
 ## What's proved
+**Joins**
 - Pieces join only in a drop, and only if they're true neighbors, equally turned and within
   snapping distance at the moment that they join.
+- A drop snaps whenever a piece that she held has such a fit. It always ends, and by then no piece
+  that she dropped, or that a snap has shifted, has a fit left. It turns nothing, and moves nothing
+  outside the cluster that it makes.
+- A drop reports every join that it makes, once. `cluster_count` starts at the number of pieces,
+  goes down by one for each join, and is 1 just when they're all joined.
 - Joined pieces never come apart. They're drawn equally turned, and exactly as far apart as they are
   in the picture.
+
+**Suggestions and credit**
+- Each join that `drop` returns credits the viewer whose open suggestion of it arrived first, or
+  nobody if there was none. A wrong pair earns nothing, and "try 12" earns only that piece's first
+  join.
+- A suggestion is taken, and goes last in line, unless one of the six reasons to refuse it applies.
+  A refusal gives that reason and changes nothing. It never depends on whether a pair is right.
+- A suggestion stays open, in its order, until a join settles it or the game ends it. `dismiss`,
+  `withdraw` and `expire` end just the ones that they name.
+
+**Callouts**
 - No call gives a callout to another piece while an open suggestion uses it.
-- A join credits at most one viewer, who had an open suggestion about the cluster that it made. The
-  function that picks the viewer picks the earliest suggestion of that join, and leaves none to earn
-  it again. That a drop reports that very viewer is only tested.
-- Each piece that reaches into a view is listed exactly once, with lower pieces first. `piece_at`
-  finds a piece whenever a body is under the pointer, and no body there lies higher. Working out
-  a piece's rectangle, and whether that meets a view or a point, is only tested.
-- Only loose pieces show a callout, and two pieces never show the same one.
-- No index or sum goes out of range.
+- Only exposed loose pieces show a callout, at their centers, and two never show the same one.
+- Every exposed piece gets one, unless each number is on the screen, in a suggestion or resting.
+- A piece keeps its callout until every number is taken, and its own has been off the screen for
+  `callout_rest_ms`. That goes by the views and times that you give `show_callouts`.
+
+**The view and the pointer**
+- A piece's rectangle covers just its own part of the picture, however it's turned.
+- Each piece whose body or tabs may reach into a view is listed exactly once, with lower pieces
+  first. `piece_at` finds the last of them whose body is under the pointer, or none if there's none.
+
+**Moving pieces**
+- Lifting brings a cluster to the top without moving it, and it stays on top while she holds it.
+  Dragging moves it just as the pointer moved, and turning takes it around the pointer.
+- Gathering lays the named clusters out in rows, in order and as they're turned, above all the rest.
+  None is left under another cluster's body or tabs.
+- These four calls leave every other piece as it was. They're refused only if her hand is full or
+  empty when it shouldn't be, a piece is unknown or not under the pointer, or the pointer or a row
+  would be off the table. Then they change nothing.
+
+No index or sum goes out of range. The proofs take the claims of Stet's own library as given.
 
 ## What's only tested
 Random sessions compare the library with a slow, plain model after each action. They and the
 examples cover the rest:
-- that a drop makes every join that it should, nearest first
-- where lifting, dragging, turning and gathering leave the pieces, and where the deal puts them
-- which pieces are exposed, that they get callouts, and how long a callout rests before it's reused
-- which suggestions are refused, and which ones `dismiss`, `withdraw` and `expire` end
-- `piece_at_shape`, and calling the library from C
+- that a drop joins the nearest fit first, and that the larger cluster keeps its place and height.
+  The proof of credit takes the joins in whatever order they're made.
+- where the deal puts the pieces, and how it turns and stacks them
+- which pieces get the spare callouts when they run short, and which number is reused first
+- that labels are listed once each, from the top down
+- which `Problem` a refused call gives
+- `piece_at_shape`: which pieces it asks about, in what order, at which point, and what it returns
+- calling the library from C
 
 Three things are assumed, and checked at run time: that the deal has a spot for every piece, that a
 point on a piece is near its picture, and that nobody makes 2^56 moves.
