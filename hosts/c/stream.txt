@@ -1,6 +1,7 @@
 # A short stream, for demo.c.
 look
 ann: hello from the night shift
+dee: +3
 ann: 3 4
 bob: 4 3
 cy: 42
