@@ -16,6 +16,9 @@ build hosts/c/demo.c dist/demo
 dist/demo < hosts/c/stream.txt > dist/stream.out
 diff hosts/c/stream.expected dist/stream.out
 
+build hosts/c/demo_tests.c dist/demo_tests
+dist/demo_tests > /dev/null  # This hides the demo's replies to chat.
+
 build hosts/c/load.c dist/load
 dist/load 100 100
 dist/load 1000 1000  # This is the largest puzzle.
