@@ -88,9 +88,12 @@ static void hear(const char *name, const char *message) {
     [jigsaw_Refusal_repeated] = "you've said that already",
     [jigsaw_Refusal_too_many] = "you have too many suggestions open",
   };
+  // strtoll would take a sign too, but "+1" is a cheer and not a callout.
+  if (message[strspn(message, "0123456789 \t")] != '\0') return;
+
   char *after_a, *after_b;
   int64_t a = strtoll(message, &after_a, 10), b = strtoll(after_a, &after_b, 10);
-  if (after_a == message || after_b[strspn(after_b, " ")] != '\0') return;
+  if (after_a == message || after_b[strspn(after_b, " \t")] != '\0') return;
 
   jigsaw_NothingOrRefusal result = after_b == after_a
     ? jigsaw_Table_suggest_piece(&table, viewer_id(name), a, now)
