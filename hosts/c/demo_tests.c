@@ -61,6 +61,19 @@ static void test_only_bare_numbers_are_suggestions(void) {
   regfree(&bare);
 }
 
+static void test_a_full_tray_shows_every_callout(void) {
+  deal();
+  hear("ann", "1 2");
+  hear("ann", "3 4");
+  hear("ann", "5 6");
+  gather_suggested();
+  jigsaw_LabelList labels = jigsaw_Table_show_callouts(&table, &screen, now);
+  assert(labels.size == 6);
+  jigsaw_drop_LabelList(&labels);
+  jigsaw_drop_Table(&table);
+}
+
 int main(void) {
   test_only_bare_numbers_are_suggestions();
+  test_a_full_tray_shows_every_callout();
 }
