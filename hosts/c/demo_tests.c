@@ -73,7 +73,57 @@ static void test_a_full_tray_shows_every_callout(void) {
   jigsaw_drop_Table(&table);
 }
 
+static jigsaw_Sprite sprite_of(int64_t piece) { return jigsaw_Table_sprite(&table, piece).ok; }
+
+static void pick_up(int64_t piece) {
+  jigsaw_Rect body = sprite_of(piece).body;
+  jigsaw_Point corner = {body.left, body.top};
+  assert(jigsaw_Table_lift(&table, piece, &corner).kind == jigsaw_NothingOrProblem_ok);
+}
+
+// `placed` has a bit for each piece to put in its place in the picture, and `turned` has one for
+// each piece whose cluster is then given a quarter turn.
+static void arrange(int placed, int turned) {
+  for (int64_t piece = 0; placed >> piece; piece++) {
+    if (!(placed >> piece & 1)) continue;
+    pick_up(piece);
+    int64_t column = piece % puzzle.columns, row = piece / puzzle.columns;
+    jigsaw_Point place = {column * puzzle.piece_width, row * puzzle.piece_height};
+    check(jigsaw_Table_drag(&table, &place));
+    release();
+  }
+  for (int64_t piece = 0; turned >> piece; piece++) {
+    if (!(turned >> piece & 1)) continue;
+    pick_up(piece);
+    check(jigsaw_Table_turn(&table, 1));
+    release();
+  }
+}
+
+static void test_gathered_pieces_are_on_the_screen(void) {
+  const int count = puzzle.columns * puzzle.rows;
+  for (int placed = 0; placed < 1 << count; placed++) {
+    for (int turned = 0; turned < 1 << count; turned++) {
+      deal();
+      arrange(placed, turned);
+      // These name every cluster, unless she has finished.
+      for (int other = 2; other <= count; other++) {
+        jigsaw_Table_suggest_pair(&table, other, 1, other, now);
+      }
+      gather_suggested();
+      for (int piece = 0; piece < count && jigsaw_Table_cluster_count(&table) > 1; piece++) {
+        jigsaw_Rect body = sprite_of(piece).body;
+        assert(body.left >= tray.x && body.top >= tray.y);
+        assert(body.left - puzzle.tab >= screen.left && body.right + puzzle.tab <= screen.right);
+        assert(body.top - puzzle.tab >= screen.top && body.bottom + puzzle.tab <= screen.bottom);
+      }
+      jigsaw_drop_Table(&table);
+    }
+  }
+}
+
 int main(void) {
   test_only_bare_numbers_are_suggestions();
+  test_gathered_pieces_are_on_the_screen();
   test_a_full_tray_shows_every_callout();
 }
