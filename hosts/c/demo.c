@@ -11,7 +11,7 @@
 #include <string.h>
 #include "jigsaw.h"
 
-enum { SUGGESTION_LIFE_MS = 120000, TRAY_WIDTH = 480 };
+enum { SUGGESTION_LIFE_MS = 120000 };
 
 static const jigsaw_Puzzle puzzle = {
   .columns = 3, .rows = 2, .piece_width = 60, .piece_height = 50, .tab = 12, .snap_distance = 15,
@@ -19,8 +19,11 @@ static const jigsaw_Puzzle puzzle = {
 static const jigsaw_ChatRules rules = {
   .highest_callout = 999, .callout_rest_ms = 30000, .suggestions_per_viewer = 3,
 };
-static const jigsaw_Rect screen = {.left = -130, .top = -130, .right = 400, .bottom = 430};
+static const jigsaw_Rect screen = {.left = -130, .top = -130, .right = 480, .bottom = 530};
+
+// The tray holds every piece in one row, and the screen has room below for the tallest cluster.
 static const jigsaw_Point tray = {.x = -100, .y = 330};
+enum { TRAY_WIDTH = 560 };
 
 static jigsaw_Table table;
 static int64_t now;

@@ -124,6 +124,6 @@ static void test_gathered_pieces_are_on_the_screen(void) {
 
 int main(void) {
   test_only_bare_numbers_are_suggestions();
-  test_gathered_pieces_are_on_the_screen();
   test_a_full_tray_shows_every_callout();
+  test_gathered_pieces_are_on_the_screen();
 }
