@@ -41,7 +41,9 @@ about 25 ms. [load.c](hosts/c/load.c) measures these.
 ## What's proved
 **Joins**
 - Pieces join only in a drop, and only if they're true neighbors, equally turned and within
-  snapping distance at the moment that they join.
+  snapping distance. A drop's first join goes by where she left the pieces, and each later one by
+  where the snaps so far have left them. Nothing else in a drop moves a piece.
+- The cluster that a drop makes keeps the place and the height of one of its parts.
 - A drop snaps whenever a piece that she held has such a fit. It always ends, and by then no piece
   that she dropped, or that a snap has shifted, has a fit left. It turns nothing, and moves nothing
   outside the cluster that it makes.

@@ -212,6 +212,14 @@ export fn Table.drop(edit self) -> List<Join> fails Problem {
     every join in result { join.is_earned(old @chat, @clusters) }
   }
 
+  // Nothing joins from afar. It takes a fit to start snapping, and then only snaps move pieces.
+  claim if succeeds and old @hand is some(held) {
+    snapping.starts_with_a_fit(result, old @clusters, held.piece)
+      and @clusters.is_anchored(held.piece, old @clusters)
+  }
+
+  claim Clusters.put_on_top never called
+
   // It snaps if any piece that she held has a fit, and goes on until no piece that moved has one.
   claim if old @hand is some(held) {
     every piece in (old @clusters).members(held.piece) {

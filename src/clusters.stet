@@ -119,6 +119,13 @@ pub spec fn Clusters.disturbs_only(self, piece: Piece, before: Clusters) -> Bool
   }
 }
 
+// Whether a piece's cluster has the place and the height that one of its members had.
+pub spec fn Clusters.is_anchored(self, piece: Piece, before: Clusters) -> Bool {
+  @has(piece) and any other in 0..@puzzle.piece_count() {
+    @are_joined(other, piece) and @lies_as_in(before, other)
+  }
+}
+
 // The rule for snapping. The distance is between where the neighbor's corner is, and where it would
 // be if it fitted the piece perfectly.
 pub spec fn Clusters.may_join(self, piece: Piece, neighbor: Piece) -> Bool {

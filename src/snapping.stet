@@ -104,6 +104,14 @@ pub spec fn still_pending(suggestions: [Suggestion], clusters: Clusters) -> [Sug
   suggestions.filter(open => open.is_pending(clusters))
 }
 
+// Whether the first join, if there is one, was a fit just as she left the pieces.
+pub spec fn starts_with_a_fit(joins: [Join], before: Clusters, dropped: Piece) -> Bool {
+  first = joins.first() else return true
+  before.may_join(first.piece, first.neighbor)
+    and before.has(dropped)
+    and before.are_joined(first.piece, dropped)
+}
+
 // Whether none of the pieces that she dropped, or that a snap has moved, is left with a fit.
 pub spec fn leaves_no_fit(before: Clusters, after: Clusters, dropped: Piece) -> Bool {
   every piece in 0..after.puzzle.piece_count() {
@@ -131,6 +139,8 @@ pub fn snap(edit clusters: Clusters, edit chat: Chat, dropped: Piece) -> List<Jo
   claim clusters.keeps_joins_of(old clusters)
   claim clusters.keeps_turns_of(old clusters)
   claim every join in result { join.is_true(old clusters, clusters) }
+  claim starts_with_a_fit(result, old clusters, dropped)
+  claim clusters.is_anchored(dropped, old clusters)
   claim if result.is_empty() { identical(clusters, old clusters) }
   claim is_full_report(result, old clusters, clusters) and repeats_no_join(result, old clusters)
   claim clusters.count() == (old clusters).count() - result.size
