@@ -43,7 +43,7 @@ about 25 ms. [load.c](hosts/c/load.c) measures these.
 - Pieces join only in a drop, and only if they're true neighbors, equally turned and within
   snapping distance. A drop's first join goes by where she left the pieces, and each later one by
   where the snaps so far have left them. Nothing else in a drop moves a piece.
-- The cluster that a drop makes keeps the place and the height of one of its parts.
+- In each join, the larger cluster keeps its place and its height in the stack.
 - A drop snaps whenever a piece that she held has such a fit. It always ends, and by then no piece
   that she dropped, or that a snap has shifted, has a fit left. It turns nothing, and moves nothing
   outside the cluster that it makes.
@@ -87,8 +87,8 @@ No index or sum goes out of range. The proofs take the claims of Stet's own libr
 ## What's only tested
 Random sessions compare the library with a slow, plain model after each action. They and the
 examples cover the rest:
-- that a drop joins the nearest fit first, and that the larger cluster keeps its place and height.
-  The proof of credit takes the joins in whatever order they're made.
+- that a drop joins the nearest fit first. The proof of credit takes the joins in whatever order
+  they're made.
 - where the deal puts the pieces, and how it turns and stacks them
 - which pieces get the spare callouts when they run short, and which number is reused first
 - that labels are listed once each, from the top down

@@ -366,6 +366,12 @@ pub fn Clusters.join(edit self, seam: Seam) -> ignorable List<Piece> {
   claim @has_closed(seam, before) and @disturbs_only(seam.piece, before)
   claim @has_moved_only(result, seam, before)
 
+  // The smaller side is the one that moves.
+  spec own = before.members(seam.piece)
+  spec other = before.members(seam.neighbor)
+
+  claim result == if own.size <= other.size { own } else { other }
+
   var staying = @leaders[seam.neighbor], moving = @leaders[seam.piece]
   if @members(seam.piece).size > @members(seam.neighbor).size { swap(edit staying, edit moving) }
 
