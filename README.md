@@ -81,6 +81,7 @@ about 25 ms. [load.c](hosts/c/load.c) measures these.
 - These four calls leave every other piece as it was. They're refused only if her hand is full or
   empty when it shouldn't be, a piece is unknown or not under the pointer, or the pointer or a row
   would be off the table. Then they change nothing.
+- The `Problem` that any call gives is one that really applies.
 
 No index or sum goes out of range. The proofs take the claims of Stet's own library as given.
 
@@ -92,7 +93,6 @@ examples cover the rest:
 - where the deal puts the pieces, and how it turns and stacks them
 - which pieces get the spare callouts when they run short, and which number is reused first
 - that labels are listed once each, from the top down
-- which `Problem` a refused call gives
 - `piece_at_shape`: which pieces it asks about, in what order, at which point, and what it returns
 - calling the library from C
 

@@ -86,7 +86,7 @@ export fn Table.sprite(self, piece: Int) -> Sprite fails Problem {
   claim if @clusters.has(piece) {
     succeeds and result == sprite_of(@clusters, piece)
   } else {
-    fails
+    fails :no_such_piece
   }
 
   if not @clusters.has(piece) { fail :no_such_piece }
@@ -150,6 +150,16 @@ export fn Table.lift(edit self, piece: Int, pointer: Point) fails Problem {
       and before.has(piece)
       and pointer.is_within(table_reach)
       and before.outline(piece).has(pointer))
+  claim if fails problem {
+    match problem {
+      :hand_is_full => old @hand is not none
+      :no_such_piece => not before.has(piece)
+      :off_table => not pointer.is_within(table_reach)
+      :not_on_piece => before.has(piece) and not before.outline(piece).has(pointer)
+      :hand_is_empty => false
+    }
+  }
+
   claim if fails { identical(self, old self) }
   claim if succeeds { @held_piece() == piece and @hand?.pointer == pointer }
   claim if succeeds {
@@ -171,6 +181,10 @@ export fn Table.drag(edit self, pointer: Point) fails Problem {
   spec before = old @clusters
 
   claim succeeds == (old @hand is not none and pointer.is_within(table_reach))
+  claim if fails problem {
+    problem == if old @hand is none { :hand_is_empty } else { :off_table }
+  }
+
   claim if fails { identical(self, old self) }
   claim if succeeds and old @hand is some(held) {
     @hand == Hand { ..held, pointer }
@@ -189,7 +203,7 @@ export fn Table.turn(edit self, quarters: Int) fails Problem {
   spec before = old @clusters
 
   claim succeeds == (old @hand is not none)
-  claim if fails { identical(self, old self) }
+  claim if fails { fails :hand_is_empty and identical(self, old self) }
   claim if old @hand is some(held) {
     @hand == held
       and @clusters.pose(held.piece).is_turned(before.pose(held.piece), held.pointer, quarters)
@@ -202,7 +216,7 @@ export fn Table.turn(edit self, quarters: Int) fails Problem {
 
 // Lets go of the lifted cluster, and returns the joins that this makes, in order.
 export fn Table.drop(edit self) -> List<Join> fails Problem {
-  claim fails == (old @hand is none)
+  claim if old @hand is none { fails :hand_is_empty } else { succeeds }
   claim if fails { identical(self, old self) } else { @held_piece() is none }
   claim if succeeds {
     every join in result { join.is_true(old @clusters, @clusters) }
@@ -266,6 +280,16 @@ export fn Table.gather(edit self, pieces: [Int], corner: Point, width: Int) fail
       and corner.is_within(table_reach)
       and (every piece in pieces { before.has(piece) })
       and every place in places { place.is_on_table() })
+  claim if fails problem {
+    match problem {
+      :hand_is_full => old @hand is not none
+      :no_such_piece => any piece in pieces { not before.has(piece) }
+      :off_table => not corner.is_within(table_reach)
+        or any place in places { not place.is_on_table() }
+      :hand_is_empty | :not_on_piece => false
+    }
+  }
+
   claim if fails { identical(self, old self) }
   claim if succeeds { layout.is_gathered(before, @clusters, places) }
 
