@@ -1,14 +1,27 @@
 # Notes
 
 ## Open questions
+- **Should a suggestion count if she has already lifted the piece?** While she holds 12, "try 12" is
+  refused, but "12 fits 47" and "try 47" are taken. So a viewer who sees the stream late can lose a
+  join to one who spoke after them, and one who sees where she's heading can claim it. We could take
+  all three, or credit only what was suggested before the lift.
+- **Should a viewer be able to name a number that left the screen long ago?** Now they can, and it's
+  held for them. With 999 callouts and 3 suggestions each, 167 accounts that repeat themselves
+  promptly can keep every new piece from getting a number. We could refuse a number that has rested,
+  which would also refuse a viewer who remembers it.
 - **How does a viewer suggest adding a piece to a cluster?** Only loose pieces get callouts, so two
   numbers can't say that. A suggestion is therefore either a pair ("12 fits 47") or one piece
   ("try 12"), which stands for that piece's first join.
-- **Should an exact pair beat an earlier "try 12"?** The spec says "first", so it doesn't.
+- **Should an exact pair beat an earlier "try 12"?** The spec says "first", so it doesn't. But
+  every piece joins in the end, so "try 12" is never wrong, and a blind one beats a careful pair.
 - **What does it mean to gather?** Here the game names some pieces, and their clusters are laid out
-  in tidy rows on top of everything else.
+  in tidy rows on top of everything else. The demo names every suggested piece, so one open pair
+  with a piece in the picture brings the whole picture to its tray. It could name just loose ones.
 - **When does a wrong suggestion end?** Until it does, it holds on to its callouts. The game
   decides, by expiring, dismissing or withdrawing it.
+- **Should `new` and `dismiss` refuse a bad struct?** Now they abort, even for a
+  `suggestions_per_viewer` of `INT64_MAX`, or a hand-built suggestion whose callout is left at 0. A
+  refusal would change their C signatures.
 
 ## Rules that must always hold
 1. Pieces join only when they are true neighbors, equally turned and within snapping distance.
