@@ -5,7 +5,7 @@ stream's viewers suggest joins. The game keeps the pictures, the mouse, the chat
 
 ## Build it, and run the demo
 ```sh
-stet build --lib c jigsaw.stet -o dist/c
+stet release --lib c jigsaw.stet -o dist/c
 cc -O2 -iquote dist/c hosts/c/demo.c dist/c/jigsaw_rt.c dist/c/libjigsaw.a -pthread -o dist/demo
 dist/demo < hosts/c/stream.txt
 ```
@@ -32,11 +32,12 @@ dist/c/jigsaw.h describes each call. Their names begin with `jigsaw_Table_`.
   quarter turns.
 - A bad point, piece or callout is refused. Running out of memory aborts the game, unless the call
   is inside `jigsaw_TRY`. So does giving `new` or `dismiss` a struct that's outside the header's
-  ranges.
+  ranges. If `jigsaw_TRY` stops a call that changes a table, don't use that table again.
 
 With 10,000 pieces, the calls for one frame of a 4K screen take about half a millisecond, or about
 4 ms with every piece in view. Each frame looks at every piece, so with a million, that screen takes
-about 25 ms. [load.c](hosts/c/load.c) measures these.
+about 25 ms. [load.c](hosts/c/load.c) measures these. Each new suggestion looks at every open one,
+which takes about 0.2 ms with 100,000 open.
 
 ## What's proved
 **Joins**
@@ -84,6 +85,7 @@ about 25 ms. [load.c](hosts/c/load.c) measures these.
 - The `Problem` that any call gives is one that really applies.
 
 No index or sum goes out of range. The proofs take the claims of Stet's own library as given.
+jigsaw.h lists the `every method` claims as not proved, but `stet prove` does prove them.
 
 ## What's only tested
 Random sessions compare the library with a slow, plain model after each action. They and the

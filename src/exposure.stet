@@ -52,6 +52,7 @@ pub fn exposed_pieces(clusters: Clusters, view: Rect) -> List<Exposed> {
 
   // The pieces are laid down from the bottom up, and each removes the centers that it covers. Those
   // that are left can't be close together, so a cell has only a few, however deep the heap is.
+  // Long, thin pieces are the exception: a cell has about as many as fit in it side by side.
   var cells: Cells = Map()
   side = max(clusters.puzzle.piece_width, clusters.puzzle.piece_height)
   stack = clusters.in_view(view)
