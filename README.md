@@ -37,7 +37,7 @@ dist/c/jigsaw.h describes each call. Their names begin with `jigsaw_Table_`.
 With 10,000 pieces, the calls for one frame of a 4K screen take about half a millisecond, or about
 4 ms with every piece in view. Each frame looks at every piece, so with a million, that screen takes
 about 25 ms. [load.c](hosts/c/load.c) measures these. Each new suggestion looks at every open one,
-which takes about 0.2 ms with 100,000 open.
+so the first 100,000 take about 0.1 ms each if none ends.
 
 ## What's proved
 **Joins**

@@ -33,7 +33,8 @@ static int callouts_heard(const char *message) {
 // Puts each mark before, between and after the callouts 3 and 4.
 static void test_only_bare_numbers_are_suggestions(void) {
   static const char *const marks[] = {
-    "", " ", "  ", "+", " +", "-", " -", "\t", "\f", ".", ",", ":", "<", "#", "?", "x", " no ", "é",
+    "", " ", "  ", "+", " +", "-", " -", "\t", "\f",
+    ".", ",", ":", "<", "#", "?", "x", " no ", "é",
   };
   const size_t count = sizeof marks / sizeof *marks;
   regex_t bare;
