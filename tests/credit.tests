@@ -1,5 +1,5 @@
 import ../jigsaw { Table }
-import ./helpers { numbered_table, put }
+import ./helpers { carry, numbered_table, put, six, stream_rules }
 
 // Puts a piece in its place in a picture at (500, 500), and returns each join's credit.
 fn place(edit game: Table, piece: Int) -> ignorable List<u64?> {
@@ -57,4 +57,15 @@ test "a suggestion that has ended earns nothing" {
   game.withdraw(1)
   place(edit game, 0)
   expect place(edit game, 1) == [2]
+}
+
+test "the first viewer gets the credit, even if she had already lifted the piece" {
+  (ann, bob) = (u64(1), u64(2))
+  var (game, callout) = numbered_table(six, stream_rules)
+  place(edit game, 0)
+  carry(edit game, 1, 530, 500)
+  expect game.suggest_piece(ann, callout[1], 0) succeeds
+  expect game.suggest_pair(bob, callout[1], callout[0], 0) succeeds
+  expect game.drop().map(join => join.viewer) == [ann]
+  expect game.suggestions() == []
 }

@@ -19,6 +19,16 @@ pub const nine = Puzzle {
 
 pub const rules = ChatRules { highest_callout: 99, callout_rest_ms: 100, suggestions_per_viewer: 3 }
 
+// 0 1 2
+// 3 4 5
+pub const six = Puzzle { ..nine, rows: 2 }
+
+pub const stream_rules = ChatRules {
+  highest_callout: 999,
+  callout_rest_ms: 30_000,
+  suggestions_per_viewer: 3,
+}
+
 pub const everywhere = Rect {
   left: Int.min_value(),
   top: Int.min_value(),
@@ -26,8 +36,8 @@ pub const everywhere = Rect {
   bottom: Int.max_value(),
 }
 
-pub fn upright_table() -> Table {
-  Table.new(nine, Deal { seed: 1, turns_pieces: false }, rules)
+pub fn upright_table(puzzle: Puzzle = nine, chat_rules: ChatRules = rules) -> Table {
+  Table.new(puzzle, Deal { seed: 1, turns_pieces: false }, chat_rules)
 }
 
 pub fn corner_of(game: Table, piece: Int) -> Point {
@@ -47,8 +57,8 @@ pub fn put(edit game: Table, piece: Int, x: Int, y: Int) -> ignorable List<Join>
 }
 
 // Returns a table with every callout shown, and a list of each piece's callout.
-pub fn numbered_table() -> (Table, List<Int>) {
-  var game = upright_table()
+pub fn numbered_table(puzzle: Puzzle = nine, chat_rules: ChatRules = rules) -> (Table, List<Int>) {
+  var game = upright_table(puzzle, chat_rules)
   labels = game.show_callouts(everywhere, 0).sorted_by(label => label.piece)
   (game, labels.map(label => Int(label.callout)))
 }
