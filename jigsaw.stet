@@ -485,3 +485,27 @@ pub proof fn she_points_at_what_she_sees(game: Table, view: Rect, pointer: Point
   claim game.piece_at(pointer)
     == game.pieces_in_view(view).last_where(sprite => sprite.body.has(pointer))?.piece
 }
+
+// A suggestion gets the same answer on two tables that differ only in what she holds, and in where
+// the pieces lie. So a viewer who sees the stream late loses nothing by what she has picked up.
+pub proof fn her_hand_changes_no_answer(
+  game: Table,
+  other: Table,
+  viewer: Viewer,
+  a: Int,
+  b: Int,
+  now: Millis,
+) {
+  require identical(game.chat, other.chat)
+  require game.clusters.keeps_joins_of(other.clusters), other.clusters.keeps_joins_of(game.clusters)
+
+  spec piece_here = game.judge_piece(viewer, a, now)
+  spec piece_there = other.judge_piece(viewer, a, now)
+  spec pair_here = game.judge_pair(viewer, a, b, now)
+  spec pair_there = other.judge_pair(viewer, a, b, now)
+
+  claim if piece_here returns taken { piece_there returns same and same == taken }
+  claim if piece_here fails reason { piece_there fails same and same == reason }
+  claim if pair_here returns taken { pair_there returns same and same == taken }
+  claim if pair_here fails reason { pair_there fails same and same == reason }
+}
