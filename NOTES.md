@@ -1,10 +1,6 @@
 # Notes
 
 ## Open questions
-- **Should a suggestion count if she has already lifted the piece?** While she holds 12, "try 12" is
-  refused, but "12 fits 47" and "try 47" are taken. So a viewer who sees the stream late can lose a
-  join to one who spoke after them, and one who sees where she's heading can claim it. We could take
-  all three, or credit only what was suggested before the lift.
 - **Should a viewer be able to name a number that left the screen long ago?** Now they can, and it's
   held for them. With 999 callouts and 3 suggestions each, 167 accounts that repeat themselves
   promptly can keep every new piece from getting a number. We could refuse a number that has rested,
@@ -27,7 +23,8 @@
 1. Pieces join only when they are true neighbors, equally turned and within snapping distance.
 2. Joined pieces keep their exact relative positions, and never come apart.
 3. A callout never switches to another piece while a suggestion uses it.
-4. Each join credits at most one viewer: the one who suggested it first.
+4. Each join credits at most one viewer: the one who suggested it first, whatever she was holding at
+   the time. What she holds makes no difference to whether a suggestion is taken, either.
 5. No piece is ever lost or doubled, and I pick up the piece that I see on top.
 6. Only exposed loose pieces show a callout, and no two show the same one.
 7. Nothing that chat types or the mouse does can crash the game.
@@ -51,7 +48,6 @@
   of its seams.
 - A wrong pair is taken like a right one, so that a refusal gives nothing away. It ends without
   credit once its pieces are in one cluster.
-- A pair may name the piece that she's holding, though "try 12" may not.
 - If there are several reasons to refuse a suggestion, the first of these is given:
-  `unknown_callout`, `same_piece`, `already_joined`, `in_hand`, `repeated`, `too_many`.
+  `unknown_callout`, `same_piece`, `already_joined`, `repeated`, `too_many`.
 - A suggestion that has ended earns nothing.

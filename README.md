@@ -57,8 +57,9 @@ so the first 100,000 take about 0.1 ms each if none ends.
 - Each join that `drop` returns credits the viewer whose open suggestion of it arrived first, or
   nobody if there was none. A wrong pair earns nothing, and "try 12" earns only that piece's first
   join.
-- A suggestion is taken, and goes last in line, unless one of the six reasons to refuse it applies.
-  A refusal gives that reason and changes nothing. It never depends on whether a pair is right.
+- A suggestion is taken, and goes last in line, unless one of the five reasons to refuse it applies.
+  A refusal gives that reason and changes nothing. It never depends on whether a pair is right, or
+  on what she holds.
 - A suggestion stays open, in its order, until a join settles it or the game ends it. `dismiss`,
   `withdraw` and `expire` end just the ones that they name.
 

@@ -366,7 +366,6 @@ export fn Table.suggest_piece(edit self, viewer: Viewer, callout: Int, now: Mill
 
   first = @chat.look_up(callout)
   if not @clusters.is_loose(first.piece) { fail :already_joined }
-  if @held_piece() == first.piece { fail :in_hand }
   @chat.add(Suggestion { viewer, first, second: none, made_at: now })
 }
 
@@ -392,7 +391,6 @@ spec fn Table.judge_piece(self, viewer: Viewer, callout: Int, now: Millis) -> Su
     fails Refusal {
   piece = @called_piece(callout) else fail :unknown_callout
   if not @clusters.is_alone(piece) { fail :already_joined }
-  if @held_piece() == piece { fail :in_hand }
 
   suggestion = Suggestion { viewer, first: Called { callout, piece }, second: none, made_at: now }
   if @chat.objection_to(suggestion) is some(reason) { fail reason }

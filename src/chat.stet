@@ -29,8 +29,6 @@ pub type Refusal =
   | same_piece
   // The two pieces are in one cluster, or the one piece is no longer loose.
   | already_joined
-  // The one piece has been lifted, so it's being tried already.
-  | in_hand
   // This viewer has the same suggestion open.
   | repeated
   | too_many

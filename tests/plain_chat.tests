@@ -70,7 +70,6 @@ fn PlainChat.spare(self, plain: PlainTable, now: Int) -> Int? {
 pub fn PlainChat.suggest(
   edit self,
   plain: PlainTable,
-  held: Int?,
   viewer: u64,
   callouts: [Int],
   now: Int,
@@ -86,7 +85,6 @@ pub fn PlainChat.suggest(
   own = @open.filter(other => other.viewer == viewer).map(pieces_of)
   if pieces is [a, b] and a == b { return :same_piece }
   if is_settled(pieces, plain) { return :already_joined }
-  if pieces is [piece] and held == piece { return :in_hand }
   if own.has(pieces) { return :repeated }
   if own.size >= @rules.suggestions_per_viewer { return :too_many }
   @open.push(suggestion)

@@ -111,7 +111,7 @@ fn Session.move_a_piece(edit self) {
 
   @real.drag(goal)
   @plain.shift(piece, goal.x - pointer.x, goal.y - pointer.y)
-  @shout(held: piece)
+  @shout()
   @compare()
   @drop(piece)
 }
@@ -190,11 +190,11 @@ fn Session.any_callouts(edit self) -> List<Int> {
   List.filled_by(1 + @rng.below(2), _ => @rng.below(@chat.rules.highest_callout + 2))
 }
 
-fn Session.shout(edit self, held: Int?) {
+fn Session.shout(edit self) {
   viewer = u64(@rng.below(@viewers))
   callouts = @any_callouts()
   refusal = @suggest(viewer, callouts)
-  expect refusal == @chat.suggest(@plain, held, viewer, callouts, @now)
+  expect refusal == @chat.suggest(@plain, viewer, callouts, @now)
   expect @real.suggestions() == @chat.open
   if refusal is some(reason) { @refusals.push(reason) }
 }
@@ -265,7 +265,7 @@ fn Session.play(edit self, actions: Int) {
   // With a lax moderator, suggestions stay open for long enough to compete.
   strictness = if @rng.chance(0.3) { 0.5 } else { 0.1 }
   for _ in 0..actions {
-    for _ in 0..@rng.below(8) { @shout(held: none) }
+    for _ in 0..@rng.below(8) { @shout() }
     if @rng.chance(strictness) { @moderate() }
     match @rng.below(10) {
       0 => @gather()

@@ -53,14 +53,14 @@ test "nonsense from chat is refused" {
   expect viewers(game) == []
 }
 
-test "it's too late to suggest what she has done, or is doing" {
+test "it's too late to suggest what she has done, but not what she's doing" {
   var (game, callout) = numbered_table()
   put(edit game, 0, 500, 500)
   put(edit game, 1, 530, 500)
   carry(edit game, 2, 900, 900)
   expect game.suggest_piece(1, callout[0], 0) fails :already_joined
   expect game.suggest_pair(1, callout[0], callout[1], 0) fails :already_joined
-  expect game.suggest_piece(1, callout[2], 0) fails :in_hand
+  expect game.suggest_piece(1, callout[2], 0) succeeds
   expect game.suggest_pair(1, callout[2], callout[1], 0) succeeds
 }
 
