@@ -57,6 +57,14 @@ pub type Table { clusters: Clusters, chat: Chat, hand: Hand? = none }
   claim every method {
     every open in old @chat.suggestions { open.is_current(@chat.callouts) }
   }
+  // When numbers are short, no call lets chat hold on to one by naming it after it has rested.
+  claim every method {
+    if @clusters.puzzle.piece_count() > @chat.rules().highest_callout {
+      every open in @chat.suggestions {
+        (old @chat.suggestions).has(open) or not open.hoards(old @chat.callouts)
+      }
+    }
+  }
   // No suggestion stays open once a join has settled it, so none can earn a later one.
   claim every open in @chat.suggestions { open.is_pending(@clusters) }
   // Nothing rewrites a suggestion, or makes one up.

@@ -46,6 +46,11 @@ pub spec fn Callouts.is_resting(self, callout: Int, now: Millis) -> Bool {
   @hidden_since(callout) is not none and not @has_rested(callout, now)
 }
 
+// Whether a number is off the screen, and has been for long enough that another piece may have it.
+pub spec fn Callouts.is_due_back(self, callout: Int, now: Millis) -> Bool {
+  @hidden_since(callout) is not none and @has_rested(callout, now)
+}
+
 // The rules for one frame. It notes which numbers are hidden, gives numbers only to pieces that it
 // shows, and takes one from its piece only if it has rested and every other number is taken.
 pub spec fn Callouts.respects_rests(
@@ -223,5 +228,5 @@ fn Callouts.spare_numbers(
 }
 
 spec fn Callouts.is_spare(self, callout: Callout, in_use: Set<Callout>, now: Millis) -> Bool {
-  @hidden_since(callout) is not none and @has_rested(callout, now) and not in_use.has(callout)
+  @is_due_back(callout, now) and not in_use.has(callout)
 }

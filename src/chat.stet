@@ -61,6 +61,13 @@ pub spec fn Suggestion.is_pending(self, clusters: Clusters) -> Bool {
   @is_about(clusters) and not clusters.are_joined(@first.piece, second.piece)
 }
 
+// Whether it named a number that a frame at that time could otherwise have given to another piece.
+pub spec fn Suggestion.hoards(self, callouts: Callouts) -> Bool {
+  any callout: Int {
+    @uses_callout(callout) and callouts.is_due_back(callout, @made_at)
+  }
+}
+
 pub spec fn Chat.adds_nothing_to(self, before: Chat) -> Bool {
   every open in @suggestions { before.suggestions.has(open) }
 }
