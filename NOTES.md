@@ -1,10 +1,6 @@
 # Notes
 
 ## Open questions
-- **Should a viewer be able to name a number that left the screen long ago?** Now they can, and it's
-  held for them. With 999 callouts and 3 suggestions each, 167 accounts that repeat themselves
-  promptly can keep every new piece from getting a number. We could refuse a number that has rested,
-  which would also refuse a viewer who remembers it.
 - **How does a viewer suggest adding a piece to a cluster?** Only loose pieces get callouts, so two
   numbers can't say that. A suggestion is therefore either a pair ("12 fits 47") or one piece
   ("try 12"), which stands for that piece's first join.
@@ -28,6 +24,7 @@
 5. No piece is ever lost or doubled, and I pick up the piece that I see on top.
 6. Only exposed loose pieces show a callout, and no two show the same one.
 7. Nothing that chat types or the mouse does can crash the game.
+8. When numbers are short, chat can't hold on to a number by naming it after it has rested.
 
 ## Other rules
 - Pieces are dealt apart from each other, in rings around an empty space for the picture.
@@ -43,11 +40,17 @@
   another piece needs one. Joined pieces' numbers go first, and then the one hidden longest.
 - A callout isn't reused until it has been off the screen for `callout_rest_ms`. If none is spare,
   an exposed piece goes without.
+- On a table with more pieces than `highest_callout`, a suggestion is refused as `stale_callout` if
+  either of its numbers has rested. That's when its time is at least `callout_rest_ms` after the
+  first frame that didn't show the number, and no frame has shown it since. A number in the latest
+  frame has never rested.
+- That holds even if an open suggestion uses the number. The open one keeps its callouts and its
+  place, and can still earn its join.
 - "First" is the order in which suggestions reached the library, whatever their times say.
 - A pair earns a join if its pieces are true neighbors and that join brings them together, along any
   of its seams.
 - A wrong pair is taken like a right one, so that a refusal gives nothing away. It ends without
   credit once its pieces are in one cluster.
 - If there are several reasons to refuse a suggestion, the first of these is given:
-  `unknown_callout`, `same_piece`, `already_joined`, `repeated`, `too_many`.
+  `unknown_callout`, `same_piece`, `already_joined`, `stale_callout`, `repeated`, `too_many`.
 - A suggestion that has ended earns nothing.

@@ -57,7 +57,7 @@ so the first 100,000 take about 0.1 ms each if none ends.
 - Each join that `drop` returns credits the viewer whose open suggestion of it arrived first, or
   nobody if there was none. A wrong pair earns nothing, and "try 12" earns only that piece's first
   join.
-- A suggestion is taken, and goes last in line, unless one of the five reasons to refuse it applies.
+- A suggestion is taken, and goes last in line, unless one of the six reasons to refuse it applies.
   A refusal gives that reason and changes nothing. It never depends on whether a pair is right, or
   on what she holds.
 - A suggestion stays open, in its order, until a join settles it or the game ends it. `dismiss`,
@@ -65,6 +65,8 @@ so the first 100,000 take about 0.1 ms each if none ends.
 
 **Callouts**
 - No call gives a callout to another piece while an open suggestion uses it.
+- If there are more pieces than callouts, no new suggestion names one that has been off the screen
+  for `callout_rest_ms`. Otherwise none is refused for that.
 - Only exposed loose pieces show a callout, at their centers, and two never show the same one.
 - Every exposed piece gets one, unless each number is on the screen, in a suggestion or resting.
 - A piece keeps its callout until every number is taken, and its own has been off the screen for

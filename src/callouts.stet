@@ -98,6 +98,15 @@ pub fn Callouts.number(self, piece: Piece) -> Callout? {
   @numbers[piece]
 }
 
+// Whether it's too late to name a number. It never is if there's a number for every piece.
+pub fn Callouts.is_stale(self, callout: Callout, now: Millis) -> Bool {
+  require @piece(callout) is not none
+
+  @piece_count() > @highest
+    and @slots[callout - 1].hidden_since is some(since)
+    and i128(now) - since >= @rest_ms
+}
+
 // Notes that just these pieces are on the screen, and numbers as many of them as it can, in order.
 // The numbers that are `in_use` stay with their pieces.
 pub fn Callouts.show(

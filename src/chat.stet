@@ -10,8 +10,9 @@ pub type Viewer = u64
 pub data ChatRules {
   // Callouts run from 1 up to this.
   highest_callout: Callout,
-  // How long a callout is off the screen before it may go to another piece. Make this at least the
-  // stream's delay, plus the time that it takes to type.
+  // How long a callout is off the screen before it may go to another piece. If there are more
+  // pieces than callouts, viewers can't name it after that. Make this at least the stream's delay,
+  // plus the time that it takes to type.
   callout_rest_ms: Size,
   // How many suggestions one viewer may have open, so that nobody wins by shouting every number.
   suggestions_per_viewer: Size,
@@ -29,6 +30,9 @@ pub type Refusal =
   | same_piece
   // The two pieces are in one cluster, or the one piece is no longer loose.
   | already_joined
+  // There are more pieces than callouts, and one that it names has been off the screen for
+  // `callout_rest_ms`.
+  | stale_callout
   // This viewer has the same suggestion open.
   | repeated
   | too_many
@@ -72,9 +76,11 @@ pub spec fn Chat.adds_nothing_to(self, before: Chat) -> Bool {
   every open in @suggestions { before.suggestions.has(open) }
 }
 
-// Why a viewer may not make a suggestion that someone else could.
+// Why a suggestion may not be made, even though its pieces are still to be joined.
 pub spec fn Chat.objection_to(self, suggestion: Suggestion) -> Refusal? {
-  if any open in @suggestions {
+  if @callouts.piece_count() > @callouts.highest and suggestion.hoards(@callouts) {
+    :stale_callout
+  } else if any open in @suggestions {
     open.viewer == suggestion.viewer and open.has_pieces_of(suggestion)
   } {
     :repeated
@@ -157,6 +163,12 @@ pub fn Chat.add(edit self, suggestion: Suggestion) fails Refusal {
   claim match (old self).objection_to(suggestion) {
     some(reason) => fails refusal and refusal == reason
     none => succeeds
+  }
+
+  Suggestion { first, second, made_at, .. } = suggestion
+  if @callouts.is_stale(first.callout, made_at)
+      or (second is some(other) and @callouts.is_stale(other.callout, made_at)) {
+    fail :stale_callout
   }
 
   own = @suggestions.filter(open => open.viewer == suggestion.viewer)

@@ -52,15 +52,14 @@ pub fn PlainChat.show(
   labels
 }
 
+fn PlainChat.rested(self, now: Int) -> List<Tag> {
+  @tags.filter(tag => tag.hidden_since is some(since) and since + @rules.callout_rest_ms <= now)
+}
+
 fn PlainChat.spare(self, plain: PlainTable, now: Int) -> Int? {
   if @tags.size < @rules.highest_callout { return @tags.size + 1 }
 
-  rested = @tags.filter(tag => {
-    tag.hidden_since is some(since)
-      and since + @rules.callout_rest_ms <= now
-      and not @open.any(suggestion => pieces_of(suggestion).has(tag.piece))
-  })
-
+  rested = @rested(now).filter(tag => not @open.any(other => pieces_of(other).has(tag.piece)))
   rested.min_by(
     tag => (plain.group(tag.piece).size == 1, tag.hidden_since else 0, tag.callout)
   )?.callout
@@ -85,6 +84,8 @@ pub fn PlainChat.suggest(
   own = @open.filter(other => other.viewer == viewer).map(pieces_of)
   if pieces is [a, b] and a == b { return :same_piece }
   if is_settled(pieces, plain) { return :already_joined }
+  is_short = plain.tiles.size > @rules.highest_callout
+  if is_short and @rested(now).any(tag => callouts.has(tag.callout)) { return :stale_callout }
   if own.has(pieces) { return :repeated }
   if own.size >= @rules.suggestions_per_viewer { return :too_many }
   @open.push(suggestion)

@@ -284,7 +284,7 @@ test "the table agrees with a plain one" (seed: u64) {
 
 test "the sessions have plenty of joins, reuses of a callout, and each kind of credit and refusal" {
   var joins = 0, reuses = 0, refusals = List<Refusal>(), occasions = List<Occasion>()
-  for seed in 0..60 {
+  for seed in 0..120 {
     var session = Session.new(u64(seed))
     session.play(60)
     joins += session.joins

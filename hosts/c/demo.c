@@ -87,6 +87,7 @@ static void hear(const char *name, const char *message) {
     [jigsaw_Refusal_unknown_callout] = "no piece has that number",
     [jigsaw_Refusal_same_piece] = "that's the same piece twice",
     [jigsaw_Refusal_already_joined] = "that's joined already",
+    [jigsaw_Refusal_stale_callout] = "that number left the screen too long ago",
     [jigsaw_Refusal_repeated] = "you've said that already",
     [jigsaw_Refusal_too_many] = "you have too many suggestions open",
   };

@@ -62,6 +62,26 @@ static void test_only_bare_numbers_are_suggestions(void) {
   regfree(&bare);
 }
 
+// The demo's own rules have a number for every piece, so this takes other ones.
+static void test_a_stale_number_gets_a_reply(void) {
+  jigsaw_ChatRules few = {.highest_callout = 2, .callout_rest_ms = 0, .suggestions_per_viewer = 3};
+  jigsaw_Table_new(&puzzle, &(jigsaw_Deal){.seed = 1}, &few, &table);
+  const jigsaw_Rect views[] = {screen, {0}};
+  for (int i = 0; i < 2; i++) {
+    jigsaw_LabelList labels = jigsaw_Table_show_callouts(&table, &views[i], now);
+    jigsaw_drop_LabelList(&labels);
+  }
+
+  char reply[100] = "";
+  FILE *console = stdout;
+  stdout = allocated(fmemopen(reply, sizeof reply, "w"));
+  hear("ann", "1");
+  fclose(stdout);
+  stdout = console;
+  assert(strcmp(reply, "Sorry, ann, that number left the screen too long ago.\n") == 0);
+  jigsaw_drop_Table(&table);
+}
+
 static void test_a_full_tray_shows_every_callout(void) {
   deal();
   hear("ann", "1 2");
@@ -125,6 +145,7 @@ static void test_gathered_pieces_are_on_the_screen(void) {
 
 int main(void) {
   test_only_bare_numbers_are_suggestions();
+  test_a_stale_number_gets_a_reply();
   test_a_full_tray_shows_every_callout();
   test_gathered_pieces_are_on_the_screen();
 }
