@@ -149,11 +149,22 @@ static void test_credit(jigsaw_Table *table) {
   jigsaw_drop_SuggestionList(&open);
 }
 
-static void test_bad_puzzle(void) {
-  jigsaw_Puzzle flat = puzzle;
+static void test_settings(void) {
+  jigsaw_Puzzle flat = puzzle, wide = puzzle;
   flat.piece_height = 0;
+  wide.columns = 1001;
+  jigsaw_ChatRules unlimited = rules;
+  unlimited.suggestions_per_viewer = INT64_MAX;
   jigsaw_Table table;
-  assert(jigsaw_TRY(NULL, jigsaw_Table_new(&flat, &deal, &rules, &table)) != jigsaw_RETURNED);
+  assert(jigsaw_TRY(NULL, jigsaw_Table_new(&puzzle, &deal, &unlimited, &table)) == jigsaw_RETURNED);
+  jigsaw_drop_Table(&table);
+  assert(jigsaw_TRY(NULL, jigsaw_Table_new(&wide, &deal, &rules, &table)) == jigsaw_RETURNED);
+  assert(jigsaw_TRY(NULL, jigsaw_Table_new(&flat, &deal, &rules, &table)) == jigsaw_RETURNED);
+}
+
+static void test_dismissing(jigsaw_Table *table) {
+  jigsaw_Suggestion by_hand = {.first = {.piece = 4}};
+  assert(jigsaw_TRY(NULL, jigsaw_Table_dismiss(table, &by_hand)) == jigsaw_RETURNED);
 }
 
 static void on_new_table(void (*test)(jigsaw_Table *)) {
@@ -171,6 +182,7 @@ int main(void) {
   on_new_table(test_gathering);
   on_new_table(test_callouts);
   on_new_table(test_credit);
-  test_bad_puzzle();
+  on_new_table(test_dismissing);
+  test_settings();
   puts("The C tests passed.");
 }
