@@ -4,6 +4,11 @@ set -e
 
 stet build --lib c jigsaw.stet -o dist/c
 
+# A range or a `require` on what C passes in would abort the game, and the proofs wouldn't see it.
+# So each export has to take any value of its C types, and the header names those that don't.
+grep -q 'Table.new may stop' dist/c/jigsaw.h  # This checks that the header still has that list.
+if grep 'in its entry point' dist/c/jigsaw.h; then exit 1; fi
+
 build() {
   cc -O2 -Wall -Wextra -Werror -iquote dist/c "$1" dist/c/jigsaw_rt.c dist/c/libjigsaw.a \
     -pthread -o "$2"
