@@ -11,9 +11,6 @@
   with a piece in the picture brings the whole picture to its tray. It could name just loose ones.
 - **When does a wrong suggestion end?** Until it does, it holds on to its callouts. The game
   decides, by expiring, dismissing or withdrawing it.
-- **Should `new` and `dismiss` refuse a bad struct?** Now they abort, even for a
-  `suggestions_per_viewer` of `INT64_MAX`, or a hand-built suggestion whose callout is left at 0. A
-  refusal would change their C signatures.
 
 ## Rules that must always hold
 1. Pieces join only when they are true neighbors, equally turned and within snapping distance.
@@ -23,7 +20,8 @@
    the time. What she holds makes no difference to whether a suggestion is taken, either.
 5. No piece is ever lost or doubled, and I pick up the piece that I see on top.
 6. Only exposed loose pieces show a callout, and no two show the same one.
-7. Nothing that chat types or the mouse does can crash the game.
+7. Nothing that chat types or the mouse does can crash the game. No setting, point, piece or callout
+   can abort it, unless memory runs out.
 8. When numbers are short, chat can't hold on to a number by naming it after it has rested.
 
 ## Other rules
@@ -54,3 +52,7 @@
 - If there are several reasons to refuse a suggestion, the first of these is given:
   `unknown_callout`, `same_piece`, `already_joined`, `stale_callout`, `repeated`, `too_many`.
 - A suggestion that has ended earns nothing.
+- `dismiss` goes by the piece or the pair alone. If no open suggestion has just those pieces, it
+  ends nothing, so dismissing 4 and 4 leaves "try 4" open.
+- If several settings are out of range, `new` names the first in the header's order, with the
+  puzzle's before the chat's.

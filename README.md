@@ -30,9 +30,11 @@ dist/c/jigsaw.h describes each call. Their names begin with `jigsaw_Table_`.
 - While a call is changing a table, no other thread may use it.
 - A puzzle is a grid of up to 1,000 by 1,000 pieces. Positions are whole numbers, and turns are
   quarter turns.
-- A bad point, piece or callout is refused. Running out of memory aborts the game, unless the call
-  is inside `jigsaw_TRY`. So does giving `new` or `dismiss` a struct that's outside the header's
-  ranges. If `jigsaw_TRY` stops a call that changes a table, don't use that table again.
+- The header gives each setting's range. If one is outside it, `new` says which, and there's no
+  table to free. `suggestions_per_viewer` and `callout_rest_ms` go up to `INT64_MAX`.
+- A bad point, piece or callout is refused, or in `dismiss` ends nothing. Running out of memory
+  aborts the game, unless the call is inside `jigsaw_TRY`. If that stops a call that changes a
+  table, don't use that table again.
 
 With 10,000 pieces, the calls for one frame of a 4K screen take about half a millisecond, or about
 4 ms with every piece in view. Each frame looks at every piece, so with a million, that screen takes
@@ -87,6 +89,9 @@ so the first 100,000 take about 0.1 ms each if none ends.
   would be off the table. Then they change nothing.
 - The `Problem` that any call gives is one that really applies.
 
+**Settings**
+- `new` makes a table with the settings that it's given if they're all in range, and refuses if not.
+
 No index or sum goes out of range. The proofs take the claims of Stet's own library as given.
 jigsaw.h lists the `every method` claims as not proved, but `stet prove` does prove them.
 
@@ -99,7 +104,9 @@ examples cover the rest:
 - which pieces get the spare callouts when they run short, and which number is reused first
 - that labels are listed once each, from the top down
 - `piece_at_shape`: which pieces it asks about, in what order, at which point, and what it returns
-- calling the library from C
+- which setting `new` names when it refuses
+- calling the library from C. test/hosts.sh also checks that no call has a condition on its
+  arguments that would abort the game.
 
 Three things are assumed, and checked at run time: that the deal has a spot for every piece, that a
 point on a piece is near its picture, and that nobody makes 2^56 moves.

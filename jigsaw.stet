@@ -5,12 +5,13 @@
 must only panic explicitly
 
 import ./src/callouts { Callout, Millis }
-import ./src/chat { Called, Chat, ChatRules, Refusal, Suggestion, Viewer }
+import ./src/chat { Called, Chat, ChatRules, Refusal, Suggestion, ValidRules, Viewer }
 import ./src/clusters { Clusters }
 import ./src/exposure
 import ./src/geometry { PiecePoint, Pixel, Point, Pose, Rect, TablePoint, Turn, table_reach }
 import ./src/layout { Deal }
-import ./src/puzzle { Piece, Puzzle }
+import ./src/puzzle { Piece, Puzzle, ValidPuzzle }
+import ./src/settings { BadSetting }
 import ./src/snapping { Join }
 
 // Why a call did nothing.
@@ -78,15 +79,28 @@ pub type Table { clusters: Clusters, chat: Chat, hand: Hand? = none }
   claim every method { @chat.rules() == (old @chat).rules() }
 
 // Deals the pieces around an empty space for the picture, whose top left corner is at (0, 0).
-export fn Table.new(puzzle: Puzzle, deal: Deal, rules: ChatRules) -> Table {
-  claim result.clusters.puzzle == puzzle
-  claim every piece in 0..puzzle.piece_count() { result.clusters.leader(piece) == piece }
-  claim result.cluster_count() == puzzle.piece_count()
-  claim result.suggestions() == [] and result.held_piece() is none
-  claim result.chat.rules() == rules
-  claim every callout: Int { result.called_piece(callout) is none }
+// If a setting is outside its range, this says which, and there's no table to free.
+export fn Table.new(puzzle: Puzzle, deal: Deal, rules: ChatRules) -> Table fails BadSetting {
+  claim succeeds == (ValidPuzzle.of(puzzle) is not none and ValidRules.of(rules) is not none)
+  claim if succeeds {
+    result.clusters.puzzle == puzzle and result.chat.rules() == rules
+  }
 
-  Table { clusters: layout.deal_out(puzzle, deal), chat: Chat.new(puzzle.piece_count(), rules) }
+  claim if succeeds {
+    every piece in 0..puzzle.columns * puzzle.rows { result.clusters.leader(piece) == piece }
+  }
+
+  claim if succeeds { result.cluster_count() == puzzle.columns * puzzle.rows }
+  claim if succeeds { result.suggestions() == [] and result.held_piece() is none }
+  claim if succeeds {
+    every callout: Int { result.called_piece(callout) is none }
+  }
+
+  (valid_puzzle, valid_rules) = settings.check(puzzle, rules)
+  Table {
+    clusters: layout.deal_out(valid_puzzle, deal),
+    chat: Chat.new(valid_puzzle.piece_count(), valid_rules),
+  }
 }
 
 // Says where one piece lies.
@@ -422,11 +436,12 @@ spec fn Table.judge_pair(self, viewer: Viewer, a: Int, b: Int, now: Millis) -> S
 // Returns the open suggestions, in the order that they arrived.
 export fn Table.suggestions(self) -> List<Suggestion> { @chat.suggestions }
 
-// Ends every viewer's suggestion of the same pieces as this one, as when it's been tried in vain.
-export fn Table.dismiss(edit self, suggestion: Suggestion) {
-  claim @suggestions() == (old @chat.suggestions).filter(open => not open.has_pieces_of(suggestion))
+// Ends every viewer's suggestion of just this piece, or with `other`, of just this pair in either
+// order, as when it's been tried in vain. These are pieces, not callouts, and may be any numbers.
+export fn Table.dismiss(edit self, piece: Int, other: Int? = none) {
+  claim @suggestions() == (old @chat.suggestions).filter(open => not open.has_pieces(piece, other))
 
-  @chat.end_where(open => open.has_pieces_of(suggestion))
+  @chat.end_where(open => open.has_pieces(piece, other))
 }
 
 // Ends all of one viewer's suggestions.

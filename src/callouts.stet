@@ -18,7 +18,7 @@ type Spare { callout: Callout, is_loose: Bool, since: Millis }
 // The slot for callout n is at n - 1, and `numbers` has an item for each piece.
 pub type Callouts {
   pub readonly highest: Callout,
-  pub readonly rest_ms: Size,
+  pub readonly rest_ms: Int,
   slots: List<Slot> = [],
   numbers: List<Callout?>,
 }
@@ -72,7 +72,7 @@ pub spec fn Callouts.respects_rests(
   }
 }
 
-pub fn Callouts.new(piece_count: Size, highest: Callout, rest_ms: Size) -> Callouts {
+pub fn Callouts.new(piece_count: Size, highest: Callout, rest_ms: Int) -> Callouts {
   claim result.piece_count() == piece_count
   claim result.highest == highest and result.rest_ms == rest_ms
   claim every callout: Int { result.piece(callout) is none }

@@ -8,15 +8,21 @@ import ./puzzle { Piece }
 pub type Viewer = u64
 
 pub data ChatRules {
-  // Callouts run from 1 up to this.
-  highest_callout: Callout,
-  // How long a callout is off the screen before it may go to another piece. If there are more
-  // pieces than callouts, viewers can't name it after that. Make this at least the stream's delay,
-  // plus the time that it takes to type.
-  callout_rest_ms: Size,
+  // Callouts run from 1 up to this, which is from 1 to 1,000,000.
+  highest_callout: Int,
+  // How long a callout is off the screen before it may go to another piece, from 0 to INT64_MAX. If
+  // there are more pieces than callouts, viewers can't name it after that. Make this at least the
+  // stream's delay, plus the time that it takes to type.
+  callout_rest_ms: Int,
   // How many suggestions one viewer may have open, so that nobody wins by shouting every number.
-  suggestions_per_viewer: Size,
+  // It's from 0 to INT64_MAX.
+  suggestions_per_viewer: Int,
 }
+
+pub type ValidRules = ChatRules
+  where 1 <= it.highest_callout <= 1_000_000
+    and it.callout_rest_ms >= 0
+    and it.suggestions_per_viewer >= 0
 
 // A callout, and the piece that it stood for when a viewer used it.
 pub data Called { callout: Callout, piece: Piece }
@@ -38,7 +44,7 @@ pub type Refusal =
   | too_many
 
 pub type Chat {
-  suggestions_per_viewer: Size,
+  suggestions_per_viewer: Int,
   pub readonly callouts: Callouts,
   // These are in the order that they arrived.
   pub readonly suggestions: List<Suggestion> = [],
@@ -100,11 +106,11 @@ spec fn Suggestion.uses_callout(self, callout: Int) -> Bool {
   @first.callout == callout or (@second is some(second) and second.callout == callout)
 }
 
-spec fn Suggestion.names(self, piece: Piece) -> Bool {
+spec fn Suggestion.names(self, piece: Int) -> Bool {
   @first.piece == piece or @second?.piece == piece
 }
 
-pub fn Chat.new(piece_count: Size, rules: ChatRules) -> Chat {
+pub fn Chat.new(piece_count: Size, rules: ValidRules) -> Chat {
   claim result.callouts.piece_count() == piece_count
   claim result.suggestions == [] and result.rules() == rules
 
@@ -261,12 +267,19 @@ fn is_touched(clusters: Clusters, seam: Seam, piece: Piece) -> Bool {
   clusters.are_joined(piece, seam.piece) or clusters.are_joined(piece, seam.neighbor)
 }
 
-// Whether both name the same pieces, in either order.
-pub fn Suggestion.has_pieces_of(self, other: Suggestion) -> Bool {
+// Whether it names just this piece, or just these two in either order. They may be any numbers.
+pub fn Suggestion.has_pieces(self, a: Int, b: Int?) -> Bool {
   claim result
-    == ((@second is none) == (other.second is none)
-      and every piece: Piece { @names(piece) == other.names(piece) })
+    == ((@second is none) == (b is none)
+      and @names(a)
+      and (if b is some(other) { @names(other) })
+      and every piece: Piece {
+        if @names(piece) { a == piece or b == piece }
+      })
 
-  (@first.piece == other.first.piece and @second?.piece == other.second?.piece)
-    or (@second?.piece == other.first.piece and other.second?.piece == @first.piece)
+  (@first.piece == a and @second?.piece == b) or (@second?.piece == a and b == @first.piece)
+}
+
+fn Suggestion.has_pieces_of(self, other: Suggestion) -> Bool {
+  @has_pieces(other.first.piece, other.second?.piece)
 }

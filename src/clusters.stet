@@ -4,7 +4,7 @@
 // of a cluster can't drift apart.
 
 import ./geometry { Area, Point, Pose, Rect }
-import ./puzzle { Piece, Puzzle }
+import ./puzzle { Piece, ValidPuzzle }
 
 // A cluster with a higher layer lies on top of one with a lower layer.
 type Cluster { pose: Pose, layer: Size, members: List<Piece> }
@@ -15,7 +15,7 @@ pub data Seam { piece: Piece, neighbor: Piece }
 // Each cluster is led by one of its pieces, and is kept at that piece's index. A loose piece is a
 // cluster of one.
 pub type Clusters {
-  pub readonly puzzle: Puzzle,
+  pub readonly puzzle: ValidPuzzle,
   leaders: List<Piece>,
   clusters: List<Cluster>,
   top_layer: Size,
@@ -146,7 +146,7 @@ pub spec fn Clusters.has_a_fit(self, piece: Piece) -> Bool {
 }
 
 // Starts with every piece loose, and all of them in one heap at `pose`.
-pub fn Clusters.new(puzzle: Puzzle, pose: Pose) -> Clusters {
+pub fn Clusters.new(puzzle: ValidPuzzle, pose: Pose) -> Clusters {
   claim result.puzzle == puzzle
 
   count = puzzle.piece_count()

@@ -1,4 +1,5 @@
 import ./geometry { Turn }
+import ./puzzle { Puzzle }
 
 // 0 1 2
 // 3 4 5

@@ -3,7 +3,7 @@
 import random
 import ./clusters { Clusters }
 import ./geometry { Point, Pose, Rect, TablePoint, Turn, table_reach }
-import ./puzzle { Piece, Puzzle }
+import ./puzzle { Piece, ValidPuzzle }
 
 // The same seed always gives the same deal.
 pub data Deal {
@@ -13,10 +13,10 @@ pub data Deal {
 }
 
 // The space between two bodies, which clears their tabs and is too wide to snap across.
-fn gap(puzzle: Puzzle) -> Int { 2 * puzzle.tab + puzzle.snap_distance + 1 }
+fn gap(puzzle: ValidPuzzle) -> Int { 2 * puzzle.tab + puzzle.snap_distance + 1 }
 
 // Shuffles the pieces into rings around an empty space for the picture, which starts at (0, 0).
-pub fn deal_out(puzzle: Puzzle, deal: Deal) -> Clusters {
+pub fn deal_out(puzzle: ValidPuzzle, deal: Deal) -> Clusters {
   claim result.puzzle == puzzle
 
   var rng = random.new(deal.seed)
@@ -36,7 +36,7 @@ pub fn deal_out(puzzle: Puzzle, deal: Deal) -> Clusters {
 }
 
 // Returns a top left corner for each piece, and perhaps more, with the innermost ring first.
-fn spots_around_picture(puzzle: Puzzle) -> List<TablePoint> {
+fn spots_around_picture(puzzle: ValidPuzzle) -> List<TablePoint> {
   claim result.size >= puzzle.piece_count()
 
   pitch = max(puzzle.piece_width, puzzle.piece_height) + gap(puzzle)

@@ -2,36 +2,44 @@
 
 import ./geometry { Area, Point }
 
-// These two limits keep every coordinate of a piece within 32 bits.
-pub type PiecesAcross = Int where 1 <= it <= 1000
-pub type Length = Int where 0 <= it <= 65_535
-
 // Pieces are numbered from 0, a row at a time, as they lie in the finished picture.
 pub type Piece = Int where 0 <= it < 1_000_000
 
 pub data Puzzle {
-  columns: PiecesAcross,
-  rows: PiecesAcross,
-  // The size of a piece's body, which is its rectangle without tabs or sockets.
-  piece_width: Length,
-  piece_height: Length,
-  // How far a tab may stick out of the body.
-  tab: Length,
-  // How far a piece may be from a perfect fit, in a straight line, and still snap.
-  snap_distance: Length,
-} where piece_width >= 1 and piece_height >= 1
+  // Each of these two is from 1 to 1,000.
+  columns: Int,
+  rows: Int,
+  // The size of a piece's body, which is its rectangle without tabs or sockets. Each is from 1 to
+  // 65,535.
+  piece_width: Int,
+  piece_height: Int,
+  // How far a tab may stick out of the body, from 0 to 65,535.
+  tab: Int,
+  // How far a piece may be from a perfect fit, in a straight line, and still snap. It's from 0 to
+  // 65,535.
+  snap_distance: Int,
+}
 
-pub fn Puzzle.piece_count(self) -> Size { @columns * @rows }
+// These limits keep every coordinate of a piece within 32 bits.
+pub type ValidPuzzle = Puzzle
+  where 1 <= it.columns <= 1000
+    and 1 <= it.rows <= 1000
+    and 1 <= it.piece_width <= 65_535
+    and 1 <= it.piece_height <= 65_535
+    and 0 <= it.tab <= 65_535
+    and 0 <= it.snap_distance <= 65_535
+
+pub fn ValidPuzzle.piece_count(self) -> Size { @columns * @rows }
 
 // Whether the cut puts a pixel of the picture in this piece's body.
-pub spec fn Puzzle.is_part_of(self, pixel: Point, piece: Piece) -> Bool {
+pub spec fn ValidPuzzle.is_part_of(self, pixel: Point, piece: Piece) -> Bool {
   pixel.x >= 0
     and pixel.y >= 0
     and pixel.x / @piece_width < @columns
     and piece == pixel.y / @piece_height * @columns + pixel.x / @piece_width
 }
 
-pub fn Puzzle.body(self, piece: Piece) -> Area {
+pub fn ValidPuzzle.body(self, piece: Piece) -> Area {
   require piece < @piece_count()
 
   claim every pixel: Point { result.has(pixel) == @is_part_of(pixel, piece) }
@@ -41,7 +49,7 @@ pub fn Puzzle.body(self, piece: Piece) -> Area {
 }
 
 // Whether `area` has the bodies of all these pieces, and one of them touches each of its sides.
-pub spec fn Puzzle.is_extent(self, area: Area, pieces: [Piece]) -> Bool {
+pub spec fn ValidPuzzle.is_extent(self, area: Area, pieces: [Piece]) -> Bool {
   (every piece in pieces {
     piece < @piece_count() and area.has(@body(piece).first) and area.has(@body(piece).last)
   })
@@ -52,7 +60,7 @@ pub spec fn Puzzle.is_extent(self, area: Area, pieces: [Piece]) -> Bool {
 }
 
 // Returns the body with room for a tab on each side.
-pub fn Puzzle.outline(self, piece: Piece) -> Area {
+pub fn ValidPuzzle.outline(self, piece: Piece) -> Area {
   require piece < @piece_count()
 
   Area { first, last } = @body(piece)
@@ -62,14 +70,14 @@ pub fn Puzzle.outline(self, piece: Piece) -> Area {
   }
 }
 
-fn Puzzle.piece_in(self, column: Int, row: Int) -> Piece? {
+fn ValidPuzzle.piece_in(self, column: Int, row: Int) -> Piece? {
   claim if result is some(piece) { piece < @piece_count() }
 
   if 0 <= column < @columns and 0 <= row < @rows { row * @columns + column } else { none }
 }
 
 // Returns the pieces above, to the left, to the right and below.
-pub fn Puzzle.neighbors(self, piece: Piece) -> [Piece?; 4] {
+pub fn ValidPuzzle.neighbors(self, piece: Piece) -> [Piece?; 4] {
   claim every other in 0..@piece_count() {
     result.has(some(Piece(other))) == @share_a_side(piece, other)
   }
@@ -86,12 +94,12 @@ pub fn Puzzle.neighbors(self, piece: Piece) -> [Piece?; 4] {
 
 // True neighbors share a side in the finished picture: one comes right after the other in the same
 // row, or a whole row after it.
-pub spec fn Puzzle.share_a_side(self, a: Int, b: Int) -> Bool {
+pub spec fn ValidPuzzle.share_a_side(self, a: Int, b: Int) -> Bool {
   (first, second) = (min(a, b), max(a, b))
   (second == first + 1 and second % @columns != 0) or second == first + @columns
 }
 
-pub fn Puzzle.are_neighbors(self, a: Piece, b: Piece) -> Bool {
+pub fn ValidPuzzle.are_neighbors(self, a: Piece, b: Piece) -> Bool {
   claim result == @share_a_side(a, b)
 
   (a % @columns - b % @columns).abs() + (a / @columns - b / @columns).abs() == 1

@@ -1,6 +1,6 @@
 // 0 1 2
 // 3 4 5
-const small = Puzzle {
+const small: ValidPuzzle = Puzzle {
   columns: 3,
   rows: 2,
   piece_width: 30,
@@ -16,7 +16,7 @@ test "the end of a row isn't next to the start of the next, and corners don't co
 }
 
 test "a piece's list of neighbors has all of them and no others" {
-  puzzle = Puzzle { ..small, columns: each(1..5), rows: each(1..5) }
+  puzzle: ValidPuzzle = Puzzle { ..small, columns: each(1..5), rows: each(1..5) }
   for a in 0..puzzle.piece_count() {
     for b in 0..puzzle.piece_count() {
       expect puzzle.neighbors(a).any(neighbor => neighbor == b) == puzzle.are_neighbors(a, b)

@@ -1,10 +1,10 @@
 import ../jigsaw { Table }
 import ../src/geometry { Rect, Turn }
 import ../src/layout { Deal }
-import ../src/puzzle { Puzzle }
+import ../src/puzzle { Puzzle, ValidPuzzle }
 import ./helpers { everywhere, nine, rules, upright_table }
 
-type SmallPuzzle = Puzzle where it.columns <= 12 and it.rows <= 12
+type SmallPuzzle = ValidPuzzle where it.columns <= 12 and it.rows <= 12
 
 fn grown(rect: Rect, by: Int) -> Rect {
   Rect {

@@ -1,13 +1,13 @@
 // Whatever the mouse and the chat send, no call panics and no piece is lost.
 
 import ../jigsaw { Table }
-import ../src/chat { ChatRules }
+import ../src/chat { ValidRules }
 import ../src/geometry { Point, Rect, table_reach }
 import ../src/layout { Deal }
-import ../src/puzzle { Puzzle }
+import ../src/puzzle { Puzzle, ValidPuzzle }
 import ./helpers { carry, corner_of, everywhere, put, rules }
 
-type TinyPuzzle = Puzzle where it.columns <= 3 and it.rows <= 3
+type TinyPuzzle = ValidPuzzle where it.columns <= 3 and it.rows <= 3
 
 type Event =
   | lift(Int, Point)
@@ -20,6 +20,7 @@ type Event =
   | show(Rect, Int)
   | suggest_piece(u64, Int, Int)
   | suggest_pair(u64, Int, Int, Int)
+  | dismiss(Int, Int?)
   | expire(Int)
 
 fn send(edit game: Table, event: Event) {
@@ -34,6 +35,7 @@ fn send(edit game: Table, event: Event) {
     :show(view, now) => _ = (game.pieces_in_view(view), game.show_callouts(view, now))
     :suggest_piece(viewer, callout, now) => game.suggest_piece(viewer, callout, now)
     :suggest_pair(viewer, a, b, now) => game.suggest_pair(viewer, a, b, now)
+    :dismiss(piece, other) => game.dismiss(piece, other)
     :expire(time) => game.expire(time)
   }
 }
@@ -41,7 +43,7 @@ fn send(edit game: Table, event: Event) {
 test "any event either is refused and changes nothing, or leaves each piece on the table" (
   puzzle: TinyPuzzle,
   deal: Deal,
-  chat_rules: ChatRules,
+  chat_rules: ValidRules,
   events: List<Event>,
 ) {
   var game = Table.new(puzzle, deal, chat_rules)

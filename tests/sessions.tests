@@ -213,7 +213,7 @@ fn Session.moderate(edit self) {
   suggestion = @rng.choice(@chat.open) else return
   match @rng.below(3) {
     0 => {
-      @real.dismiss(suggestion)
+      @real.dismiss(suggestion.first.piece, suggestion.second?.piece)
       @chat.dismiss(suggestion)
     }
     1 => {

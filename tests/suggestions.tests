@@ -1,7 +1,7 @@
 import ../jigsaw { Table }
 import ../src/chat { ChatRules }
 import ../src/layout { Deal }
-import ./helpers { carry, nine, numbered_table, put, rules }
+import ./helpers { carry, nine, numbered_table, put, rules, six, stream_rules }
 
 fn viewers(game: Table) -> List<u64> { game.suggestions().map(open => open.viewer) }
 
@@ -19,7 +19,7 @@ test "a suggestion holds both of its callouts until it ends" {
   expect game.called_piece(1) == 0 and game.called_piece(2) == 8
 
   match each("dismiss", "withdraw", "expire") {
-    "dismiss" => game.dismiss(game.suggestions()[0])
+    "dismiss" => game.dismiss(0, 8)
     "withdraw" => game.withdraw(7)
     else => game.expire(21)
   }
@@ -35,12 +35,32 @@ test "each way of ending suggestions leaves the others open" {
   game.suggest_piece(4, 1, 40)
   game.suggest_piece(5, 2, 50)
 
-  game.dismiss(game.suggestions()[0])
+  pair = game.suggestions()[0]
+  game.dismiss(pair.first.piece, pair.second?.piece)
   expect viewers(game) == [3, 4, 5]
   game.expire(40)
   expect viewers(game) == [4, 5]
   game.withdraw(5)
   expect viewers(game) == [4]
+}
+
+test "dismissing goes by just the piece or the pair, and takes any numbers" {
+  var (game, callout) = numbered_table(six, stream_rules)
+  game.suggest_piece(1, callout[4], 0)
+  game.suggest_piece(2, callout[4], 0)
+  game.suggest_pair(3, callout[4], callout[3], 0)
+
+  unknown = each(Int.min_value(), -1, 6, Int.max_value())
+  game.dismiss(unknown)
+  game.dismiss(4, unknown)
+  game.dismiss(unknown, 4)
+  game.dismiss(3)
+  game.dismiss(4, 4)
+  expect viewers(game) == [1, 2, 3]
+  game.dismiss(4)
+  expect viewers(game) == [3]
+  game.dismiss(3, 4)
+  expect viewers(game) == []
 }
 
 test "nonsense from chat is refused" {

@@ -46,6 +46,28 @@ static uint64_t viewer_id(const char *name) {
   return name_count++;
 }
 
+// Makes the table, or else says which setting is wrong and returns false.
+static bool start(jigsaw_Deal deal, const jigsaw_ChatRules *chat_rules) {
+  static const char *const settings[] = {
+    [jigsaw_BadSetting_columns] = "columns",
+    [jigsaw_BadSetting_rows] = "rows",
+    [jigsaw_BadSetting_piece_width] = "piece_width",
+    [jigsaw_BadSetting_piece_height] = "piece_height",
+    [jigsaw_BadSetting_tab] = "tab",
+    [jigsaw_BadSetting_snap_distance] = "snap_distance",
+    [jigsaw_BadSetting_highest_callout] = "highest_callout",
+    [jigsaw_BadSetting_callout_rest_ms] = "callout_rest_ms",
+    [jigsaw_BadSetting_suggestions_per_viewer] = "suggestions_per_viewer",
+  };
+  jigsaw_TableOrBadSetting made = jigsaw_Table_new(&puzzle, &deal, chat_rules);
+  if (made.kind == jigsaw_TableOrBadSetting_failed) {
+    fprintf(stderr, "This setting is out of range: %s\n", settings[made.failed]);
+    return false;
+  }
+  table = made.ok;
+  return true;
+}
+
 static void explain(jigsaw_Problem problem) {
   static const char *const messages[] = {
     [jigsaw_Problem_no_such_piece] = "There's no such piece.",
@@ -163,7 +185,7 @@ static bool handle(char *line, jigsaw_LabelList labels) {
 }
 
 int main(void) {
-  jigsaw_Table_new(&puzzle, &(jigsaw_Deal){.seed = 3, .turns_pieces = true}, &rules, &table);
+  if (!start((jigsaw_Deal){.seed = 3, .turns_pieces = true}, &rules)) return 1;
 
   char *line = NULL;
   size_t capacity = 0;

@@ -9,7 +9,7 @@
 
 // Deals the pieces upright, and gives each a callout.
 static void deal(void) {
-  jigsaw_Table_new(&puzzle, &(jigsaw_Deal){.seed = 1}, &rules, &table);
+  assert(start((jigsaw_Deal){.seed = 1}, &rules));
   jigsaw_LabelList labels = jigsaw_Table_show_callouts(&table, &screen, now);
   assert((int64_t)labels.size == puzzle.columns * puzzle.rows);
   jigsaw_drop_LabelList(&labels);
@@ -65,7 +65,7 @@ static void test_only_bare_numbers_are_suggestions(void) {
 // The demo's own rules have a number for every piece, so this takes other ones.
 static void test_a_stale_number_gets_a_reply(void) {
   jigsaw_ChatRules few = {.highest_callout = 2, .callout_rest_ms = 0, .suggestions_per_viewer = 3};
-  jigsaw_Table_new(&puzzle, &(jigsaw_Deal){.seed = 1}, &few, &table);
+  assert(start((jigsaw_Deal){.seed = 1}, &few));
   const jigsaw_Rect views[] = {screen, {0}};
   for (int i = 0; i < 2; i++) {
     jigsaw_LabelList labels = jigsaw_Table_show_callouts(&table, &views[i], now);

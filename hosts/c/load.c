@@ -67,7 +67,9 @@ int main(int argc, char **argv) {
   printf("%lld pieces\n", (long long)count);
 
   lap(NULL, 0);
-  jigsaw_Table_new(&puzzle, &(jigsaw_Deal){.seed = 1}, &rules, &table);
+  jigsaw_TableOrBadSetting made = jigsaw_Table_new(&puzzle, &(jigsaw_Deal){.seed = 1}, &rules);
+  assert(made.kind == jigsaw_TableOrBadSetting_ok);
+  table = made.ok;
   lap("the deal", 1);
   time_frames("a frame of a 4K screen", &screen);
   time_frames("a frame of the whole table", &everywhere);

@@ -39,6 +39,13 @@ static jigsaw_JoinList put(jigsaw_Table *table, int64_t piece, int64_t x, int64_
   return joins.ok;
 }
 
+static size_t open_count(const jigsaw_Table *table) {
+  jigsaw_SuggestionList open = jigsaw_Table_suggestions(table);
+  size_t count = open.size;
+  jigsaw_drop_SuggestionList(&open);
+  return count;
+}
+
 static void test_view(jigsaw_Table *table) {
   jigsaw_SpriteList sprites = jigsaw_Table_pieces_in_view(table, &everywhere);
   assert(sprites.size == 6);
@@ -140,38 +147,55 @@ static void test_credit(jigsaw_Table *table) {
 
   jigsaw_SuggestionList open = jigsaw_Table_suggestions(table);
   assert(open.size == 3 && open.data[0].viewer == 7 && open.data[0].second.value.piece == 5);
-  jigsaw_Table_dismiss(table, &open.data[0]);
+  jigsaw_Table_dismiss(table, open.data[0].first.piece, (jigsaw_IntOrNone){true, 5});
   jigsaw_drop_SuggestionList(&open);
   jigsaw_Table_withdraw(table, 10);
   jigsaw_Table_expire(table, 41);
-  open = jigsaw_Table_suggestions(table);
-  assert(open.size == 0);
-  jigsaw_drop_SuggestionList(&open);
-}
-
-static void test_settings(void) {
-  jigsaw_Puzzle flat = puzzle, wide = puzzle;
-  flat.piece_height = 0;
-  wide.columns = 1001;
-  jigsaw_ChatRules unlimited = rules;
-  unlimited.suggestions_per_viewer = INT64_MAX;
-  jigsaw_Table table;
-  assert(jigsaw_TRY(NULL, jigsaw_Table_new(&puzzle, &deal, &unlimited, &table)) == jigsaw_RETURNED);
-  jigsaw_drop_Table(&table);
-  assert(jigsaw_TRY(NULL, jigsaw_Table_new(&wide, &deal, &rules, &table)) == jigsaw_RETURNED);
-  assert(jigsaw_TRY(NULL, jigsaw_Table_new(&flat, &deal, &rules, &table)) == jigsaw_RETURNED);
+  assert(open_count(table) == 0);
 }
 
 static void test_dismissing(jigsaw_Table *table) {
-  jigsaw_Suggestion by_hand = {.first = {.piece = 4}};
-  assert(jigsaw_TRY(NULL, jigsaw_Table_dismiss(table, &by_hand)) == jigsaw_RETURNED);
+  jigsaw_LabelList labels = jigsaw_Table_show_callouts(table, &everywhere, 0);
+  int64_t piece = labels.data[0].piece;
+  jigsaw_Table_suggest_piece(table, 7, labels.data[0].callout, 0);
+  jigsaw_drop_LabelList(&labels);
+
+  const jigsaw_IntOrNone alone = {.is_some = false};
+  jigsaw_Table_dismiss(table, -1, alone);
+  jigsaw_Table_dismiss(table, INT64_MAX, alone);
+  jigsaw_Table_dismiss(table, piece, (jigsaw_IntOrNone){true, INT64_MIN});
+  assert(open_count(table) == 1);
+  jigsaw_Table_dismiss(table, piece, alone);
+  assert(open_count(table) == 0);
+}
+
+static bool is_refused(jigsaw_Puzzle cut, jigsaw_ChatRules chat, jigsaw_BadSetting setting) {
+  jigsaw_TableOrBadSetting made = jigsaw_Table_new(&cut, &deal, &chat);
+  return made.kind == jigsaw_TableOrBadSetting_failed && made.failed == setting;
+}
+
+static void test_settings(void) {
+  jigsaw_ChatRules unlimited = {
+    .highest_callout = 999, .callout_rest_ms = INT64_MAX, .suggestions_per_viewer = INT64_MAX,
+  };
+  jigsaw_TableOrBadSetting made = jigsaw_Table_new(&puzzle, &deal, &unlimited);
+  assert(made.kind == jigsaw_TableOrBadSetting_ok);
+  jigsaw_drop_Table(&made.ok);
+
+  jigsaw_Puzzle flat = puzzle, wide = puzzle;
+  flat.piece_height = 0;
+  wide.columns = 1001;
+  assert(is_refused(wide, rules, jigsaw_BadSetting_columns));
+  assert(is_refused(flat, rules, jigsaw_BadSetting_piece_height));
+  assert(is_refused(puzzle, (jigsaw_ChatRules){0}, jigsaw_BadSetting_highest_callout));
+  assert(is_refused((jigsaw_Puzzle){0}, (jigsaw_ChatRules){0}, jigsaw_BadSetting_columns));
 }
 
 static void on_new_table(void (*test)(jigsaw_Table *)) {
-  jigsaw_Table table;
-  jigsaw_Table_new(&puzzle, &deal, &rules, &table);
-  test(&table);
-  jigsaw_drop_Table(&table);
+  jigsaw_TableOrBadSetting made = jigsaw_Table_new(&puzzle, &deal, &rules);
+  assert(made.kind == jigsaw_TableOrBadSetting_ok);
+  test(&made.ok);
+  jigsaw_drop_Table(&made.ok);
 }
 
 int main(void) {
