@@ -18,8 +18,10 @@ build hosts/c/tests.c dist/tests
 dist/tests
 
 build hosts/c/demo.c dist/demo
-dist/demo < hosts/c/stream.txt > dist/stream.out
-diff hosts/c/stream.expected dist/stream.out
+for script in stream picture; do
+  dist/demo < hosts/c/$script.txt > dist/$script.out
+  diff hosts/c/$script.expected dist/$script.out
+done
 
 build hosts/c/demo_tests.c dist/demo_tests
 dist/demo_tests > /dev/null  # This hides the demo's replies to chat.
