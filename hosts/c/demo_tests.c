@@ -7,6 +7,8 @@
 #include "demo.c"
 #undef main
 
+enum { PIECES = 6 };
+
 // Deals the pieces upright, and gives each a callout.
 static void deal(void) {
   assert(start((jigsaw_Deal){.seed = 1}, &rules));
@@ -121,6 +123,65 @@ static void arrange(int placed, int turned) {
   }
 }
 
+static bool is_alone(int64_t piece) {
+  int members = 0;
+  for (int64_t other = 0; other < PIECES; other++) {
+    members += sprite_of(other).cluster == sprite_of(piece).cluster;
+  }
+  return members == 1;
+}
+
+// Gathers, and checks that the suggested loose pieces go to the tray, each to the right of those
+// that were named before it, and that nothing else moves.
+static void check_gathering(void) {
+  jigsaw_Rect before[PIECES];
+  for (int piece = 0; piece < PIECES; piece++) before[piece] = sprite_of(piece).body;
+  gather_suggested();
+
+  bool is_due[PIECES] = {false};
+  int64_t edge = tray.x;
+  jigsaw_SuggestionList open = jigsaw_Table_suggestions(&table);
+  for (size_t i = 0; i < open.size; i++) {
+    jigsaw_Called named[] = {open.data[i].first, open.data[i].second.value};
+    for (int side = 0; side <= open.data[i].second.is_some; side++) {
+      int64_t piece = named[side].piece;
+      if (is_due[piece] || !is_alone(piece)) continue;
+      is_due[piece] = true;
+      assert(sprite_of(piece).body.top == tray.y && sprite_of(piece).body.left >= edge);
+      edge = sprite_of(piece).body.right;
+    }
+  }
+  jigsaw_drop_SuggestionList(&open);
+
+  for (int piece = 0; piece < PIECES; piece++) {
+    jigsaw_Rect body = sprite_of(piece).body;
+    assert(is_due[piece] || (body.left == before[piece].left && body.top == before[piece].top));
+  }
+}
+
+// `choice` picks two callouts. If they're the same, it stands for that one alone.
+static void suggest(uint64_t viewer, int choice) {
+  int a = 1 + choice / PIECES, b = 1 + choice % PIECES;
+  if (a == b) jigsaw_Table_suggest_piece(&table, viewer, a, now);
+  else jigsaw_Table_suggest_pair(&table, viewer, a, b, now);
+}
+
+// Tries each suggestion before she places each set of pieces, with each suggestion after it.
+static void test_gathering_moves_just_the_loose_suggested_pieces(void) {
+  for (int placed = 0; placed < 1 << PIECES; placed++) {
+    for (int early = 0; early < PIECES * PIECES; early++) {
+      for (int late = 0; late < PIECES * PIECES; late++) {
+        deal();
+        suggest(0, early);
+        arrange(placed, 0);
+        suggest(1, late);
+        check_gathering();
+        jigsaw_drop_Table(&table);
+      }
+    }
+  }
+}
+
 static void test_gathered_pieces_are_on_the_screen(void) {
   const int count = puzzle.columns * puzzle.rows;
   for (int placed = 0; placed < 1 << count; placed++) {
@@ -147,5 +208,6 @@ int main(void) {
   test_only_bare_numbers_are_suggestions();
   test_a_stale_number_gets_a_reply();
   test_a_full_tray_shows_every_callout();
+  test_gathering_moves_just_the_loose_suggested_pieces();
   test_gathered_pieces_are_on_the_screen();
 }
