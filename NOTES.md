@@ -6,9 +6,6 @@
   ("try 12"), which stands for that piece's first join.
 - **Should an exact pair beat an earlier "try 12"?** The spec says "first", so it doesn't. But
   every piece joins in the end, so "try 12" is never wrong, and a blind one beats a careful pair.
-- **What does it mean to gather?** Here the game names some pieces, and their clusters are laid out
-  in tidy rows on top of everything else. The demo names every suggested piece, so one open pair
-  with a piece in the picture brings the whole picture to its tray. It could name just loose ones.
 - **When does a wrong suggestion end?** Until it does, it holds on to its callouts. The game
   decides, by expiring, dismissing or withdrawing it.
 
@@ -56,3 +53,5 @@
   ends nothing, so dismissing 4 and 4 leaves "try 4" open.
 - If several settings are out of range, `new` names the first in the header's order, with the
   puzzle's before the chat's.
+- Gathering lays clusters out in rows, and a joined piece brings its whole cluster. The demo gathers
+  only the suggested pieces that are loose, in the order that they were named.

@@ -2,7 +2,7 @@
 // a line, as in stream.txt:
 //   press X Y, move X Y, turn QUARTERS, release    the mouse
 //   NAME: A, or NAME: A B                          a viewer suggests one callout, or a pair
-//   gather                                         brings the suggested pieces to the tray
+//   gather                                         brings the suggested loose pieces to the tray
 //   wait SECONDS                                   lets time pass
 //   look                                           prints the callouts on the screen
 #include <inttypes.h>
@@ -21,7 +21,7 @@ static const jigsaw_ChatRules rules = {
 };
 static const jigsaw_Rect screen = {.left = -130, .top = -130, .right = 480, .bottom = 530};
 
-// The tray holds every piece in one row, and the screen has room below for the tallest cluster.
+// The tray holds every piece in one row.
 static const jigsaw_Point tray = {.x = -100, .y = 330};
 enum { TRAY_WIDTH = 560 };
 
@@ -128,13 +128,27 @@ static void hear(const char *name, const char *message) {
   }
 }
 
+// A joined piece always shares its cluster with a piece that's beside, above or below it.
+static bool is_loose(int64_t piece) {
+  int64_t cluster = jigsaw_Table_sprite(&table, piece).ok.cluster;
+  const int64_t others[] = {piece - puzzle.columns, piece - 1, piece + 1, piece + puzzle.columns};
+  for (size_t i = 0; i < sizeof others / sizeof *others; i++) {
+    jigsaw_SpriteOrProblem other = jigsaw_Table_sprite(&table, others[i]);
+    if (other.kind == jigsaw_SpriteOrProblem_ok && other.ok.cluster == cluster) return false;
+  }
+  return true;
+}
+
+// A pair may name a joined piece. That's left out, or it would bring her whole picture along.
 static void gather_suggested(void) {
   jigsaw_SuggestionList open = jigsaw_Table_suggestions(&table);
   int64_t *pieces = allocated(calloc(2 * open.size + 1, sizeof *pieces));
   size_t count = 0;
   for (size_t i = 0; i < open.size; i++) {
-    pieces[count++] = open.data[i].first.piece;
-    if (open.data[i].second.is_some) pieces[count++] = open.data[i].second.value.piece;
+    jigsaw_Called first = open.data[i].first;
+    jigsaw_CalledOrNone second = open.data[i].second;
+    if (is_loose(first.piece)) pieces[count++] = first.piece;
+    if (second.is_some && is_loose(second.value.piece)) pieces[count++] = second.value.piece;
   }
   check(jigsaw_Table_gather(&table, (jigsaw_IntSlice){pieces, count}, &tray, TRAY_WIDTH));
   free(pieces);

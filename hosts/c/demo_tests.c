@@ -183,17 +183,17 @@ static void test_gathering_moves_just_the_loose_suggested_pieces(void) {
 }
 
 static void test_gathered_pieces_are_on_the_screen(void) {
-  const int count = puzzle.columns * puzzle.rows;
-  for (int placed = 0; placed < 1 << count; placed++) {
-    for (int turned = 0; turned < 1 << count; turned++) {
+  for (int placed = 0; placed < 1 << PIECES; placed++) {
+    for (int turned = 0; turned < 1 << PIECES; turned++) {
       deal();
       arrange(placed, turned);
       // These name every cluster, unless she has finished.
-      for (int other = 2; other <= count; other++) {
+      for (int other = 2; other <= PIECES; other++) {
         jigsaw_Table_suggest_pair(&table, other, 1, other, now);
       }
       gather_suggested();
-      for (int piece = 0; piece < count && jigsaw_Table_cluster_count(&table) > 1; piece++) {
+      for (int piece = 0; piece < PIECES; piece++) {
+        if (!is_alone(piece)) continue;
         jigsaw_Rect body = sprite_of(piece).body;
         assert(body.left >= tray.x && body.top >= tray.y);
         assert(body.left - puzzle.tab >= screen.left && body.right + puzzle.tab <= screen.right);
