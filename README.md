@@ -92,7 +92,8 @@ so the first 100,000 take about 0.1 ms each if none ends.
 **Settings**
 - `new` makes a table with the settings that it's given if they're all in range, and refuses if not.
 
-No index or sum goes out of range. The proofs take the claims of Stet's own library as given.
+No index or sum goes out of range, the deal has a spot for every piece, and a point on a piece can
+always be found in its picture. The proofs take the claims of Stet's own library as given.
 jigsaw.h lists the `every method` claims as not proved, but `stet prove` does prove them.
 
 ## What's only tested
@@ -108,5 +109,4 @@ examples cover the rest:
 - calling the library from C. test/hosts.sh also checks that no call has a condition on its
   arguments that would abort the game.
 
-Three things are assumed, and checked at run time: that the deal has a spot for every piece, that a
-point on a piece is near its picture, and that nobody makes 2^56 moves.
+One thing is assumed, and checked at run time: that nobody makes 2^56 moves.

@@ -96,6 +96,8 @@ export fn Table.new(puzzle: Puzzle, deal: Deal, rules: ChatRules) -> Table fails
     every callout: Int { result.called_piece(callout) is none }
   }
 
+  claim never panics
+
   (valid_puzzle, valid_rules) = settings.check(puzzle, rules)
   Table {
     clusters: layout.deal_out(valid_puzzle, deal),
@@ -150,6 +152,8 @@ export fn Table.piece_at(self, pointer: Point) -> Piece? {
 // pointer, from the top down, until that says yes. The point that it passes is in the piece's
 // upright picture, measured from its body's top left corner, so it's negative in a top or left tab.
 export fn Table.piece_at_shape(self, pointer: Point, is_solid: fn(Piece, Point) -> Bool) -> Piece? {
+  claim never panics
+
   Point { x, y } = try PiecePoint.of(pointer)
   for piece in reverse @clusters.in_view(Rect { left: x, top: y, right: x + 1, bottom: y + 1 }) {
     pixel = @clusters.pose(piece).to_picture(pointer) else panic("an outline is near its picture")
@@ -187,6 +191,9 @@ export fn Table.lift(edit self, piece: Int, pointer: Point) fails Problem {
   claim if succeeds {
     @clusters.pose(piece) == before.pose(piece) and @clusters.disturbs_only(piece, before)
   }
+
+  // Only the count of moves could run out.
+  claim never panics except [Clusters.put_on_top]
 
   if @hand is not none { fail :hand_is_full }
   if not @clusters.has(piece) { fail :no_such_piece }

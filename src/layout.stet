@@ -45,7 +45,9 @@ fn spots_around_picture(puzzle: ValidPuzzle) -> List<TablePoint> {
 
   // Ring n has at least 8n spots, so 500 rings hold the largest puzzle.
   var spots = List<TablePoint>()
-  for ring in 1..=500 {
+  for ring in 1..501 {
+    invariant 4 * ring * (ring - 1) <= spots.size < puzzle.piece_count()
+
     for column in -ring..columns + ring {
       spots.push(spot(column, -ring, pitch))
       spots.push(spot(column, rows + ring - 1, pitch))
