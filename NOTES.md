@@ -1,13 +1,7 @@
 # Notes
 
 ## Open questions
-- **How does a viewer suggest adding a piece to a cluster?** Only loose pieces get callouts, so two
-  numbers can't say that. A suggestion is therefore either a pair ("12 fits 47") or one piece
-  ("try 12"), which stands for that piece's first join.
-- **Should an exact pair beat an earlier "try 12"?** The spec says "first", so it doesn't. But
-  every piece joins in the end, so "try 12" is never wrong, and a blind one beats a careful pair.
-- **When does a wrong suggestion end?** Until it does, it holds on to its callouts. The game
-  decides, by expiring, dismissing or withdrawing it.
+None.
 
 ## Rules that must always hold
 1. Pieces join only when they are true neighbors, equally turned and within snapping distance.
@@ -38,16 +32,22 @@
 - On a table with more pieces than `highest_callout`, a suggestion is refused as `stale_callout` if
   either of its numbers has rested. That's when its time is at least `callout_rest_ms` after the
   first frame that didn't show the number, and no frame has shown it since. A number in the latest
-  frame has never rested.
+  frame has never rested. It makes no difference why a number left the screen, so a joined or
+  covered piece's number rests too.
 - That holds even if an open suggestion uses the number. The open one keeps its callouts and its
   place, and can still earn its join.
-- "First" is the order in which suggestions reached the library, whatever their times say.
+- A suggestion is a pair ("12 fits 47") or one piece ("try 12"), which stands for that piece's first
+  join.
+- "First" is the order in which suggestions reached the library, whatever their times say. So a
+  "try 12" beats a later exact pair.
 - A pair earns a join if its pieces are true neighbors and that join brings them together, along any
   of its seams.
 - A wrong pair is taken like a right one, so that a refusal gives nothing away. It ends without
   credit once its pieces are in one cluster.
 - If there are several reasons to refuse a suggestion, the first of these is given:
   `unknown_callout`, `same_piece`, `already_joined`, `stale_callout`, `repeated`, `too_many`.
+- The game decides when a wrong suggestion ends, by expiring, dismissing or withdrawing it. Until
+  then, or until a join settles it, it holds on to its callouts.
 - A suggestion that has ended earns nothing.
 - `dismiss` goes by the piece or the pair alone. If no open suggestion has just those pieces, it
   ends nothing, so dismissing 4 and 4 leaves "try 4" open.

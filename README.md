@@ -24,7 +24,7 @@ dist/c/jigsaw.h describes each call. Their names begin with `jigsaw_Table_`.
 | She lets go | `drop` returns the joins, each with the viewer who suggested it first. She's finished when `cluster_count` is 1. |
 | She tidies up | `gather` lays the pieces that you name out in rows. |
 | A viewer shouts | `suggest_piece` for "try 12", or `suggest_pair` for "12 fits 47" |
-| You moderate | `suggestions`, `dismiss` and `withdraw` |
+| You moderate | `suggestions` lists the open ones. `dismiss` ends those of a piece or a pair, and `withdraw` ends a viewer's. |
 
 - Free each list that you're given, and the table, with its `jigsaw_drop_…` function.
 - While a call is changing a table, no other thread may use it.
