@@ -280,6 +280,11 @@ pub fn Suggestion.has_pieces(self, a: Int, b: Int?) -> Bool {
   (@first.piece == a and @second?.piece == b) or (@second?.piece == a and b == @first.piece)
 }
 
+// Whether both name the same pieces, in either order.
 fn Suggestion.has_pieces_of(self, other: Suggestion) -> Bool {
+  claim result
+    == ((@second is none) == (other.second is none)
+      and every piece: Piece { @names(piece) == other.names(piece) })
+
   @has_pieces(other.first.piece, other.second?.piece)
 }
