@@ -1,14 +1,18 @@
 # Notes
 
 ## Open questions
-None.
+- **Should a number rest while what she's carrying covers it?** Now it does, since a rest goes by
+  the frames alone. So when numbers are short, a cluster that she holds over 12 for the whole of
+  `callout_rest_ms` makes "try 12" stale, just as if she had left it there. We could keep such a
+  number from resting, but then it couldn't go to a piece that's in view.
 
 ## Rules that must always hold
 1. Pieces join only when they are true neighbors, equally turned and within snapping distance.
 2. Joined pieces keep their exact relative positions, and never come apart.
 3. A callout never switches to another piece while a suggestion uses it.
 4. Each join credits at most one viewer: the one who suggested it first, whatever she was holding at
-   the time. What she holds makes no difference to whether a suggestion is taken, either.
+   the time. What she holds makes no difference to whether a suggestion is taken, either, apart from
+   what it hides in a frame.
 5. No piece is ever lost or doubled, and I pick up the piece that I see on top.
 6. Only exposed loose pieces show a callout, and no two show the same one.
 7. Nothing that chat types or the mouse does can crash the game. No setting, point, piece or callout

@@ -61,7 +61,7 @@ so the first 100,000 take about 0.1 ms each if none ends.
   join.
 - A suggestion is taken, and goes last in line, unless one of the six reasons to refuse it applies.
   A refusal gives that reason and changes nothing. It never depends on whether a pair is right, or
-  on what she holds.
+  on what she holds, except that a number that she hides rests like any other.
 - A suggestion stays open, in its order, until a join settles it or the game ends it. `dismiss`,
   `withdraw` and `expire` end just the ones that they name.
 

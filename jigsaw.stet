@@ -515,7 +515,7 @@ pub proof fn she_points_at_what_she_sees(game: Table, view: Rect, pointer: Point
 }
 
 // A suggestion gets the same answer on two tables that differ only in what she holds, and in where
-// the pieces lie. So a viewer who sees the stream late loses nothing by what she has picked up.
+// the pieces lie. So a viewer who sees the stream late can still name what she has picked up.
 pub proof fn her_hand_changes_no_answer(
   game: Table,
   other: Table,
