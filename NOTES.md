@@ -1,10 +1,7 @@
 # Notes
 
 ## Open questions
-- **Should a number rest while what she's carrying covers it?** Now it does, since a rest goes by
-  the frames alone. So when numbers are short, a cluster that she holds over 12 for the whole of
-  `callout_rest_ms` makes "try 12" stale, just as if she had left it there. We could keep such a
-  number from resting, but then it couldn't go to a piece that's in view.
+None.
 
 ## Rules that must always hold
 1. Pieces join only when they are true neighbors, equally turned and within snapping distance.
@@ -18,6 +15,12 @@
 7. Nothing that chat types or the mouse does can crash the game. No setting, point, piece or callout
    can abort it, unless memory runs out.
 8. When numbers are short, chat can't hold on to a number by naming it after it has rested.
+9. A resumed table answers every later call just as the saved one would have, apart from her empty
+   hand and the moved clock. Later versions open today's saves.
+10. No bytes given as a save can crash or hang the game, or lose or double a piece. They never give
+    a table that breaks one of these rules, or has a cluster whose pieces aren't connected by true
+    neighbors.
+11. A save that's cut short, has bytes added or has any one byte changed is refused.
 
 ## Other rules
 - Pieces are dealt apart from each other, in rings around an empty space for the picture.
@@ -37,7 +40,7 @@
   either of its numbers has rested. That's when its time is at least `callout_rest_ms` after the
   first frame that didn't show the number, and no frame has shown it since. A number in the latest
   frame has never rested. It makes no difference why a number left the screen, so a joined or
-  covered piece's number rests too.
+  covered piece's number rests too, even under what she's carrying.
 - That holds even if an open suggestion uses the number. The open one keeps its callouts and its
   place, and can still earn its join.
 - A suggestion is a pair ("12 fits 47") or one piece ("try 12"), which stands for that piece's first
@@ -59,3 +62,12 @@
   puzzle's before the chat's.
 - Gathering lays clusters out in rows, and a joined piece brings its whole cluster. The demo gathers
   only the suggested pieces that are loose, in the order that they were named.
+- A cluster that she held when the table was saved is resumed where it was, on top. Resuming joins
+  nothing and credits nobody, even where pieces lie in a perfect fit.
+- Resuming moves every time that the table remembers by the time of resuming minus the time of
+  saving. A time that would pass either end of the clock's range stops at that end.
+- Saved suggestions keep their viewers and callouts, and come before any made later.
+- Bytes that don't begin with a save's first eight are `not_a_save`. Any other refusal is `damaged`.
+- A made-up save with a cluster that the pointer can't reach is `damaged`, since that's a lost piece.
+- The demo's `resume` replaces the table and the viewers' names, and leaves its clock alone. If
+  `save` or `resume` fails, it says why and plays on. A failed save leaves an earlier file whole.
