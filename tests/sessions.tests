@@ -40,12 +40,16 @@ fn tile_of(sprite: Sprite) -> Tile {
   Tile { piece: sprite.piece, body: sprite.body, quarters: Int(sprite.turn), group: sprite.cluster }
 }
 
-// The pieces are tiny, so that edges and ties come up often.
+// Returns a number from 1 to `most`, and more often a high one.
+fn leaning_high(edit rng: Rng, most: Int) -> Int { 1 + max(rng.below(most), rng.below(most)) }
+
+// The pieces are tiny, so that edges and ties come up often. Credit can only go astray with several
+// pieces, callouts and suggestions, so those settings lean high.
 fn Session.new(seed: u64) -> Session {
   var rng = random.new(seed)
   puzzle = Puzzle {
-    columns: 1 + rng.below(7),
-    rows: 1 + rng.below(5),
+    columns: leaning_high(edit rng, 7),
+    rows: leaning_high(edit rng, 5),
     piece_width: 1 + rng.below(9),
     piece_height: 1 + rng.below(9),
     tab: rng.below(3),
@@ -54,9 +58,9 @@ fn Session.new(seed: u64) -> Session {
 
   count = puzzle.columns * puzzle.rows
   rules = ChatRules {
-    highest_callout: if rng.chance(0.3) { count } else { 1 + rng.below(count) },
+    highest_callout: if rng.chance(0.3) { count } else { leaning_high(edit rng, count) },
     callout_rest_ms: rng.below(4),
-    suggestions_per_viewer: rng.below(5),
+    suggestions_per_viewer: leaning_high(edit rng, 5) - 1,
   }
 
   real = Table.new(puzzle, Deal { seed, turns_pieces: rng.chance(0.5) }, rules)
@@ -112,6 +116,7 @@ fn Session.move_a_piece(edit self) {
   @real.drag(goal)
   @plain.shift(piece, goal.x - pointer.x, goal.y - pointer.y)
   @shout()
+  @guess(piece, target.piece)
   @compare()
   @drop(piece)
 }
@@ -121,6 +126,7 @@ fn Session.move_a_piece(edit self) {
 fn Session.fill_a_gap(edit self) {
   piece = @any_piece()
   for tile in @plain.neighbors(piece) {
+    @guess(piece, tile.piece)
     if @plain.group(tile.piece).size > 1 { continue }
     (x, y) = @plain.miss(tile, @plain.tile(piece))
     corner = Point { x: tile.body.left + x + @slip(), y: tile.body.top + y + @slip() }
@@ -190,9 +196,22 @@ fn Session.any_callouts(edit self) -> List<Int> {
   List.filled_by(1 + @rng.below(2), _ => @rng.below(@chat.rules.highest_callout + 2))
 }
 
-fn Session.shout(edit self) {
+fn Session.shout(edit self) { @say(@any_callouts()) }
+
+// Viewers see which two clusters she's bringing together, and may name a piece of each.
+fn Session.guess(edit self, piece: Int, other: Int) {
+  for _ in 0..@rng.below(4) {
+    if (@any_callout_in(piece), @any_callout_in(other)) is (some(a), some(b)) { @say([a, b]) }
+  }
+}
+
+fn Session.any_callout_in(edit self, piece: Int) -> Int? {
+  members = @plain.group(piece).map(tile => tile.piece)
+  @rng.choice(@chat.tags.filter(tag => members.has(tag.piece)))?.callout
+}
+
+fn Session.say(edit self, callouts: [Int]) {
   viewer = u64(@rng.below(@viewers))
-  callouts = @any_callouts()
   refusal = @suggest(viewer, callouts)
   expect refusal == @chat.suggest(@plain, viewer, callouts, @now)
   expect @real.suggestions() == @chat.open
@@ -284,7 +303,7 @@ test "the table agrees with a plain one" (seed: u64) {
 
 test "the sessions have plenty of joins, reuses of a callout, and each kind of credit and refusal" {
   var joins = 0, reuses = 0, refusals = List<Refusal>(), occasions = List<Occasion>()
-  for seed in 0..120 {
+  for seed in 0..60 {
     var session = Session.new(u64(seed))
     session.play(60)
     joins += session.joins
