@@ -82,9 +82,7 @@ pub type Table { clusters: Clusters, chat: Chat, hand: Hand? = none }
 // If a setting is outside its range, this says which, and there's no table to free.
 export fn Table.new(puzzle: Puzzle, deal: Deal, rules: ChatRules) -> Table fails BadSetting {
   claim succeeds == (ValidPuzzle.of(puzzle) is not none and ValidRules.of(rules) is not none)
-  claim if succeeds {
-    result.clusters.puzzle == puzzle and result.chat.rules() == rules
-  }
+  claim if succeeds { result.puzzle() == puzzle and result.chat_rules() == rules }
 
   claim if succeeds {
     every piece in 0..puzzle.columns * puzzle.rows { result.clusters.leader(piece) == piece }
@@ -104,6 +102,11 @@ export fn Table.new(puzzle: Puzzle, deal: Deal, rules: ChatRules) -> Table fails
     chat: Chat.new(valid_puzzle.piece_count(), valid_rules),
   }
 }
+
+// Returns how the picture is cut.
+export fn Table.puzzle(self) -> Puzzle { @clusters.puzzle }
+
+export fn Table.chat_rules(self) -> ChatRules { @chat.rules() }
 
 // Says where one piece lies.
 export fn Table.sprite(self, piece: Int) -> Sprite fails Problem {

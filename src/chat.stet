@@ -52,7 +52,7 @@ pub type Chat {
   // A callout never switches to another piece while a suggestion uses it.
   claim every suggestion in @suggestions { suggestion.is_current(@callouts) }
 
-pub spec fn Chat.rules(self) -> ChatRules {
+pub fn Chat.rules(self) -> ChatRules {
   ChatRules {
     highest_callout: @callouts.highest,
     callout_rest_ms: @callouts.rest_ms,

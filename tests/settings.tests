@@ -1,5 +1,5 @@
 import ../jigsaw { Table }
-import ../src/chat { ChatRules }
+import ../src/chat { ChatRules, ValidRules }
 import ../src/puzzle { Puzzle }
 import ../src/settings { BadSetting }
 import ./helpers { numbered_table, six, stream_rules, upright_table }
@@ -91,4 +91,9 @@ test "the longest rest is counted exactly" {
   game.withdraw(1)
   expect game.show_callouts(game.sprite(1).body, most - 2) == []
   expect game.show_callouts(game.sprite(1).body, most - 1).size == 1
+}
+
+test "a table gives back the settings that it was made with" (chat_rules: ValidRules) {
+  game = upright_table(six, chat_rules)
+  expect game.puzzle() == six and game.chat_rules() == chat_rules
 }
