@@ -3,7 +3,8 @@
 // A piece has no position of its own. It's always worked out from its cluster's pose, so the pieces
 // of a cluster can't drift apart.
 
-import ./geometry { Area, Point, Pose, Rect }
+import ./connection
+import ./geometry { Area, Point, Pose, Rect, whole_table }
 import ./puzzle { Piece, ValidPuzzle }
 
 // A cluster with a higher layer lies on top of one with a lower layer.
@@ -11,6 +12,11 @@ type Cluster { pose: Pose, layer: Size, members: List<Piece> }
 
 // Two pieces that might join.
 pub data Seam { piece: Piece, neighbor: Piece }
+
+// A save has each piece's leader, and the clusters from the bottom up. It leaves out their layers,
+// or a made-up one could use up the count of moves.
+pub data SavedClusters { puzzle: ValidPuzzle, leaders: List<Piece>, stack: List<Stacked> }
+pub data Stacked { leader: Piece, pose: Pose }
 
 // Each cluster is led by one of its pieces, and is kept at that piece's index. A loose piece is a
 // cluster of one.
@@ -386,4 +392,47 @@ pub fn Clusters.join(edit self, seam: Seam) -> ignorable List<Piece> {
 
   @clusters[staying].members.extend(moved)
   moved
+}
+
+pub fn Clusters.save(self) -> SavedClusters {
+  var stack = List<Stacked>()
+  for piece, leader in @leaders {
+    if piece == leader { stack.push(Stacked { leader, pose: @pose(leader) }) }
+  }
+
+  stack.sort_by_int(each => @layer(each.leader))
+  SavedClusters { puzzle: @puzzle, leaders: @leaders, stack }
+}
+
+// Returns none unless each cluster holds together, is in the stack once, and can be picked up.
+pub fn Clusters.resume(saved: SavedClusters) -> Clusters? {
+  SavedClusters { puzzle, leaders, stack } = saved
+  if not connection.holds_together(puzzle, leaders) { return none }
+
+  // A layer below `count` marks a cluster that hasn't been stacked.
+  count = leaders.size
+  var clusters = List.filled_by(count, piece => Cluster {
+    pose: Pose { origin: Point { x: 0, y: 0 }, turn: :upright },
+    layer: piece,
+    members: [],
+  })
+
+  for piece, leader in leaders { clusters[leader].members.push(piece) }
+  for height, Stacked { leader, pose } in stack {
+    if leaders.get(leader) != leader or clusters[leader].layer >= count { return none }
+    clusters[leader].pose = pose
+    clusters[leader].layer = count + height
+  }
+
+  if leaders.any(leader => clusters[leader].layer < count) { return none }
+
+  resumed = Clusters { puzzle, leaders, clusters, top_layer: count + stack.size }
+  if stack.all(each => resumed.can_be_lifted(each.leader)) { resumed } else { none }
+}
+
+// Whether the pointer can reach some piece of this one's cluster, if only by a tab.
+fn Clusters.can_be_lifted(self, piece: Piece) -> Bool {
+  require @has(piece)
+
+  @members(piece).any(member => @outline(member).overlaps(whole_table))
 }

@@ -15,6 +15,14 @@ pub data Point { x: Int, y: Int }
 // The points from (left, top) up to, but not including, the right column and the bottom row.
 pub data Rect { left: Int, top: Int, right: Int, bottom: Int }
 
+// Every point that the pointer can reach.
+pub const whole_table = Rect {
+  left: -table_reach,
+  top: -table_reach,
+  right: table_reach + 1,
+  bottom: table_reach + 1,
+}
+
 // How far a piece is turned clockwise. The cases count quarter turns, from 0 to 3.
 pub type Turn = upright | quarter | half | three_quarters
 
