@@ -10,8 +10,16 @@ pub type Callout = Int where 1 <= it <= 1_000_000
 // A time in milliseconds, by any clock of the game's that doesn't go back.
 pub type Millis = Int
 
+// The time between saving and resuming, which doesn't count. The clock may have started again.
+pub data Break { saved_at: Millis, resumed_at: Millis }
+
+// Moves a time from before the break, as far as the clock's range allows.
+pub fn Break.carry_over(self, time: Millis) -> Millis {
+  Int((i128(time) + @resumed_at - @saved_at).clamp(Int.min_value(), Int.max_value()))
+}
+
 // `hidden_since` is none while the number is on the screen.
-type Slot { piece: Piece, hidden_since: Millis? = none }
+pub data Slot { piece: Piece, hidden_since: Millis? = none }
 
 type Spare { callout: Callout, is_loose: Bool, since: Millis }
 
@@ -19,7 +27,7 @@ type Spare { callout: Callout, is_loose: Bool, since: Millis }
 pub type Callouts {
   pub readonly highest: Callout,
   pub readonly rest_ms: Int,
-  slots: List<Slot> = [],
+  pub readonly slots: List<Slot> = [],
   numbers: List<Callout?>,
 }
   claim @slots.size <= @highest
@@ -78,6 +86,30 @@ pub fn Callouts.new(piece_count: Size, highest: Callout, rest_ms: Int) -> Callou
   claim every callout: Int { result.piece(callout) is none }
 
   Callouts { highest, rest_ms, numbers: List.filled<Callout?>(piece_count, none) }
+}
+
+// Returns none if there are too many slots, or one's piece is unknown or has another.
+pub fn Callouts.resume(
+  piece_count: Size,
+  highest: Callout,
+  rest_ms: Int,
+  slots: [Slot],
+  pause: Break,
+) -> Callouts? {
+  if slots.size > highest { return none }
+
+  var callouts = Callouts.new(piece_count, highest, rest_ms)
+  for at, Slot { piece, hidden_since } in slots {
+    if piece >= piece_count or callouts.numbers[piece] is not none { return none }
+    callouts.slots.push(Slot {
+      piece,
+      hidden_since: hidden_since.map(time => pause.carry_over(time)),
+    })
+
+    callouts.numbers[piece] = Callout(at + 1)
+  }
+
+  callouts
 }
 
 pub fn Callouts.piece_count(self) -> Size { @numbers.size }

@@ -50,3 +50,11 @@ test "a clock that jumps doesn't overflow" {
   expect callouts.frame(Int.max_value(), [2]) == [0]
   expect callouts.frame(Int.min_value(), [2]) == [0]
 }
+
+test "a break moves a time by its length, and stops it at the ends of the clock" {
+  (least, most) = (Int.min_value(), Int.max_value())
+  expect Break { saved_at: 100, resumed_at: 7 }.carry_over(90) == -3
+  expect Break { saved_at: least, resumed_at: most }.carry_over(each(least, 0, most)) == most
+  expect Break { saved_at: most, resumed_at: least }.carry_over(each(least, 0, most)) == least
+  expect Break { saved_at: most, resumed_at: least + 5 }.carry_over(most - 2) == least + 3
+}

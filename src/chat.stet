@@ -1,6 +1,6 @@
 // Keeps the viewers' open suggestions, holds their callouts in place, and credits joins.
 
-import ./callouts { Callout, Callouts, Millis }
+import ./callouts { Break, Callout, Callouts, Millis, Slot }
 import ./clusters { Clusters, Seam }
 import ./puzzle { Piece }
 
@@ -42,6 +42,8 @@ pub type Refusal =
   // This viewer has the same suggestion open.
   | repeated
   | too_many
+
+pub data SavedChat { rules: ValidRules, slots: List<Slot>, suggestions: List<Suggestion> }
 
 pub type Chat {
   suggestions_per_viewer: Int,
@@ -118,6 +120,43 @@ pub fn Chat.new(piece_count: Size, rules: ValidRules) -> Chat {
     suggestions_per_viewer: rules.suggestions_per_viewer,
     callouts: Callouts.new(piece_count, rules.highest_callout, rules.callout_rest_ms),
   }
+}
+
+pub fn Chat.save(self) -> SavedChat {
+  SavedChat { rules: @rules(), slots: @callouts.slots, suggestions: @suggestions }
+}
+
+// Returns none unless the callouts fit these clusters, and each suggestion could still be open.
+pub fn Chat.resume(saved: SavedChat, clusters: Clusters, pause: Break) -> Chat? {
+  SavedChat { rules, slots, suggestions } = saved
+  callouts = try Callouts.resume(
+    clusters.puzzle.piece_count(),
+    rules.highest_callout,
+    rules.callout_rest_ms,
+    slots,
+    pause,
+  )
+
+  // Their times aren't tested against the rests. A number on the screen can be named with any time,
+  // so a real table can have any pair of those.
+  if not suggestions.all(open => open.may_be_open(callouts, clusters)) { return none }
+
+  Chat {
+    suggestions_per_viewer: rules.suggestions_per_viewer,
+    callouts,
+    suggestions: suggestions.map(open => Suggestion {
+      ..open,
+      made_at: pause.carry_over(open.made_at),
+    }),
+  }
+}
+
+// Whether its callouts stand for its pieces, and no join has settled it.
+fn Suggestion.may_be_open(self, callouts: Callouts, clusters: Clusters) -> Bool {
+  if not @is_about(clusters) or callouts.piece(@first.callout) != @first.piece { return false }
+  second = @second else return clusters.is_loose(@first.piece)
+  callouts.piece(second.callout) == second.piece
+    and not clusters.are_joined(@first.piece, second.piece)
 }
 
 // Gives callouts to the pieces on the screen, without taking any that a suggestion uses.
