@@ -4,13 +4,15 @@
 // A panic would end the game, so a release has to prove each index and sum.
 must only panic explicitly
 
-import ./src/callouts { Callout, Millis }
+import ./src/callouts { Break, Callout, Millis }
 import ./src/chat { Called, Chat, ChatRules, Refusal, Suggestion, ValidRules, Viewer }
 import ./src/clusters { Clusters }
+import ./src/envelope { BadSave }
 import ./src/exposure
 import ./src/geometry { PiecePoint, Pixel, Point, Pose, Rect, TablePoint, Turn, table_reach }
 import ./src/layout { Deal }
 import ./src/puzzle { Piece, Puzzle, ValidPuzzle }
+import ./src/saves { Save }
 import ./src/settings { BadSetting }
 import ./src/snapping { Join }
 
@@ -101,6 +103,23 @@ export fn Table.new(puzzle: Puzzle, deal: Deal, rules: ChatRules) -> Table fails
     clusters: layout.deal_out(valid_puzzle, deal),
     chat: Chat.new(valid_puzzle.piece_count(), valid_rules),
   }
+}
+
+// Returns bytes for the game to store, which `resume` takes on any machine. This works at any
+// moment, even in the middle of a drag.
+export fn Table.save(self, now: Millis) -> List<u8> {
+  saves.encode(Save { saved_at: now, clusters: @clusters.save(), chat: @chat.save() })
+}
+
+// Makes a table that carries on from a save, with nothing in her hand. Each time that it remembers
+// moves by `now` minus the time of saving, so the break doesn't count. These may be any bytes. If
+// they're refused, there's no table to free.
+export fn Table.resume(bytes: [u8], now: Millis) -> Table fails BadSave {
+  saved = saves.decode(bytes)
+  clusters = Clusters.resume(saved.clusters) else fail :damaged
+  pause = Break { saved_at: saved.saved_at, resumed_at: now }
+  chat = Chat.resume(saved.chat, clusters, pause) else fail :damaged
+  Table { clusters, chat }
 }
 
 // Returns how the picture is cut.

@@ -1,0 +1,18 @@
+// What a save holds, and its bytes.
+
+import bytes { Bytes }
+import ./callouts { Millis }
+import ./chat { SavedChat }
+import ./clusters { SavedClusters }
+import ./envelope { BadSave }
+
+// Later versions have to open today's saves, so saved/ records this and the types inside it.
+pub data Save { saved_at: Millis, clusters: SavedClusters, chat: SavedChat }
+Save is Bytes { is_saved = true }
+
+pub fn encode(save: Save) -> List<u8> { envelope.seal(bytes.encode(save)) }
+
+// This tests each value's range, but not whether they make a table.
+pub fn decode(sealed: [u8]) -> Save fails BadSave {
+  bytes.try_decode<Save>(envelope.open(sealed)) else fail :damaged
+}
