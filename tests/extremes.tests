@@ -5,7 +5,7 @@ import ../src/chat { ValidRules }
 import ../src/geometry { Point, Rect, table_reach }
 import ../src/layout { Deal }
 import ../src/puzzle { Puzzle, ValidPuzzle }
-import ./helpers { carry, corner_of, everywhere, put, rules }
+import ./helpers { carry, corner_of, everywhere, put, rules, upright_table }
 
 type TinyPuzzle = ValidPuzzle where it.columns <= 3 and it.rows <= 3
 
@@ -22,6 +22,7 @@ type Event =
   | suggest_pair(u64, Int, Int, Int)
   | dismiss(Int, Int?)
   | expire(Int)
+  | resume(Int, Int)
 
 fn send(edit game: Table, event: Event) {
   match event {
@@ -37,6 +38,9 @@ fn send(edit game: Table, event: Event) {
     :suggest_pair(viewer, a, b, now) => game.suggest_pair(viewer, a, b, now)
     :dismiss(piece, other) => game.dismiss(piece, other)
     :expire(time) => game.expire(time)
+    :resume(saved_at, now) => {
+      game = Table.resume(game.save(saved_at), now) catch _ { panic("a real save was refused") }
+    }
   }
 }
 
@@ -78,6 +82,7 @@ test "the longest cluster can hang over a corner of the table, and be gathered b
   carry(edit game, each(0, 999), edge, edge)
   game.turn(each(0..4))
   _ = game.drop()
+  if each(false, true) { game = Table.resume(game.save(0), 0) }
   for end in [0, 999] {
     corner = corner_of(game, end)
     tip = Point { x: corner.x - length, y: corner.y - length }
@@ -88,4 +93,20 @@ test "the longest cluster can hang over a corner of the table, and be gathered b
   game.gather([0], Point { x: 0, y: 0 }, 0)
   home = Rect { left: 0, top: 0, right: 1000 * length, bottom: 1000 * length }
   expect game.pieces_in_view(home).size == 1000
+}
+
+test "a piece is resumed even if only the tip of its tab is on the table" {
+  var game = upright_table()
+  Rect { left, top, right, bottom } = game.sprite(0).body
+  tab = game.puzzle().tab
+  (tip, edge) = each(
+    (Point { x: left - tab, y: top - tab }, table_reach),
+    (Point { x: right + tab - 1, y: bottom + tab - 1 }, -table_reach),
+  )
+
+  game.lift(0, tip)
+  game.drag(Point { x: edge, y: edge })
+  game.turn(each(0..4))
+  var resumed = Table.resume(game.save(0), 0)
+  expect resumed.lift(0, Point { x: edge, y: edge }) succeeds
 }

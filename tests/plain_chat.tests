@@ -92,6 +92,15 @@ pub fn PlainChat.suggest(
   none
 }
 
+// The sessions' clocks stay far from the ends of their range.
+pub fn PlainChat.move_times(edit self, by_ms: Int) {
+  for edit tag in @tags {
+    tag.hidden_since = tag.hidden_since.map(since => since + by_ms)
+  }
+
+  for edit suggestion in @open { suggestion.made_at += by_ms }
+}
+
 pub fn PlainChat.dismiss(edit self, suggestion: Suggestion) {
   @open.retain(other => pieces_of(other) != pieces_of(suggestion))
 }

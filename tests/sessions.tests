@@ -118,7 +118,22 @@ fn Session.move_a_piece(edit self) {
   @shout()
   @guess(piece, target.piece)
   @compare()
+  if @rng.chance(0.1) {
+    @resume()
+    @compare()
+    @real.lift(piece, goal)
+  }
+
   @drop(piece)
+}
+
+// Saves the real table, and resumes it on a new clock. The plain one only has its times moved.
+fn Session.resume(edit self) {
+  now = @rng.below(2000) - 1000
+  @real = Table.resume(@real.save(@now), now)
+  expect @real.held_piece() is none
+  @chat.move_times(now - @now)
+  @now = now
 }
 
 // Gathers a piece's loose neighbors around it, which joins nothing, and then lifts and drops it.
@@ -286,6 +301,7 @@ fn Session.play(edit self, actions: Int) {
   for _ in 0..actions {
     for _ in 0..@rng.below(8) { @shout() }
     if @rng.chance(strictness) { @moderate() }
+    if @rng.chance(0.1) { @resume() }
     match @rng.below(10) {
       0 => @gather()
       1 | 2 => @fill_a_gap()
