@@ -47,6 +47,22 @@ static int64_t put(int64_t piece, int64_t x, int64_t y) {
   return count;
 }
 
+// Times a save, and carries on with the table that's resumed from it.
+static void time_saving(const char *name) {
+  jigsaw_U8List save = jigsaw_Table_save(&table, 0);
+  lap(name, 1);
+  jigsaw_TableOrBadSave resumed = jigsaw_Table_resume((jigsaw_Bytes){save.data, save.size}, 0);
+  assert(resumed.kind == jigsaw_TableOrBadSave_ok);
+  char label[40];
+  snprintf(label, sizeof label, "resuming its %zu bytes", save.size);
+  lap(label, 1);
+
+  jigsaw_drop_U8List(&save);
+  jigsaw_drop_Table(&table);
+  table = resumed.ok;
+  lap(NULL, 0);
+}
+
 static void flood_chat(void) {
   for (int viewer = 0; viewer < VIEWERS; viewer++) {
     jigsaw_Table_suggest_pair(&table, viewer, 1 + rand() % CALLOUTS, 1 + rand() % CALLOUTS, 0);
@@ -75,8 +91,10 @@ int main(int argc, char **argv) {
   time_frames("a frame of the whole table", &everywhere);
   for (int i = 0; i < FRAMES; i++) jigsaw_Table_piece_at(&table, &(jigsaw_Point){-50, i});
   lap("the piece under the pointer", FRAMES);
+  time_saving("saving it as dealt");
 
   flood_chat();
+  time_saving("saving it with those open");
   time_frames("a 4K frame with those open", &screen);
   int64_t joins = put(0, 0, 0) + put(1, WIDTH, 0);
   lap("a join with those open", joins);
@@ -105,7 +123,21 @@ int main(int argc, char **argv) {
 
   assert(put(0, 500, 500) == 0);
   lap("moving the finished picture", 1);
-
+  time_saving("saving the finished picture");
+  assert(jigsaw_Table_cluster_count(&table) == 1);
   free(pieces);
+  jigsaw_drop_Table(&table);
+
+  // A save is larger if every piece has a callout, and those are all resting.
+  rules.highest_callout = count;
+  table = jigsaw_Table_new(&puzzle, &(jigsaw_Deal){.seed = 1, .turns_pieces = true}, &rules).ok;
+  const jigsaw_Rect views[] = {everywhere, {0}};
+  for (int i = 0; i < 2; i++) {
+    jigsaw_LabelList labels = jigsaw_Table_show_callouts(&table, &views[i], INT64_MAX);
+    jigsaw_drop_LabelList(&labels);
+  }
+  lap(NULL, 0);
+  time_saving("saving a callout for every piece");
+  assert(jigsaw_Table_called_piece(&table, count).is_some);
   jigsaw_drop_Table(&table);
 }

@@ -169,6 +169,40 @@ static void test_dismissing(jigsaw_Table *table) {
   assert(open_count(table) == 0);
 }
 
+static bool is_bad_save(const void *data, size_t size, jigsaw_BadSave reason) {
+  jigsaw_TableOrBadSave resumed = jigsaw_Table_resume((jigsaw_Bytes){data, size}, 0);
+  return resumed.kind == jigsaw_TableOrBadSave_failed && resumed.failed == reason;
+}
+
+static void test_saving(jigsaw_Table *table) {
+  jigsaw_LabelList labels = jigsaw_Table_show_callouts(table, &everywhere, 0);
+  jigsaw_Table_suggest_piece(table, UINT64_MAX, labels.data[0].callout, -5);
+  jigsaw_drop_LabelList(&labels);
+  carry(table, 4, 500, 500);
+  jigsaw_U8List save = jigsaw_Table_save(table, 0);
+  assert(jigsaw_Table_held_piece(table).is_some);
+
+  assert(is_bad_save(NULL, 0, jigsaw_BadSave_not_a_save));
+  assert(is_bad_save("hello, chat", 11, jigsaw_BadSave_not_a_save));
+  assert(is_bad_save(save.data, save.size - 1, jigsaw_BadSave_damaged));
+
+  // The new table doesn't need the bytes or the old table.
+  jigsaw_TableOrBadSave resumed =
+    jigsaw_Table_resume((jigsaw_Bytes){save.data, save.size}, INT64_MAX);
+  assert(resumed.kind == jigsaw_TableOrBadSave_ok);
+  jigsaw_drop_U8List(&save);
+  jigsaw_drop_Table(table);
+  *table = resumed.ok;
+
+  assert(!jigsaw_Table_held_piece(table).is_some && body_of(table, 4).left == 500);
+  assert(jigsaw_Table_puzzle(table).piece_width == 30);
+  assert(jigsaw_Table_chat_rules(table).highest_callout == 99);
+  jigsaw_SuggestionList open = jigsaw_Table_suggestions(table);
+  assert(open.size == 1 && open.data[0].viewer == UINT64_MAX);
+  assert(open.data[0].made_at == INT64_MAX - 5);
+  jigsaw_drop_SuggestionList(&open);
+}
+
 static bool is_refused(jigsaw_Puzzle cut, jigsaw_ChatRules chat, jigsaw_BadSetting setting) {
   jigsaw_TableOrBadSetting made = jigsaw_Table_new(&cut, &deal, &chat);
   return made.kind == jigsaw_TableOrBadSetting_failed && made.failed == setting;
@@ -207,6 +241,7 @@ int main(void) {
   on_new_table(test_callouts);
   on_new_table(test_credit);
   on_new_table(test_dismissing);
+  on_new_table(test_saving);
   test_settings();
   puts("The C tests passed.");
 }
