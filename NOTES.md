@@ -71,3 +71,4 @@ None.
 - A made-up save with a cluster that the pointer can't reach is `damaged`, since that's a lost piece.
 - The demo's `resume` replaces the table and the viewers' names, and leaves its clock alone. If
   `save` or `resume` fails, it says why and plays on. A failed save leaves an earlier file whole.
+- In the demo, a line with a colon and then a space is always chat, so a file's name can't have those.

@@ -23,6 +23,10 @@ for script in stream picture; do
   diff hosts/c/$script.expected dist/$script.out
 done
 
+rm -rf dist/saves
+mkdir dist/saves
+(cd dist/saves && sh ../../hosts/c/saving.sh ../demo)
+
 build hosts/c/demo_tests.c dist/demo_tests
 dist/demo_tests > /dev/null  # This hides the demo's replies to chat.
 

@@ -5,11 +5,14 @@
 //   gather                                         brings the suggested loose pieces to the tray
 //   wait SECONDS                                   lets time pass
 //   look                                           prints the callouts on the screen
+//   save FILE, resume FILE                         keeps the table and the names for a later run
 #include <inttypes.h>
+#include <signal.h>
 #include <stdio.h>
 #include <stdlib.h>
 #include <string.h>
 #include "jigsaw.h"
+#include "save_file.h"
 
 enum { SUGGESTION_LIFE_MS = 120000 };
 
@@ -37,13 +40,21 @@ static void *allocated(void *memory) {
   return memory;
 }
 
+static uint64_t add_name(const char *name) {
+  names = allocated(realloc(names, (name_count + 1) * sizeof *names));
+  names[name_count] = allocated(strdup(name));
+  return name_count++;
+}
+
 static uint64_t viewer_id(const char *name) {
   for (size_t id = 0; id < name_count; id++) {
     if (strcmp(names[id], name) == 0) return id;
   }
-  names = allocated(realloc(names, (name_count + 1) * sizeof *names));
-  names[name_count] = allocated(strdup(name));
-  return name_count++;
+  return add_name(name);
+}
+
+static void forget_names(void) {
+  while (name_count > 0) free(names[--name_count]);
 }
 
 // Makes the table, or else says which setting is wrong and returns false.
@@ -131,7 +142,8 @@ static void hear(const char *name, const char *message) {
 // A joined piece always shares its cluster with a piece that's beside, above or below it.
 static bool is_loose(int64_t piece) {
   int64_t cluster = jigsaw_Table_sprite(&table, piece).ok.cluster;
-  const int64_t others[] = {piece - puzzle.columns, piece - 1, piece + 1, piece + puzzle.columns};
+  int64_t columns = jigsaw_Table_puzzle(&table).columns;  // A resumed table has its own.
+  const int64_t others[] = {piece - columns, piece - 1, piece + 1, piece + columns};
   for (size_t i = 0; i < sizeof others / sizeof *others; i++) {
     jigsaw_SpriteOrProblem other = jigsaw_Table_sprite(&table, others[i]);
     if (other.kind == jigsaw_SpriteOrProblem_ok && other.ok.cluster == cluster) return false;
@@ -165,9 +177,83 @@ static void look(jigsaw_LabelList labels) {
   puts(labels.size == 0 ? " none" : "");
 }
 
+// The file holds each name with a zero after it, then a colon, which no name has, and then the
+// library's bytes.
+static void save(const char *path) {
+  jigsaw_U8List bytes = jigsaw_Table_save(&table, now);
+  size_t size = 1 + bytes.size;
+  for (size_t id = 0; id < name_count; id++) size += strlen(names[id]) + 1;
+
+  char *contents = allocated(malloc(size)), *end = contents;
+  for (size_t id = 0; id < name_count; id++) end = stpcpy(end, names[id]) + 1;
+  *end++ = ':';
+  memcpy(end, bytes.data, bytes.size);
+
+  const char *failure = write_save_file(path, contents, size);
+  if (failure) printf("Couldn't save %s: %s.\n", path, failure);
+  free(contents);
+  jigsaw_drop_U8List(&bytes);
+}
+
+static bool has_unnamed_viewer(const jigsaw_Table *resumed, size_t named) {
+  jigsaw_SuggestionList open = jigsaw_Table_suggestions(resumed);
+  bool found = false;
+  for (size_t i = 0; i < open.size; i++) found |= open.data[i].viewer >= named;
+  jigsaw_drop_SuggestionList(&open);
+  return found;
+}
+
+// Replaces the table and the names, or else changes nothing and returns false.
+static bool adopt(const char *contents, size_t size) {
+  const char *colon = memchr(contents, ':', size);
+  if (!colon || (colon > contents && colon[-1] != '\0')) return false;
+  size_t named = 0;
+  for (const char *name = contents; name < colon; name += strlen(name) + 1) named++;
+
+  jigsaw_Bytes bytes = {(const uint8_t *)colon + 1, contents + size - (colon + 1)};
+  jigsaw_TableOrBadSave resumed = jigsaw_Table_resume(bytes, now);
+  if (resumed.kind == jigsaw_TableOrBadSave_failed) return false;
+  if (has_unnamed_viewer(&resumed.ok, named)) {
+    jigsaw_drop_Table(&resumed.ok);
+    return false;
+  }
+
+  jigsaw_drop_Table(&table);
+  table = resumed.ok;
+  forget_names();
+  for (const char *name = contents; name < colon; name += strlen(name) + 1) add_name(name);
+  return true;
+}
+
+static void resume(const char *path) {
+  char *contents = NULL;
+  size_t size = 0;
+  const char *failure = read_save_file(path, &contents, &size);
+  if (!failure && !adopt(contents, size)) failure = DAMAGED;
+  if (failure) printf("Couldn't resume %s: %s.\n", path, failure);
+  free(contents);
+}
+
+// Returns the file that follows a command, or NULL if the line is something else. A file's name may
+// have a colon, but "save me: 3" is from a viewer.
+static const char *file_after(const char *command, const char *line) {
+  size_t size = strlen(command);
+  return strncmp(line, command, size) == 0 && !strstr(line, ": ") ? line + size : NULL;
+}
+
 // Returns false if the line isn't an event.
 static bool handle(char *line, jigsaw_LabelList labels) {
   if (line[0] == '\0' || line[0] == '#') return true;
+
+  const char *path;
+  if ((path = file_after("save ", line))) {
+    save(path);
+    return true;
+  }
+  if ((path = file_after("resume ", line))) {
+    resume(path);
+    return true;
+  }
 
   char *colon = strchr(line, ':');
   if (colon) {
@@ -200,6 +286,7 @@ static bool handle(char *line, jigsaw_LabelList labels) {
 
 int main(void) {
   if (!start((jigsaw_Deal){.seed = 3, .turns_pieces = true}, &rules)) return 1;
+  signal(SIGXFSZ, SIG_IGN);  // A save that's over the limit on file sizes then just fails.
 
   char *line = NULL;
   size_t capacity = 0;
@@ -217,7 +304,7 @@ int main(void) {
   if (!is_understood) fprintf(stderr, "This isn't an event: %s\n", line);
 
   free(line);
-  while (name_count > 0) free(names[--name_count]);
+  forget_names();
   free(names);
   jigsaw_drop_Table(&table);
   return is_understood ? 0 : 1;

@@ -204,10 +204,76 @@ static void test_gathered_pieces_are_on_the_screen(void) {
   }
 }
 
+static const char SAVE_PATH[] = "dist/demo_tests.save";
+
+static bool is_readable(const char *bytes, size_t size) {
+  FILE *file = allocated(fopen(SAVE_PATH, "wb"));
+  assert(fwrite(bytes, 1, size, file) == size && fclose(file) == 0);
+  char *contents = NULL;
+  const char *failure = read_save_file(SAVE_PATH, &contents, &size);
+  bool is_adopted = !failure && adopt(contents, size);
+  free(contents);
+  return is_adopted;
+}
+
+static void test_a_file_that_is_cut_added_to_or_changed_is_refused(void) {
+  deal();
+  hear("ann", "1 2");
+  save(SAVE_PATH);
+  char bytes[1000] = {0};
+  FILE *file = allocated(fopen(SAVE_PATH, "rb"));
+  size_t size = fread(bytes, 1, sizeof bytes, file);
+  assert(size < sizeof bytes && fclose(file) == 0);
+
+  assert(!is_readable(bytes, size + 1));
+  for (size_t at = 0; at < size; at++) {
+    assert(!is_readable(bytes, at));
+    bytes[at] ^= 1;
+    assert(!is_readable(bytes, size));
+    bytes[at] ^= 1;
+  }
+  assert(is_readable(bytes, size));
+  jigsaw_drop_Table(&table);
+}
+
+// A file's checksum can't catch this, and a join would read past the end of the names.
+static void test_a_suggestion_without_a_name_is_refused(void) {
+  deal();
+  jigsaw_Table_suggest_piece(&table, name_count, 1, now);
+  save(SAVE_PATH);
+  jigsaw_Table_withdraw(&table, name_count);
+  resume(SAVE_PATH);
+  assert(!has_unnamed_viewer(&table, 0));
+  assert(!adopt("", 0) && !adopt("ann:", 4) && !adopt(":", 1));
+  jigsaw_drop_Table(&table);
+}
+
+static void test_a_resumed_table_has_its_own_columns(void) {
+  jigsaw_Puzzle tall = puzzle;
+  tall.columns = 2;
+  tall.rows = 3;
+  table = jigsaw_Table_new(&tall, &(jigsaw_Deal){.seed = 1}, &rules).ok;
+  for (int row = 0; row < 2; row++) {
+    pick_up(2 * row);
+    check(jigsaw_Table_drag(&table, &(jigsaw_Point){0, row * tall.piece_height}));
+    release();
+  }
+  save(SAVE_PATH);
+  jigsaw_drop_Table(&table);
+
+  deal();
+  resume(SAVE_PATH);
+  assert(!is_loose(0) && is_loose(1) && !is_loose(2));
+  jigsaw_drop_Table(&table);
+}
+
 int main(void) {
   test_only_bare_numbers_are_suggestions();
   test_a_stale_number_gets_a_reply();
   test_a_full_tray_shows_every_callout();
   test_gathering_moves_just_the_loose_suggested_pieces();
   test_gathered_pieces_are_on_the_screen();
+  test_a_file_that_is_cut_added_to_or_changed_is_refused();
+  test_a_suggestion_without_a_name_is_refused();
+  test_a_resumed_table_has_its_own_columns();
 }

@@ -1,0 +1,84 @@
+// The demo's files. Each is a signature, a checksum in 4 bytes with the lowest first, and then its
+// contents. The library checks its own bytes, but not the viewers' names that go with them.
+#include <errno.h>
+#include <stdbool.h>
+#include <stdint.h>
+#include <stdio.h>
+#include <stdlib.h>
+#include <string.h>
+#include <sys/stat.h>
+#include <unistd.h>
+
+static const char SIGNATURE[] = "jigsaw demo\n";
+enum { SIGNATURE_SIZE = sizeof SIGNATURE - 1, HEAD_SIZE = SIGNATURE_SIZE + 4 };
+
+static const char NOT_A_FILE[] = "It isn't an ordinary file";
+static const char NOT_A_SAVE[] = "It isn't a save";
+static const char DAMAGED[] = "The save is damaged";
+
+// The checksum is FNV-1a, which any one changed byte changes.
+static void make_head(unsigned char head[HEAD_SIZE], const char *contents, size_t size) {
+  uint32_t sum = 0x811c9dc5;
+  for (size_t i = 0; i < size; i++) sum = (sum ^ (unsigned char)contents[i]) * 0x01000193;
+  memcpy(head, SIGNATURE, SIGNATURE_SIZE);
+  for (int i = 0; i < 4; i++) head[SIGNATURE_SIZE + i] = sum >> 8 * i;
+}
+
+// A folder, a device or a pipe mustn't be replaced, and reading one might never end.
+static bool is_special(const char *path) {
+  struct stat status;
+  return stat(path, &status) == 0 && !S_ISREG(status.st_mode);
+}
+
+static bool write_all(int file, const void *data, size_t size) {
+  for (size_t done = 0; done < size;) {
+    ssize_t count = write(file, (const char *)data + done, size - done);
+    if (count < 0) return false;
+    done += count;
+  }
+  return true;
+}
+
+// Returns why it failed, or NULL. An earlier file is only replaced once this one is on the disk.
+static const char *write_save_file(const char *path, const char *contents, size_t size) {
+  if (is_special(path)) return NOT_A_FILE;
+  char *draft = malloc(strlen(path) + sizeof ".XXXXXX");
+  if (!draft) return strerror(errno);
+  strcpy(stpcpy(draft, path), ".XXXXXX");
+
+  unsigned char head[HEAD_SIZE];
+  make_head(head, contents, size);
+  int file = mkstemp(draft);
+  bool is_saved = file >= 0 && write_all(file, head, HEAD_SIZE) && write_all(file, contents, size)
+    && fsync(file) == 0 && rename(draft, path) == 0;
+  const char *failure = is_saved ? NULL : strerror(errno);
+  if (file >= 0) close(file);
+  if (file >= 0 && !is_saved) unlink(draft);
+  free(draft);
+  return failure;
+}
+
+static const char *read_contents(FILE *file, char **contents, size_t *size) {
+  unsigned char head[HEAD_SIZE] = {0}, expected[HEAD_SIZE];
+  size_t head_size = fread(head, 1, HEAD_SIZE, file);
+  struct stat status;
+  if (ferror(file) || fstat(fileno(file), &status) != 0) return strerror(errno);
+  if (memcmp(head, SIGNATURE, SIGNATURE_SIZE) != 0) return NOT_A_SAVE;
+  if (head_size < HEAD_SIZE) return DAMAGED;
+
+  if (!(*contents = malloc(status.st_size))) return strerror(errno);
+  *size = fread(*contents, 1, status.st_size, file);
+  if (ferror(file)) return strerror(errno);
+  make_head(expected, *contents, *size);
+  return memcmp(head, expected, HEAD_SIZE) == 0 ? NULL : DAMAGED;
+}
+
+// Returns why it failed, or NULL. Start `contents` at NULL, and free it either way.
+static const char *read_save_file(const char *path, char **contents, size_t *size) {
+  if (is_special(path)) return NOT_A_FILE;
+  FILE *file = fopen(path, "rb");
+  if (!file) return strerror(errno);
+  const char *failure = read_contents(file, contents, size);
+  fclose(file);
+  return failure;
+}

@@ -1,0 +1,59 @@
+#!/bin/sh
+# Tries the demo's `save` and `resume` over several runs. test/hosts.sh runs this, with the demo's
+# path, in an empty folder.
+set -e
+demo=$1
+
+# Takes what a run has to print, and then its lines.
+run() {
+  expected=$1
+  shift
+  printed=$(printf '%s\n' "$@" | "$demo")
+  [ "$printed" = "$expected" ] && return
+  printf 'Given: %s\nExpected:\n%s\nPrinted:\n%s\n' "$*" "$expected" "$printed" >&2
+  exit 1
+}
+
+# Takes the same, and then joins piece 4 to where the first run left piece 3.
+run_and_join() { run "$@" 'press 30 -75' 'turn 2' 'move 94 28' release; }
+
+run '' 'ann: 3 4' 'bob: 4 3' 'press 25 230' 'turn 1' 'move 30 25' release 'wait 100' 'save night1'
+run_and_join "Sorry, ann, you've said that already.
+Snap! ann called it." 'cy: 1' 'resume night1' 'ann: 4 3' 'wait 20'
+run_and_join "Sorry, ann, you've said that already.
+Snap!" 'cy: 1' 'resume night1' 'ann: 4 3' 'wait 21'
+
+# The break doesn't count, wherever the new clock stands.
+run_and_join 'Snap! ann called it.' 'wait 5000' 'resume night1' 'wait 20'
+
+new_table=$(echo look | "$demo")
+[ "$(echo "$new_table" | grep -o ' at ' | wc -l)" -eq 6 ]
+run "Couldn't resume nowhere: No such file or directory.
+$new_table" 'resume nowhere' look
+
+# After a failure, it plays on with the table and the names that it had.
+echo 'hello, chat' > hello
+sed 's/ann/amn/' night1 > renamed
+mkdir folder
+run_and_join "Couldn't resume hello: It isn't a save.
+Couldn't resume renamed: The save is damaged.
+Couldn't resume folder: It isn't an ordinary file.
+Couldn't save folder: It isn't an ordinary file.
+Couldn't save nowhere/night2: No such file or directory.
+Snap! ann called it." 'resume night1' 'resume hello' 'resume renamed' 'resume folder' \
+  'save folder' 'save nowhere/night2'
+
+# A save that can't be written leaves the earlier one whole, and no draft behind.
+cp night1 before
+(ulimit -f 0; run "Couldn't save night1: File too large.
+$new_table" 'save night1' look)
+cmp before night1
+[ "$(echo night1*)" = night1 ]
+
+# A save replaces an earlier one. A file's name may have a space or a colon, but a line with a colon
+# and then a space is chat.
+run '' 'save night1' 'save at 20:30' 'save me: hello'
+run "$new_table" 'press 25 230' 'move 30 25' 'resume night1' look
+run "$new_table" 'press 25 230' 'move 30 25' 'resume at 20:30' look
+run 'Sorry, save me, no piece has that number.' 'save me: 42'
+[ "$(echo me*)" = 'me*' ]
