@@ -108,6 +108,9 @@ export fn Table.new(puzzle: Puzzle, deal: Deal, rules: ChatRules) -> Table fails
 // Returns bytes for the game to store, which `resume` takes on any machine. This works at any
 // moment, even in the middle of a drag.
 export fn Table.save(self, now: Millis) -> List<u8> {
+  claim never panics
+  claim terminates
+
   saves.encode(Save { saved_at: now, clusters: @clusters.save(), chat: @chat.save() })
 }
 
@@ -115,6 +118,10 @@ export fn Table.save(self, now: Millis) -> List<u8> {
 // moves by `now` minus the time of saving, so the break doesn't count. These may be any bytes. If
 // they're refused, there's no table to free.
 export fn Table.resume(bytes: [u8], now: Millis) -> Table fails BadSave {
+  claim if succeeds { result.held_piece() is none }
+  claim never panics
+  claim terminates
+
   saved = saves.decode(bytes)
   clusters = Clusters.resume(saved.clusters) else fail :damaged
   pause = Break { saved_at: saved.saved_at, resumed_at: now }

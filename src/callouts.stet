@@ -96,6 +96,12 @@ pub fn Callouts.resume(
   slots: [Slot],
   pause: Break,
 ) -> Callouts? {
+  claim if result is some(resumed) {
+    resumed.piece_count() == piece_count
+      and resumed.highest == highest
+      and resumed.rest_ms == rest_ms
+  }
+
   if slots.size > highest { return none }
 
   var callouts = Callouts.new(piece_count, highest, rest_ms)

@@ -51,6 +51,7 @@ pub type Chat {
   // These are in the order that they arrived.
   pub readonly suggestions: List<Suggestion> = [],
 }
+  claim @suggestions_per_viewer >= 0 and @callouts.rest_ms >= 0
   // A callout never switches to another piece while a suggestion uses it.
   claim every suggestion in @suggestions { suggestion.is_current(@callouts) }
 
@@ -128,6 +129,11 @@ pub fn Chat.save(self) -> SavedChat {
 
 // Returns none unless the callouts fit these clusters, and each suggestion could still be open.
 pub fn Chat.resume(saved: SavedChat, clusters: Clusters, pause: Break) -> Chat? {
+  claim if result is some(chat) {
+    chat.callouts.piece_count() == clusters.puzzle.piece_count()
+      and every open in chat.suggestions { open.is_pending(clusters) }
+  }
+
   SavedChat { rules, slots, suggestions } = saved
   callouts = try Callouts.resume(
     clusters.puzzle.piece_count(),
@@ -153,6 +159,8 @@ pub fn Chat.resume(saved: SavedChat, clusters: Clusters, pause: Break) -> Chat? 
 
 // Whether its callouts stand for its pieces, and no join has settled it.
 fn Suggestion.may_be_open(self, callouts: Callouts, clusters: Clusters) -> Bool {
+  claim result == (@is_current(callouts) and @is_pending(clusters))
+
   if not @is_about(clusters) or callouts.piece(@first.callout) != @first.piece { return false }
   second = @second else return clusters.is_loose(@first.piece)
   callouts.piece(second.callout) == second.piece

@@ -39,6 +39,9 @@ pub type Clusters {
     every member in cluster.members { member < @leaders.size and @leaders[member] == leader }
   }
   claim every cluster in @clusters { has_no_repeats(cluster.members) }
+  // Each cluster has its leader in it, and its pieces are connected by true neighbors.
+  claim every leader in @leaders { @leaders[leader] == leader }
+  claim connection.is_connected(@puzzle, @leaders)
   // Nothing but `join` joins pieces, and nothing parts them.
   claim every method except [join] { @leaders == old @leaders }
   claim every method { @keeps_joins_of(old self) }
@@ -156,9 +159,11 @@ pub fn Clusters.new(puzzle: ValidPuzzle, pose: Pose) -> Clusters {
   claim result.puzzle == puzzle
 
   count = puzzle.piece_count()
+  leaders = List.filled_by(count, piece => Piece(piece))
+  proof connection.loose_pieces_are_connected(puzzle, leaders)
   Clusters {
     puzzle,
-    leaders: List.filled_by(count, piece => Piece(piece)),
+    leaders,
     clusters: List.filled_by(count, piece => Cluster {
       pose,
       layer: piece,
@@ -391,6 +396,13 @@ pub fn Clusters.join(edit self, seam: Seam) -> ignorable List<Piece> {
   }
 
   @clusters[staying].members.extend(moved)
+  spec (mover, stayer) = if before.leaders[seam.piece] == moving {
+    (seam.piece, seam.neighbor)
+  } else {
+    (seam.neighbor, seam.piece)
+  }
+
+  proof connection.joining_keeps_them_connected(@puzzle, before.leaders, @leaders, mover, stayer)
   moved
 }
 
@@ -417,8 +429,35 @@ pub fn Clusters.resume(saved: SavedClusters) -> Clusters? {
     members: [],
   })
 
-  for piece, leader in leaders { clusters[leader].members.push(piece) }
+  for piece, leader in leaders {
+    invariant every at, cluster in clusters {
+      cluster.layer == at
+        and has_no_repeats(cluster.members)
+        and every member in cluster.members { member < piece and leaders[member] == at }
+    }
+
+    invariant every earlier in 0..piece { clusters[leaders[earlier]].members.has(earlier) }
+
+    clusters[leader].members.push(piece)
+  }
+
+  spec unstacked = clusters
   for height, Stacked { leader, pose } in stack {
+    invariant clusters.size == count
+    invariant every at, cluster in clusters {
+      cluster.members == unstacked[at].members
+        and (cluster.layer == at
+          or (count <= cluster.layer < count + height
+            and stack[cluster.layer - count].leader == at))
+    }
+
+    invariant every at, each in stack[..height] {
+      each.leader < count
+        and leaders[each.leader] == each.leader
+        and clusters[each.leader].pose == each.pose
+        and clusters[each.leader].layer == count + at
+    }
+
     if leaders.get(leader) != leader or clusters[leader].layer >= count { return none }
     clusters[leader].pose = pose
     clusters[leader].layer = count + height
