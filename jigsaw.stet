@@ -11,6 +11,7 @@ import ./src/envelope { BadSave }
 import ./src/exposure
 import ./src/geometry { PiecePoint, Pixel, Point, Pose, Rect, TablePoint, Turn, table_reach }
 import ./src/layout { Deal }
+import ./src/proofs/reach
 import ./src/puzzle { Piece, Puzzle, ValidPuzzle }
 import ./src/saves { Save }
 import ./src/settings { BadSetting }
@@ -49,6 +50,9 @@ pub type Table { clusters: Clusters, chat: Chat, hand: Hand? = none }
     @clusters.is_on_top(hand.piece)
       and @clusters.pose(hand.piece).to_table(hand.grip) == hand.pointer
   }
+  // No piece is lost beyond the table's edge.
+  claim @clusters.are_all_in_reach()
+  claim if @hand is some(hand) { @clusters.puzzle.outline(hand.piece).has(hand.grip) }
   // Neither a frame nor the chat moves a piece, or changes what she holds.
   claim every method except [lift, drag, turn, hold, drop, gather] {
     identical(@clusters, old @clusters) and @hand == old @hand
@@ -269,6 +273,12 @@ export fn Table.turn(edit self, quarters: Int) fails Problem {
   }
 
   hand = @hand else fail :hand_is_empty
+  proof geometry.pinning_turns_about_the_pin(
+    before.pose(hand.piece),
+    hand.grip,
+    hand.pointer,
+    quarters,
+  )
   @hold(hand, @clusters.pose(hand.piece).turn.plus(quarters))
 }
 
@@ -323,7 +333,9 @@ export fn Table.drop(edit self) -> List<Join> fails Problem {
   claim if succeeds and result.is_empty() { identical(@clusters, old @clusters) }
 
   hand = @hand.take() else fail :hand_is_empty
-  snapping.snap(edit @clusters, edit @chat, hand.piece)
+  joins = snapping.snap(edit @clusters, edit @chat, hand.piece)
+  proof reach.kept_by_a_drop(old @clusters, @clusters, hand.piece)
+  joins
 }
 
 // Lays these pieces out in rows from `corner`, in the order given and on top of everything else. A
@@ -370,6 +382,7 @@ export fn Table.gather(edit self, pieces: [Int], corner: Point, width: Int) fail
   }
 
   proof layout.gathering_covers_nothing(before, @clusters, places)
+  proof reach.kept_by_gathering(before, @clusters, places)
 }
 
 // Numbers the exposed loose pieces in `view`, and returns their labels. Call this for each frame,
@@ -497,9 +510,12 @@ export fn Table.expire(edit self, made_before: Millis) {
 
 fn Table.hold(edit self, hand: Hand, turn: Turn) {
   require @clusters.has(hand.piece)
+  proved require @clusters.puzzle.outline(hand.piece).has(hand.grip)
 
   @clusters.put_on_top(hand.piece, Pose.pinning(hand.grip, hand.pointer, turn))
   @hand = hand
+  prove @clusters.outline(hand.piece).has(hand.pointer)
+  proof reach.kept_by_a_move(old @clusters, @clusters, hand.piece)
 }
 
 fn sprite_of(clusters: Clusters, piece: Piece) -> Sprite {

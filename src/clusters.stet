@@ -113,6 +113,19 @@ pub spec fn Clusters.is_uncovered(self, piece: Int) -> Bool {
   }
 }
 
+// Whether the pointer can reach a piece, if only by a tab, or else one that's joined to it.
+pub spec fn Clusters.is_in_reach(self, piece: Piece) -> Bool {
+  @has(piece) and any other in 0..@puzzle.piece_count() {
+    @are_joined(other, piece) and @outline(other).overlaps(whole_table)
+  }
+}
+
+pub spec fn Clusters.are_all_in_reach(self) -> Bool {
+  opaque
+
+  every piece in 0..@puzzle.piece_count() { @is_in_reach(piece) }
+}
+
 // Whether a piece has kept its place, its turn and its height in the stack.
 pub spec fn Clusters.lies_as_in(self, before: Clusters, piece: Piece) -> Bool {
   @has(piece)
@@ -418,6 +431,8 @@ pub fn Clusters.save(self) -> SavedClusters {
 
 // Returns none unless each cluster holds together, is in the stack once, and can be picked up.
 pub fn Clusters.resume(saved: SavedClusters) -> Clusters? {
+  claim if result is some(resumed) { resumed.are_all_in_reach() }
+
   SavedClusters { puzzle, leaders, stack } = saved
   if not connection.holds_together(puzzle, leaders) { return none }
 
@@ -472,6 +487,8 @@ pub fn Clusters.resume(saved: SavedClusters) -> Clusters? {
 // Whether the pointer can reach some piece of this one's cluster, if only by a tab.
 fn Clusters.can_be_lifted(self, piece: Piece) -> Bool {
   require @has(piece)
+
+  claim result == @is_in_reach(piece)
 
   @members(piece).any(member => @outline(member).overlaps(whole_table))
 }

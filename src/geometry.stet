@@ -150,6 +150,17 @@ pub fn Pose.pinning(pixel: Pixel, point: TablePoint, turn: Turn) -> Pose {
   Pose { origin: Point { x: point.x - offset.x, y: point.y - offset.y }, turn }
 }
 
+pub proof fn pinning_turns_about_the_pin(
+  before: Pose,
+  pixel: Pixel,
+  pin: TablePoint,
+  quarters: Int,
+) {
+  require before.to_table(pixel) == pin
+
+  claim Pose.pinning(pixel, pin, before.turn.plus(quarters)).is_turned(before, pin, quarters)
+}
+
 // Returns the pose that puts the top left corner of `area`, as it lies after the turn, at `corner`.
 pub fn Pose.cornering(area: Area, corner: TablePoint, turn: Turn) -> Pose {
   claim result.turn == turn

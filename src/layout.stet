@@ -17,7 +17,7 @@ fn gap(puzzle: ValidPuzzle) -> Int { 2 * puzzle.tab + puzzle.snap_distance + 1 }
 
 // Shuffles the pieces into rings around an empty space for the picture, which starts at (0, 0).
 pub fn deal_out(puzzle: ValidPuzzle, deal: Deal) -> Clusters {
-  claim result.puzzle == puzzle
+  claim result.puzzle == puzzle and result.are_all_in_reach()
 
   var rng = random.new(deal.seed)
   var pieces = List.filled_by(puzzle.piece_count(), piece => Piece(piece))
@@ -28,6 +28,8 @@ pub fn deal_out(puzzle: ValidPuzzle, deal: Deal) -> Clusters {
   var clusters = Clusters.new(puzzle, Pose { origin: Point { x: 0, y: 0 }, turn: :upright })
   spots = spots_around_picture(puzzle)
   for at, piece in pieces {
+    invariant clusters.are_all_in_reach()
+
     turn = if deal.turns_pieces { Turn.all[rng.below(4)] } else { Turn.upright }
     clusters.put_on_top(piece, Pose.cornering(puzzle.body(piece), spots[at], turn))
   }
