@@ -112,6 +112,7 @@ export fn Table.new(puzzle: Puzzle, deal: Deal, rules: ChatRules) -> Table fails
 // Returns bytes for the game to store, which `resume` takes on any machine. This works at any
 // moment, even in the middle of a drag.
 export fn Table.save(self, now: Millis) -> List<u8> {
+  claim envelope.is_intact(result)
   claim never panics
   claim terminates
 
@@ -122,7 +123,8 @@ export fn Table.save(self, now: Millis) -> List<u8> {
 // moves by `now` minus the time of saving, so the break doesn't count. These may be any bytes. If
 // they're refused, there's no table to free.
 export fn Table.resume(bytes: [u8], now: Millis) -> Table fails BadSave {
-  claim if succeeds { result.held_piece() is none }
+  claim if succeeds { result.held_piece() is none and envelope.is_intact(bytes) }
+  claim if fails reason { (reason is :damaged) == envelope.is_signed(bytes) }
   claim never panics
   claim terminates
 
@@ -549,6 +551,13 @@ pub proof fn joined_pieces_keep_their_places(clusters: Clusters, a: Piece, b: Pi
   claim second.turn == first.turn
   claim second.body.left - first.body.left == first.turn.apply(in_picture).x
   claim second.body.top - first.body.top == first.turn.apply(in_picture).y
+}
+
+// Any table's save resumes, with its settings, pieces, callouts and suggestions as they were.
+pub proof fn a_save_carries_on(game: Table, saved_at: Millis, now: Millis) {
+  claim Table.resume(game.save(saved_at), now) returns resumed
+    and resumed.clusters.carries_on_from(game.clusters)
+    and resumed.chat.carries_on_from(game.chat, Break { saved_at, resumed_at: now })
 }
 
 // The piece under the pointer is the one that she sees there: the last whose body is drawn over it.

@@ -15,6 +15,10 @@ pub data Break { saved_at: Millis, resumed_at: Millis }
 
 // Moves a time from before the break, as far as the clock's range allows.
 pub fn Break.carry_over(self, time: Millis) -> Millis {
+  spec exact = time + (@resumed_at - @saved_at)
+
+  claim result == max(Int.min_value(), min(exact, Int.max_value()))
+
   Int((i128(time) + @resumed_at - @saved_at).clamp(Int.min_value(), Int.max_value()))
 }
 
@@ -88,6 +92,14 @@ pub fn Callouts.new(piece_count: Size, highest: Callout, rest_ms: Int) -> Callou
   Callouts { highest, rest_ms, numbers: List.filled<Callout?>(piece_count, none) }
 }
 
+// Whether each number has the same piece, and its rest began at the same time but for the break.
+pub spec fn Callouts.carries_on_from(self, before: Callouts, pause: Break) -> Bool {
+  every callout: Int {
+    @piece(callout) == before.piece(callout)
+      and @hidden_since(callout) == before.hidden_since(callout).map(time => pause.carry_over(time))
+  }
+}
+
 // Returns none if there are too many slots, or one's piece is unknown or has another.
 pub fn Callouts.resume(
   piece_count: Size,
@@ -102,10 +114,21 @@ pub fn Callouts.resume(
       and resumed.rest_ms == rest_ms
   }
 
+  claim every before: Callouts {
+    if before.slots == slots and before.piece_count() == piece_count and before.highest == highest {
+      result is some(resumed) and resumed.carries_on_from(before, pause)
+    }
+  }
+
   if slots.size > highest { return none }
 
   var callouts = Callouts.new(piece_count, highest, rest_ms)
   for at, Slot { piece, hidden_since } in slots {
+    invariant callouts.slots.size == at and every done, slot in callouts.slots {
+      slot.piece == slots[done].piece
+        and slot.hidden_since == slots[done].hidden_since.map(time => pause.carry_over(time))
+    }
+
     if piece >= piece_count or callouts.numbers[piece] is not none { return none }
     callouts.slots.push(Slot {
       piece,

@@ -123,7 +123,22 @@ pub fn Chat.new(piece_count: Size, rules: ValidRules) -> Chat {
   }
 }
 
+pub spec fn Chat.carries_on_from(self, before: Chat, pause: Break) -> Bool {
+  @rules() == before.rules()
+    and @callouts.carries_on_from(before.callouts, pause)
+    and @suggestions.size == before.suggestions.size
+    and every at, open in before.suggestions {
+      @suggestions[at] == Suggestion { ..open, made_at: pause.carry_over(open.made_at) }
+    }
+}
+
+pub spec fn Chat.is_saved_as(self, saved: SavedChat) -> Bool {
+  saved.rules == @rules() and saved.slots == @callouts.slots and saved.suggestions == @suggestions
+}
+
 pub fn Chat.save(self) -> SavedChat {
+  claim @is_saved_as(result)
+
   SavedChat { rules: @rules(), slots: @callouts.slots, suggestions: @suggestions }
 }
 
@@ -132,6 +147,14 @@ pub fn Chat.resume(saved: SavedChat, clusters: Clusters, pause: Break) -> Chat? 
   claim if result is some(chat) {
     chat.callouts.piece_count() == clusters.puzzle.piece_count()
       and every open in chat.suggestions { open.is_pending(clusters) }
+  }
+
+  claim every before: Chat {
+    if before.is_saved_as(saved)
+        and before.callouts.piece_count() == clusters.puzzle.piece_count()
+        and every open in before.suggestions { open.is_pending(clusters) } {
+      result is some(chat) and chat.carries_on_from(before, pause)
+    }
   }
 
   SavedChat { rules, slots, suggestions } = saved

@@ -419,9 +419,60 @@ pub fn Clusters.join(edit self, seam: Seam) -> ignorable List<Piece> {
   moved
 }
 
+// Whether each piece has the same place, turn and leader, and lies over the same others.
+pub spec fn Clusters.carries_on_from(self, before: Clusters) -> Bool {
+  @puzzle == before.puzzle and every piece in 0..@puzzle.piece_count() {
+    @pose(piece) == before.pose(piece)
+      and @leader(piece) == before.leader(piece)
+      and every other in 0..@puzzle.piece_count() {
+        (@layer(other) < @layer(piece)) == (before.layer(other) < before.layer(piece))
+      }
+  }
+}
+
+pub spec fn Clusters.is_saved_as(self, saved: SavedClusters) -> Bool {
+  saved.puzzle == @puzzle
+    and saved.leaders == @leaders
+    and (every each in saved.stack {
+      @has(each.leader) and @leader(each.leader) == each.leader and @pose(each.leader) == each.pose
+    })
+    and (every leader in @leaders {
+      any each in saved.stack { each.leader == leader }
+    })
+    and every j in 0..saved.stack.size {
+      every i in 0..j {
+        @layer(saved.stack[i].leader) < @layer(saved.stack[j].leader)
+      }
+    }
+}
+
+pub proof fn a_save_leaves_nothing_out(one: Clusters, other: Clusters, saved: SavedClusters) {
+  require one.is_saved_as(saved), other.is_saved_as(saved)
+
+  claim one.carries_on_from(other)
+}
+
 pub fn Clusters.save(self) -> SavedClusters {
+  claim @is_saved_as(result)
+
   var stack = List<Stacked>()
   for piece, leader in @leaders {
+    invariant every each in stack {
+      each.leader < piece
+        and @leaders[each.leader] == each.leader
+        and @pose(each.leader) == each.pose
+    }
+
+    invariant every earlier in 0..piece {
+      if @leaders[earlier] == earlier {
+        any each in stack { each.leader == earlier }
+      }
+    }
+
+    invariant every j in 0..stack.size {
+      every i in 0..j { stack[i].leader != stack[j].leader }
+    }
+
     if piece == leader { stack.push(Stacked { leader, pose: @pose(leader) }) }
   }
 
@@ -431,7 +482,10 @@ pub fn Clusters.save(self) -> SavedClusters {
 
 // Returns none unless each cluster holds together, is in the stack once, and can be picked up.
 pub fn Clusters.resume(saved: SavedClusters) -> Clusters? {
-  claim if result is some(resumed) { resumed.are_all_in_reach() }
+  claim if result is some(resumed) { resumed.is_saved_as(saved) and resumed.are_all_in_reach() }
+  claim every original: Clusters {
+    if original.is_saved_as(saved) and original.are_all_in_reach() { result is not none }
+  }
 
   SavedClusters { puzzle, leaders, stack } = saved
   if not connection.holds_together(puzzle, leaders) { return none }

@@ -18,7 +18,7 @@ const checksum_at = 16
 const body_at = 20
 
 pub fn seal(body: [u8]) -> List<u8> {
-  claim is_intact(result) and result[body_at..] == body
+  claim is_intact(result) and body_of(result) == body
 
   var sealed = copy signature.bytes
   sealed.put_le64(u64(body.size))
@@ -30,7 +30,7 @@ pub fn seal(body: [u8]) -> List<u8> {
 // Returns the body.
 pub fn open(sealed: [u8]) -> [u8] fails BadSave {
   claim succeeds == is_intact(sealed)
-  claim if succeeds { result == sealed[body_at..] }
+  claim if succeeds { result == body_of(sealed) }
   claim if fails reason { (reason is :damaged) == is_signed(sealed) }
 
   if not sealed.starts_with(signature) { fail :not_a_save }
@@ -39,6 +39,8 @@ pub fn open(sealed: [u8]) -> [u8] fails BadSave {
   if sealed.le32(checksum_at) != crc.crc32(0, body) { fail :damaged }
   body
 }
+
+pub spec fn body_of(bytes: [u8]) -> [u8] { bytes[min(body_at, bytes.size)..] }
 
 pub spec fn is_signed(bytes: [u8]) -> Bool { bytes.starts_with(signature.bytes) }
 

@@ -10,9 +10,24 @@ import ./envelope { BadSave }
 pub data Save { saved_at: Millis, clusters: SavedClusters, chat: SavedChat }
 Save is Bytes { is_saved = true }
 
-pub fn encode(save: Save) -> List<u8> { envelope.seal(bytes.encode(save)) }
+pub spec fn spells(sealed: [u8], save: Save) -> Bool {
+  envelope.is_intact(sealed) and bytes.spells(envelope.body_of(sealed), save)
+}
+
+pub fn encode(save: Save) -> List<u8> {
+  claim spells(result, save)
+
+  envelope.seal(bytes.encode(save))
+}
 
 // This tests each value's range, but not whether they make a table.
 pub fn decode(sealed: [u8]) -> Save fails BadSave {
+  claim every save: Save {
+    if spells(sealed, save) { succeeds and result == save }
+  }
+
+  claim if succeeds { envelope.is_intact(sealed) }
+  claim if fails reason { (reason is :damaged) == envelope.is_signed(sealed) }
+
   bytes.try_decode<Save>(envelope.open(sealed)) else fail :damaged
 }
