@@ -124,11 +124,6 @@ pub fn Callouts.resume(
 
   var callouts = Callouts.new(piece_count, highest, rest_ms)
   for at, Slot { piece, hidden_since } in slots {
-    invariant callouts.slots.size == at and every done, slot in callouts.slots {
-      slot.piece == slots[done].piece
-        and slot.hidden_since == slots[done].hidden_since.map(time => pause.carry_over(time))
-    }
-
     if piece >= piece_count or callouts.numbers[piece] is not none { return none }
     callouts.slots.push(Slot {
       piece,

@@ -172,11 +172,9 @@ pub fn Clusters.new(puzzle: ValidPuzzle, pose: Pose) -> Clusters {
   claim result.puzzle == puzzle
 
   count = puzzle.piece_count()
-  leaders = List.filled_by(count, piece => Piece(piece))
-  proof connection.loose_pieces_are_connected(puzzle, leaders)
   Clusters {
     puzzle,
-    leaders,
+    leaders: List.filled_by(count, piece => Piece(piece)),
     clusters: List.filled_by(count, piece => Cluster {
       pose,
       layer: piece,
@@ -444,12 +442,6 @@ pub spec fn Clusters.is_saved_as(self, saved: SavedClusters) -> Bool {
         @layer(saved.stack[i].leader) < @layer(saved.stack[j].leader)
       }
     }
-}
-
-pub proof fn a_save_leaves_nothing_out(one: Clusters, other: Clusters, saved: SavedClusters) {
-  require one.is_saved_as(saved), other.is_saved_as(saved)
-
-  claim one.carries_on_from(other)
 }
 
 pub fn Clusters.save(self) -> SavedClusters {

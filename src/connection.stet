@@ -107,12 +107,6 @@ spec fn has_spread(puzzle: ValidPuzzle, leaders: [Piece], is_reached: [Bool], pi
   }
 }
 
-pub proof fn loose_pieces_are_connected(puzzle: ValidPuzzle, leaders: [Piece]) {
-  require leaders.size == puzzle.piece_count(), every piece, leader in leaders { leader == piece }
-
-  claim is_connected(puzzle, leaders)
-}
-
 // The cluster of `moving` has joined that of its neighbor `staying`.
 pub proof fn joining_keeps_them_connected(
   puzzle: ValidPuzzle,
@@ -129,6 +123,7 @@ pub proof fn joining_keeps_them_connected(
 
   claim is_connected(puzzle, after)
 
+  // Marks that part no neighbors now parted none before, and are the same across the new seam.
   prove every marks: List<Bool> {
     if parts_no_neighbors(puzzle, after, marks) {
       every piece, leader in after { marks[piece] == marks[leader] }

@@ -18,6 +18,7 @@ fn gap(puzzle: ValidPuzzle) -> Int { 2 * puzzle.tab + puzzle.snap_distance + 1 }
 // Shuffles the pieces into rings around an empty space for the picture, which starts at (0, 0).
 pub fn deal_out(puzzle: ValidPuzzle, deal: Deal) -> Clusters {
   claim result.puzzle == puzzle and result.are_all_in_reach()
+  claim every piece in 0..puzzle.piece_count() { result.leader(piece) == piece }
 
   var rng = random.new(deal.seed)
   var pieces = List.filled_by(puzzle.piece_count(), piece => Piece(piece))

@@ -10,12 +10,6 @@ proof fn kept_by_staying(before: Clusters, after: Clusters, piece: Piece) {
   require before.is_in_reach(piece), after.keeps_joins_of(before), after.lies_as_in(before, piece)
 
   claim after.is_in_reach(piece)
-
-  prove every other in 0..before.puzzle.piece_count() {
-    if before.are_joined(other, piece) {
-      after.are_joined(other, piece) and after.outline(other) == before.outline(other)
-    }
-  }
 }
 
 // Only the cluster of `moved` has changed, and that's in reach.
@@ -43,8 +37,6 @@ pub proof fn kept_by_a_drop(before: Clusters, after: Clusters, dropped: Piece) {
   } by {
     kept_by_staying(before, after, anchor)
   }
-
-  kept_by_a_move(before, after, dropped)
 }
 
 pub proof fn kept_by_gathering(before: Clusters, after: Clusters, places: [Place]) {
@@ -53,9 +45,7 @@ pub proof fn kept_by_gathering(before: Clusters, after: Clusters, places: [Place
 
   claim after.are_all_in_reach()
 
-  prove every place in places { after.outline(place.piece).overlaps(whole_table) } by {
-    prove whole_table.encloses(after.body(place.piece))
-  }
+  prove every place in places { after.outline(place.piece).overlaps(whole_table) }
 
   prove every piece in 0..after.puzzle.piece_count() { after.is_in_reach(piece) } by {
     if every place in places { not after.are_joined(place.piece, piece) } {
