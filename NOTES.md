@@ -1,7 +1,10 @@
 # Notes
 
 ## Open questions
-None.
+- **Should a number that has rested stay rested, if the clock resumes at its lowest end?** Now it
+  may not. The start of its rest stops at `INT64_MIN` like any other time, so resuming within
+  `callout_rest_ms` of that can give chat up to one more rest in which to name it. Rule 8 goes by
+  the moved time.
 
 ## Rules that must always hold
 1. Pieces join only when they are true neighbors, equally turned and within snapping distance.
@@ -68,7 +71,9 @@ None.
   saving. A time that would pass either end of the clock's range stops at that end.
 - Saved suggestions keep their viewers and callouts, and come before any made later.
 - Bytes that don't begin with a save's first eight are `not_a_save`. Any other refusal is `damaged`.
-- A made-up save with a cluster that the pointer can't reach is `damaged`, since that's a lost piece.
+- A made-up save with a cluster that the pointer can't reach is `damaged`, since that's a lost
+  piece. One that only gives a viewer repeated or too many suggestions is taken as it is.
 - The demo's `resume` replaces the table and the viewers' names, and leaves its clock alone. If
   `save` or `resume` fails, it says why and plays on. A failed save leaves an earlier file whole.
-- In the demo, a line with a colon and then a space is always chat, so a file's name can't have those.
+- In the demo, a line with a colon and then a space is chat, even if it begins with `save` or
+  `resume`. A file's name may have any other colon.

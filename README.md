@@ -10,7 +10,8 @@ cc -O2 -iquote dist/c hosts/c/demo.c dist/c/jigsaw_rt.c dist/c/libjigsaw.a -pthr
 dist/demo < hosts/c/stream.txt
 ```
 [The demo](hosts/c/demo.c) is a small game without a window, and a good place to start your own. It
-plays [a scripted stream](hosts/c/stream.txt), and prints lines such as `Snap! ann called it.`
+plays [a scripted stream](hosts/c/stream.txt), and prints lines such as `Snap! ann called it.` Its
+lines `save FILE` and `resume FILE` keep the table and the viewers' names from one run to the next.
 
 ## Use it
 dist/c/jigsaw.h describes each call. Their names begin with `jigsaw_Table_`.
@@ -25,13 +26,20 @@ dist/c/jigsaw.h describes each call. Their names begin with `jigsaw_Table_`.
 | She tidies up | `gather` lays the pieces that you name out in rows. |
 | A viewer shouts | `suggest_piece` for "try 12", or `suggest_pair` for "12 fits 47" |
 | You moderate | `suggestions` lists the open ones. `dismiss` ends those of a piece or a pair, and `withdraw` ends a viewer's. |
+| She stops, or each minute | `save` returns bytes for you to store. It works at any moment, and changes nothing. |
+| The next stream starts | `resume` makes a table from those bytes. `puzzle` and `chat_rules` give any table's settings, so that you can cut the picture again. |
 
-- Free each list that you're given, and the table, with its `jigsaw_drop_…` function.
+- Free each list that you're given, a save's bytes and the table, each with its `jigsaw_drop_…`
+  function.
 - While a call is changing a table, no other thread may use it.
 - A puzzle is a grid of up to 1,000 by 1,000 pieces. Positions are whole numbers, and turns are
   quarter turns.
 - The header gives each setting's range. If one is outside it, `new` says which, and there's no
   table to free. `suggestions_per_viewer` and `callout_rest_ms` go up to `INT64_MAX`.
+- Give `save` and `resume` the time by your clock, which may have started again. The break doesn't
+  count toward a rest or a suggestion's age. Her hand is empty afterward.
+- A save has your viewers' ids, so keep whatever tells you their names with it. If `resume` says
+  `not_a_save` or `damaged`, there's no table to free.
 - A bad point, piece or callout is refused, or in `dismiss` ends nothing. Running out of memory
   aborts the game, unless the call is inside `jigsaw_TRY`. If that stops a call that changes a
   table, don't use that table again.
@@ -40,6 +48,18 @@ With 10,000 pieces, the calls for one frame of a 4K screen take about half a mil
 4 ms with every piece in view. Each frame looks at every piece, so with a million, that screen takes
 about 25 ms. [load.c](hosts/c/load.c) measures these. Each new suggestion looks at every open one,
 so the first 100,000 take about 0.1 ms each if none ends.
+
+load.c measures saves too. Each open suggestion adds about 25 bytes.
+
+| Pieces | The table | Size | Saving | Resuming |
+|-|-|-:|-:|-:|
+| 10,000 | just dealt, with 999 callouts | 243 KB | 0.8 ms | 1.5 ms |
+| 10,000 | the same, after 10,000 viewers have shouted | 497 KB | 2.5 ms | 2.5 ms |
+| 10,000 | with a callout for every piece | 359 KB | 1.2 ms | 2.3 ms |
+| 10,000 | finished | 16 KB | 0.05 ms | 0.3 ms |
+| 1,000,000 | just dealt, with 999 callouts | 27 MB | 200 ms | 380 ms |
+| 1,000,000 | with a callout for every piece | 40 MB | 210 ms | 580 ms |
+| 1,000,000 | finished | 1 MB | 9 ms | 32 ms |
 
 ## What's proved
 **Joins**
@@ -54,6 +74,8 @@ so the first 100,000 take about 0.1 ms each if none ends.
   goes down by one for each join, and is 1 just when they're all joined.
 - Joined pieces never come apart. They're drawn equally turned, and exactly as far apart as they are
   in the picture.
+- Every cluster is connected by true neighbors, and the pointer can reach one of its pieces, if only
+  by a tab.
 
 **Suggestions and credit**
 - Each join that `drop` returns credits the viewer whose open suggestion of it arrived first, or
@@ -92,6 +114,18 @@ so the first 100,000 take about 0.1 ms each if none ends.
 **Settings**
 - `new` makes a table with the settings that it's given if they're all in range, and refuses if not.
 
+**Saves**
+- Any table can be saved, and its save resumes. The new table has the same settings, and each piece
+  has the same place, turn, cluster number, callout and order in the stack. The same suggestions are
+  open, in the same order, and her hand is empty.
+- Each rest's start and each suggestion's time moves by the time of resuming minus the time of
+  saving, and stops at the end of the clock's range.
+- A save that's cut short, added to or has one byte changed is refused. A refusal is `not_a_save`
+  just when the bytes don't begin with a save's first eight.
+- Whatever the bytes, `resume` ends, and doesn't abort unless memory runs out. If it gives a table,
+  all that's proved here holds of that too: each piece is in one cluster, no two share a callout,
+  and each suggestion's callouts stand for its pieces, which no join has settled.
+
 No index or sum goes out of range, the deal has a spot for every piece, and a point on a piece can
 always be found in its picture. The proofs take the claims of Stet's own library as given.
 jigsaw.h lists the `every method` claims as not proved, but `stet prove` does prove them.
@@ -106,6 +140,10 @@ examples cover the rest:
 - that labels are listed once each, from the top down
 - `piece_at_shape`: which pieces it asks about, in what order, at which point, and what it returns
 - which setting `new` names when it refuses
+- that a resumed table answers later calls just as the saved one would have. What it starts with is
+  proved, and the sessions save and resume at random, even in the middle of a drag.
+- that the first version's saves still open, and how long saving and resuming take
+- the demo, and its files
 - calling the library from C. test/hosts.sh also checks that no call has a condition on its
   arguments that would abort the game.
 
