@@ -1,15 +1,16 @@
 # Notes
 
 ## Open questions
-- **Should a number that has rested stay rested, if the clock resumes at its lowest end?** Now it
-  may not. The start of its rest stops at `INT64_MIN` like any other time, so resuming within
-  `callout_rest_ms` of that can give chat up to one more rest in which to name it. Rule 8 goes by
-  the moved time.
+- **If the highest callout goes down and then up again, may a retired number go straight to another
+  piece?** The ticket hands out the added numbers "as usual". Now it may not while an open
+  suggestion uses it, since rule 3 outranks the ticket. Nor may it until it has rested, since a
+  viewer who sees the stream late would name the wrong piece. So a piece can go without for that
+  long, even on a table with a number for every piece.
 
 ## Rules that must always hold
 1. Pieces join only when they are true neighbors, equally turned and within snapping distance.
 2. Joined pieces keep their exact relative positions, and never come apart.
-3. A callout never switches to another piece while a suggestion uses it.
+3. A callout never switches to another piece while a suggestion uses it, even if it's been retired.
 4. Each join credits at most one viewer: the one who suggested it first, whatever she was holding at
    the time. What she holds makes no difference to whether a suggestion is taken, either, apart from
    what it hides in a frame.
@@ -24,6 +25,8 @@
     a table that breaks one of these rules, or has a cluster whose pieces aren't connected by true
     neighbors.
 11. A save that's cut short, has bytes added or has any one byte changed is refused.
+12. Giving a table the settings that it already has changes no later answer.
+13. A change of settings never moves, joins or parts any pieces.
 
 ## Other rules
 - Pieces are dealt apart from each other, in rings around an empty space for the picture.
@@ -35,8 +38,9 @@
   if other pieces lie on it.
 - A loose piece is exposed when its center is in view and under no other piece's body. Tabs don't
   hide it, and neither does being lifted.
-- A piece keeps its callout, even when it's hidden or joined, until every number is taken and
-  another piece needs one. Joined pieces' numbers go first, and then the one hidden longest.
+- A piece keeps its callout, even when it's hidden or joined, until it's retired, or every number is
+  taken and another piece needs one. Joined pieces' numbers go first, and then the one hidden
+  longest.
 - A callout isn't reused until it has been off the screen for `callout_rest_ms`. If none is spare,
   an exposed piece goes without.
 - On a table with more pieces than `highest_callout`, a suggestion is refused as `stale_callout` if
@@ -62,13 +66,26 @@
 - `dismiss` goes by the piece or the pair alone. If no open suggestion has just those pieces, it
   ends nothing, so dismissing 4 and 4 leaves "try 4" open.
 - If several settings are out of range, `new` names the first in the header's order, with the
-  puzzle's before the chat's.
+  puzzle's before the chat's. So does `set_chat_rules`, and then it changes nothing.
+- The chat's settings can change at any moment. Her hand stays as it was, and the open suggestions
+  stay open, in order.
+- A rest that has begun keeps its start, and is measured by the new length.
+- A viewer who has the new limit of suggestions open, or more, is `too_many` until they're below it.
+- Lowering `highest_callout` retires the numbers above it. A retired number stands for no piece, so
+  naming it is `unknown_callout`, and its piece is numbered like any that has none. An open
+  suggestion that uses it still lists it, and can still earn its join.
+- A retired number rests from the first frame that doesn't show it, like any other. If it's in range
+  again, it stays retired until a frame hands it out. While it's resting or in a suggestion, it
+  counts as taken, and can only go back to its last piece. That piece gets it ahead of any other
+  number, if it's exposed and has none, or the lowest if there are several. After that it's handed
+  out like a new number, lowest first.
 - Gathering lays clusters out in rows, and a joined piece brings its whole cluster. The demo gathers
   only the suggested pieces that are loose, in the order that they were named.
 - A cluster that she held when the table was saved is resumed where it was, on top. Resuming joins
   nothing and credits nobody, even where pieces lie in a perfect fit.
 - Resuming moves every time that the table remembers by the time of resuming minus the time of
-  saving. A time that would pass either end of the clock's range stops at that end.
+  saving. A time that would pass either end of the clock's range stops at that end. So does a rest's
+  start, and rule 8 goes by the moved time.
 - Saved suggestions keep their viewers and callouts, and come before any made later.
 - Bytes that don't begin with a save's first eight are `not_a_save`. Any other refusal is `damaged`.
 - A made-up save with a cluster that the pointer can't reach is `damaged`, since that's a lost
@@ -77,3 +94,5 @@
   `save` or `resume` fails, it says why and plays on. A failed save leaves an earlier file whole.
 - In the demo, a line with a colon and then a space is chat, even if it begins with `save` or
   `resume`. A file's name may have any other colon.
+- The demo's `chat` takes just three whole numbers. One that's too large for 64 bits is out of
+  range. If one is out of range, it says which and plays on.
