@@ -7,6 +7,8 @@ import ./puzzle { Piece }
 
 pub type Callout = Int where 1 <= it <= 1_000_000
 
+const highest_possible = 1_000_000
+
 // A time in milliseconds, by any clock of the game's that doesn't go back.
 pub type Millis = Int
 
@@ -22,8 +24,9 @@ pub fn Break.carry_over(self, time: Millis) -> Millis {
   Int((i128(time) + @resumed_at - @saved_at).clamp(Int.min_value(), Int.max_value()))
 }
 
-// `hidden_since` is none while the number is on the screen.
-pub data Slot { piece: Piece, hidden_since: Millis? = none }
+// `hidden_since` is none while the number is on the screen. A retired number stands for no piece,
+// but keeps its last one and its rest here, since the highest callout may go up again.
+pub data Slot { piece: Piece, hidden_since: Millis? = none, is_retired: Bool = false }
 
 type Spare { callout: Callout, is_loose: Bool, since: Millis }
 
@@ -34,13 +37,16 @@ pub type Callouts {
   pub readonly slots: List<Slot> = [],
   numbers: List<Callout?>,
 }
-  claim @slots.size <= @highest
+  claim @slots.size <= highest_possible
   claim every at, slot in @slots {
-    slot.piece < @numbers.size and @numbers[slot.piece] == at + 1
+    slot.piece < @numbers.size
+      and (slot.is_retired or (at < @highest and @numbers[slot.piece] == at + 1))
   }
   claim every piece, number in @numbers {
     if number is some(callout) {
-      callout <= @slots.size and @slots[callout - 1].piece == piece
+      callout <= @slots.size
+        and @slots[callout - 1].piece == piece
+        and not @slots[callout - 1].is_retired
     }
   }
 
@@ -96,11 +102,12 @@ pub fn Callouts.new(piece_count: Size, highest: Callout, rest_ms: Int) -> Callou
 pub spec fn Callouts.carries_on_from(self, before: Callouts, pause: Break) -> Bool {
   every callout: Int {
     @piece(callout) == before.piece(callout)
+      and @last_piece(callout) == before.last_piece(callout)
       and @hidden_since(callout) == before.hidden_since(callout).map(time => pause.carry_over(time))
   }
 }
 
-// Returns none if there are too many slots, or one's piece is unknown or has another.
+// Returns none if a number is too high, or its piece is unknown or has another that isn't retired.
 pub fn Callouts.resume(
   piece_count: Size,
   highest: Callout,
@@ -120,20 +127,47 @@ pub fn Callouts.resume(
     }
   }
 
-  if slots.size > highest { return none }
+  if slots.size > highest_possible { return none }
 
   var callouts = Callouts.new(piece_count, highest, rest_ms)
-  for at, Slot { piece, hidden_since } in slots {
-    if piece >= piece_count or callouts.numbers[piece] is not none { return none }
-    callouts.slots.push(Slot {
-      piece,
-      hidden_since: hidden_since.map(time => pause.carry_over(time)),
-    })
+  for at, slot in slots {
+    if slot.piece >= piece_count { return none }
+    if not slot.is_retired {
+      if at >= highest or callouts.numbers[slot.piece] is not none { return none }
+      callouts.numbers[slot.piece] = Callout(at + 1)
+    }
 
-    callouts.numbers[piece] = Callout(at + 1)
+    callouts.slots.push(Slot {
+      ..slot,
+      hidden_since: slot.hidden_since.map(time => pause.carry_over(time)),
+    })
   }
 
   callouts
+}
+
+// Whether the numbers above the highest are retired, and nothing else about any number has changed.
+pub spec fn Callouts.only_retires_from(self, before: Callouts) -> Bool {
+  every callout: Int {
+    @piece(callout) == (if callout <= @highest { before.piece(callout) } else { none })
+      and @last_piece(callout) == before.last_piece(callout)
+      and @hidden_since(callout) == before.hidden_since(callout)
+  }
+}
+
+pub fn Callouts.set_rules(edit self, highest: Callout, rest_ms: Int) {
+  claim @highest == highest and @rest_ms == rest_ms and @piece_count() == (old self).piece_count()
+  claim @only_retires_from(old self)
+  claim if highest == old @highest and rest_ms == old @rest_ms { identical(self, old self) }
+
+  for at in highest..@slots.size {
+    edit slot = @slots[at]
+    if not slot.is_retired { @numbers[slot.piece] = none }
+    slot.is_retired = true
+  }
+
+  @highest = highest
+  @rest_ms = rest_ms
 }
 
 pub fn Callouts.piece_count(self) -> Size { @numbers.size }
@@ -142,6 +176,16 @@ pub fn Callouts.piece_count(self) -> Size { @numbers.size }
 pub fn Callouts.piece(self, callout: Int) -> Piece? {
   claim if result is some(piece) { piece < @piece_count() and @number(piece) == callout }
   claim if result is not none { 1 <= callout <= @highest }
+
+  claim if result is not none { result == @last_piece(callout) }
+
+  piece = try @last_piece(callout)
+  if @slots[callout - 1].is_retired { none } else { piece }
+}
+
+// Returns the piece that a number was last given to, even if it's been retired since.
+pub fn Callouts.last_piece(self, callout: Int) -> Piece? {
+  claim if result is some(piece) { piece < @piece_count() }
 
   if 1 <= callout <= @slots.size { @slots[callout - 1].piece } else { none }
 }
@@ -218,7 +262,7 @@ pub fn Callouts.show(
     }
 
     invariant every callout: Callout { spare.has(callout) == @is_spare(callout, in_use, now) }
-    invariant every slot in @slots { pieces.has(slot.piece) == (slot.hidden_since is none) }
+    invariant every slot in @slots { slot.is_among(pieces) == (slot.hidden_since is none) }
 
     if @number(piece) is not none { continue }
     if @slots.size < @highest {
@@ -233,19 +277,23 @@ pub fn Callouts.show(
   }
 }
 
+// Whether its number stands for one of these pieces.
+spec fn Slot.is_among(self, pieces: [Piece]) -> Bool { not @is_retired and pieces.has(@piece) }
+
 fn Callouts.note_hidden(edit self, shown: [Piece], now: Millis) {
   proved require every piece in shown { piece < @piece_count() }
 
   claim @numbers == old @numbers and @slots.size == old @slots.size
   claim every at, slot in @slots {
     slot.piece == (old @slots)[at].piece
+      and slot.is_retired == (old @slots)[at].is_retired
       and slot.hidden_since
-        == if shown.has(slot.piece) { none } else { some((old @slots)[at].hidden_since else now) }
+        == if slot.is_among(shown) { none } else { some((old @slots)[at].hidden_since else now) }
   }
 
   var is_shown = List.filled(@slots.size, false)
   for done, piece in shown {
-    invariant every at, slot in @slots { is_shown[at] == shown[..done].has(slot.piece) }
+    invariant every at, slot in @slots { is_shown[at] == slot.is_among(shown[..done]) }
 
     if @number(piece) is some(callout) { is_shown[callout - 1] = true }
   }
@@ -283,7 +331,7 @@ fn Callouts.spare_numbers(
 
     since = slot.hidden_since else continue
     callout = Callout(at + 1)
-    if i128(now) - since >= @rest_ms and not in_use.has(callout) {
+    if not slot.is_retired and i128(now) - since >= @rest_ms and not in_use.has(callout) {
       spare.push(Spare { callout, is_loose: is_loose(slot.piece), since })
     }
   }
@@ -293,5 +341,5 @@ fn Callouts.spare_numbers(
 }
 
 spec fn Callouts.is_spare(self, callout: Callout, in_use: Set<Callout>, now: Millis) -> Bool {
-  @is_due_back(callout, now) and not in_use.has(callout)
+  @piece(callout) is not none and @is_due_back(callout, now) and not in_use.has(callout)
 }

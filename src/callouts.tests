@@ -44,6 +44,19 @@ test "a joined piece's number is reused first, and then the one that's been hidd
   expect callouts.frame(3, [4, 5, 6]) == [3, 2, 1]
 }
 
+test "a number above the highest is retired, and its piece waits for a spare one" {
+  var callouts = Callouts.new(10, 3, 100)
+  expect callouts.frame(0, [7, 2, 5]) == [1, 2, 3]
+  callouts.set_rules(2, 100)
+  expect callouts.piece(3) is none and callouts.last_piece(3) == 5
+  expect callouts.frame(0, [2, 5]) == [2, 0]
+  expect callouts.frame(100, [5, 6]) == [1, 0]
+
+  // Piece 5 keeps its new number when its old one is passed again.
+  callouts.set_rules(1, 100)
+  expect callouts.number(5) == 1 and callouts.number(2) is none
+}
+
 test "a clock that jumps doesn't overflow" {
   var callouts = Callouts.new(10, 1, 100)
   _ = callouts.frame(0, [7])

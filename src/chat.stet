@@ -63,9 +63,10 @@ pub fn Chat.rules(self) -> ChatRules {
   }
 }
 
+// Whether its callouts have gone to no other piece. They may have been retired.
 pub spec fn Suggestion.is_current(self, callouts: Callouts) -> Bool {
-  callouts.piece(@first.callout) == @first.piece
-    and (if @second is some(second) { callouts.piece(second.callout) == second.piece })
+  callouts.last_piece(@first.callout) == @first.piece
+    and (if @second is some(second) { callouts.last_piece(second.callout) == second.piece })
 }
 
 // Whether no join has settled it: its one piece is still loose, or its two are still apart.
@@ -121,6 +122,16 @@ pub fn Chat.new(piece_count: Size, rules: ValidRules) -> Chat {
     suggestions_per_viewer: rules.suggestions_per_viewer,
     callouts: Callouts.new(piece_count, rules.highest_callout, rules.callout_rest_ms),
   }
+}
+
+pub fn Chat.set_rules(edit self, rules: ValidRules) {
+  claim @rules() == rules and @suggestions == old @suggestions
+  claim @callouts.only_retires_from(old @callouts)
+  claim @callouts.piece_count() == (old @callouts).piece_count()
+  claim if rules == (old self).rules() { identical(self, old self) }
+
+  @suggestions_per_viewer = rules.suggestions_per_viewer
+  @callouts.set_rules(rules.highest_callout, rules.callout_rest_ms)
 }
 
 pub spec fn Chat.carries_on_from(self, before: Chat, pause: Break) -> Bool {
@@ -180,13 +191,13 @@ pub fn Chat.resume(saved: SavedChat, clusters: Clusters, pause: Break) -> Chat? 
   }
 }
 
-// Whether its callouts stand for its pieces, and no join has settled it.
+// Whether its callouts were last given to its pieces, and no join has settled it.
 fn Suggestion.may_be_open(self, callouts: Callouts, clusters: Clusters) -> Bool {
   claim result == (@is_current(callouts) and @is_pending(clusters))
 
-  if not @is_about(clusters) or callouts.piece(@first.callout) != @first.piece { return false }
+  if not @is_about(clusters) or callouts.last_piece(@first.callout) != @first.piece { return false }
   second = @second else return clusters.is_loose(@first.piece)
-  callouts.piece(second.callout) == second.piece
+  callouts.last_piece(second.callout) == second.piece
     and not clusters.are_joined(@first.piece, second.piece)
 }
 
@@ -233,7 +244,10 @@ pub fn Chat.look_up(self, callout: Int) -> Called fails Refusal {
 }
 
 pub fn Chat.add(edit self, suggestion: Suggestion) fails Refusal {
-  proved require suggestion.is_current(@callouts)
+  proved require @callouts.piece(suggestion.first.callout) == suggestion.first.piece
+  proved require if suggestion.second is some(other) {
+    @callouts.piece(other.callout) == other.piece
+  }
 
   claim @suggestions == if succeeds { old @suggestions + [suggestion] } else { old @suggestions }
   claim match (old self).objection_to(suggestion) {

@@ -37,6 +37,29 @@ test "a chat resumes with only its times moved" {
   expect Chat.resume(saved_chat(), row_of_four(), pause)?.save() == expected
 }
 
+test "a retired number is resumed with its rest and its suggestions" {
+  var chat = Chat.resume(saved_chat(), row_of_four(), pause) else panic("it's a good save")
+  chat.set_rules(ChatRules { ..chat.rules(), highest_callout: 1 })
+  saved = chat.save()
+  expect saved.slots.map(slot => slot.is_retired) == [false, true, true]
+  expect Chat.resume(saved, row_of_four(), Break { saved_at: 0, resumed_at: 0 })?.save() == saved
+}
+
+test "a retired number may be too high or share its piece, but the piece has to be known" {
+  var saved = saved_chat()
+  piece: Piece = each(2, 3, 4)
+  saved.slots.push(Slot { piece, is_retired: true })
+  expect (Chat.resume(saved, row_of_four(), pause) is none) == (piece == 4)
+}
+
+test "even a retired number is refused if no table could have had it" {
+  var saved = saved_chat()
+  saved.slots.grow_to(1_000_000, Slot { piece: 3, is_retired: true })
+  expect Chat.resume(saved, row_of_four(), pause) is not none
+  saved.slots.push(Slot { piece: 3, is_retired: true })
+  expect Chat.resume(saved, row_of_four(), pause) is none
+}
+
 test "a callout is refused if it's too high, or its piece is unknown or has another" {
   var saved = SavedChat { ..saved_chat(), suggestions: [] }
   saved.slots.push(Slot { piece: 3 })

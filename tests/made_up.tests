@@ -1,9 +1,11 @@
 // Bytes that are made up to pass for a save, checksum and all, give a sound table or none.
 
 import ../jigsaw { Sprite, Table }
+import ../src/callouts { Slot }
 import ../src/chat { Called, ChatRules }
 import ../src/envelope
 import ../src/geometry { Point, table_reach }
+import ../src/saves
 import ./helpers { everywhere, nine, numbered_table, put, rules }
 
 // Returns the body of a save that has two joined clusters, and each kind of callout and suggestion.
@@ -48,10 +50,12 @@ fn check_soundness(take game: Table) {
   expect game.pieces_in_view(everywhere).map(sprite => Int(sprite.piece)).sorted()
     == List.filled_by(count, piece => piece)
 
+  slots = saves.decode(game.save(0)).chat.slots
   for open in game.suggestions() {
     second = open.second else open.first
     for Called { callout, piece } in [open.first, second] {
-      expect game.called_piece(callout) == piece
+      Slot { piece: last, is_retired, .. } = slots[callout - 1]
+      expect last == piece and game.called_piece(callout) == if is_retired { none } else { piece }
     }
 
     others = cluster_of(game, open.first.piece).map(sprite => sprite.piece)
