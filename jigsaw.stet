@@ -415,6 +415,7 @@ export fn Table.show_callouts(edit self, view: Rect, now: Millis) -> List<Label>
     old @chat.callouts,
     now,
     piece => exposure.is_exposed(@clusters, view, piece),
+    callout => @chat.is_in_use(callout),
   )
 
   exposed = exposure.exposed_pieces(@clusters, view)

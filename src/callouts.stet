@@ -69,22 +69,31 @@ pub spec fn Callouts.is_due_back(self, callout: Int, now: Millis) -> Bool {
   @hidden_since(callout) is not none and @has_rested(callout, now)
 }
 
-// The rules for one frame. It notes which numbers are hidden, gives numbers only to pieces that it
-// shows, and takes one from its piece only if it has rested and every other number is taken.
+// The rules for one frame. It notes which numbers are hidden, and gives numbers only to pieces that
+// it shows. Even a retired one goes to another piece only if it has rested. It takes one from its
+// piece only if every other number is taken, or is retired but still resting or in use.
 pub spec fn Callouts.respects_rests(
   self,
   before: Callouts,
   now: Millis,
   is_shown: fn(Piece) -> Bool,
+  is_in_use: fn(Callout) -> Bool,
 ) -> Bool {
-  every callout in 1..=@highest {
+  every callout in 1..=highest_possible {
     match @piece(callout) {
-      none => before.piece(callout) is none
-      some(piece) if not is_shown(piece) => before.piece(callout) == piece
-        and @hidden_since(callout) == (before.hidden_since(callout) else now)
-      some(piece) => @hidden_since(callout) is none
+      some(piece) if is_shown(piece) => @hidden_since(callout) is none
+        and (if before.last_piece(callout) is some(last) and last != piece {
+          before.has_rested(callout, now)
+        })
         and (if before.piece(callout) is some(owner) and owner != piece {
-          not is_shown(owner) and before.has_rested(callout, now) and @slots.size == @highest
+          not is_shown(owner) and every other in 1..=@highest {
+            @piece(other) is not none or is_in_use(other) or @is_resting(other, now)
+          }
+        })
+      else => @piece(callout) == before.piece(callout)
+        and @last_piece(callout) == before.last_piece(callout)
+        and (if @last_piece(callout) is not none {
+          @hidden_since(callout) == (before.hidden_since(callout) else now)
         })
     }
   }
@@ -221,7 +230,8 @@ pub fn Callouts.show(
   claim @piece_count() == (old self).piece_count()
 
   claim every callout in in_use {
-    if (old self).piece(callout) is some(piece) { @piece(callout) == piece }
+    (if (old self).piece(callout) is some(piece) { @piece(callout) == piece })
+      and (if (old self).last_piece(callout) is some(piece) { @last_piece(callout) == piece })
   }
 
   // A piece on the screen keeps its number.
@@ -230,18 +240,21 @@ pub fn Callouts.show(
   }
 
   claim @highest == old @highest and @rest_ms == old @rest_ms
-  claim @respects_rests(old self, now, piece => pieces.has(piece))
+  claim @respects_rests(old self, now, piece => pieces.has(piece), callout => in_use.has(callout))
 
   // A piece only goes without if every number is on the screen, in use or resting.
   claim if any piece in pieces { @number(piece) is none } {
     every callout in 1..=@highest {
-      @piece(callout) is some(owner)
-        and (pieces.has(owner) or in_use.has(callout) or not (old self).has_rested(callout, now))
+      (@piece(callout) is some(owner) and pieces.has(owner))
+        or in_use.has(callout)
+        or @is_resting(callout, now)
     }
   }
 
   @note_hidden(pieces, now)
   if pieces.all(piece => @number(piece) is not none) { return }
+
+  @bring_back(pieces, in_use, now)
 
   var spare = @spare_numbers(in_use, now, is_loose).reversed()
   for done, piece in pieces {
@@ -275,6 +288,42 @@ pub fn Callouts.show(
       @numbers[piece] = callout
     }
   }
+}
+
+// Hands out the retired numbers that are in range again, lowest first, to the pieces that have
+// none. One that's resting or in use can only go back to its last piece, which takes it ahead of
+// the rest.
+fn Callouts.bring_back(edit self, pieces: [Piece], in_use: Set<Callout>, now: Millis) {
+  proved require every piece in pieces { piece < @piece_count() }
+
+  var free = List<Callout>(), held = Map<Piece, Callout>()
+  for at in reverse 0..min(@highest, @slots.size) {
+    if not @slots[at].is_retired { continue }
+    callout = Callout(at + 1)
+    if @may_switch(callout, in_use, now) {
+      free.push(callout)
+    } else {
+      held[@slots[at].piece] = callout
+    }
+  }
+
+  if free.is_empty() and held.is_empty() { return }
+
+  for piece in pieces {
+    if @number(piece) is not none { continue }
+    callout = held.get(piece) else free.pop() else continue
+    @slots[callout - 1] = Slot { piece }
+    @numbers[piece] = callout
+  }
+}
+
+// Whether a number may go to another piece.
+fn Callouts.may_switch(self, callout: Callout, in_use: Set<Callout>, now: Millis) -> Bool {
+  require callout <= @slots.size
+
+  @slots[callout - 1].hidden_since is some(since)
+    and i128(now) - since >= @rest_ms
+    and not in_use.has(callout)
 }
 
 // Whether its number stands for one of these pieces.
@@ -331,7 +380,7 @@ fn Callouts.spare_numbers(
 
     since = slot.hidden_since else continue
     callout = Callout(at + 1)
-    if not slot.is_retired and i128(now) - since >= @rest_ms and not in_use.has(callout) {
+    if not slot.is_retired and @may_switch(callout, in_use, now) {
       spare.push(Spare { callout, is_loose: is_loose(slot.piece), since })
     }
   }

@@ -1,6 +1,11 @@
 // Shows these pieces, and returns their numbers, with 0 for none. Piece 9 counts as joined.
-fn Callouts.frame(edit self, now: Millis, pieces: List<Piece>) -> List<Int> {
-  @show(pieces, Set(), now, piece => piece != 9)
+fn Callouts.frame(
+  edit self,
+  now: Millis,
+  pieces: List<Piece>,
+  in_use: List<Callout> = [],
+) -> List<Int> {
+  @show(pieces, Set.of(in_use), now, piece => piece != 9)
   pieces.map(piece => if @number(piece) is some(callout) { Int(callout) } else { 0 })
 }
 
@@ -55,6 +60,35 @@ test "a number above the highest is retired, and its piece waits for a spare one
   // Piece 5 keeps its new number when its old one is passed again.
   callouts.set_rules(1, 100)
   expect callouts.number(5) == 1 and callouts.number(2) is none
+}
+
+// Pieces 0 to 3 had the numbers 1 to 4. All but 1 were retired, and left the screen at 0.
+fn lowered_and_raised(highest: Callout) -> Callouts {
+  var callouts = Callouts.new(10, 4, 100)
+  expect callouts.frame(0, [0, 1, 2, 3]) == [1, 2, 3, 4]
+  callouts.set_rules(1, 100)
+  expect callouts.frame(0, [0, 1, 2, 3]) == [1, 0, 0, 0]
+  callouts.set_rules(highest, 100)
+  callouts
+}
+
+test "retired numbers that have rested are handed out like new ones, before any is reused" {
+  var callouts = lowered_and_raised(5)
+  expect callouts.frame(0, []) == [] and callouts.piece(2) is none
+  expect callouts.frame(100, [3, 7, 1, 8, 6, 5]) == [2, 3, 4, 5, 1, 0]
+}
+
+test "a retired number that's resting only goes back to its last piece, and only if it's in range" {
+  var callouts = lowered_and_raised(3)
+  expect callouts.frame(99, [0, 7, 3, 2]) == [1, 0, 0, 3]
+  expect callouts.frame(100, [0, 7, 3, 2]) == [1, 2, 0, 3]
+}
+
+test "so does one that's in use, however long it has rested" {
+  var callouts = lowered_and_raised(5)
+  expect callouts.frame(9000, [7, 3], in_use: [2, 4]) == [3, 4]
+  expect callouts.frame(9000, [0, 8, 6], in_use: [2, 4]) == [1, 5, 0]
+  expect callouts.frame(9000, [0, 8, 6]) == [1, 5, 2]
 }
 
 test "a clock that jumps doesn't overflow" {

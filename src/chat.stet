@@ -207,13 +207,17 @@ pub fn Chat.show(edit self, clusters: Clusters, pieces: [Piece], now: Millis) {
   proved require every piece in pieces { clusters.has(piece) }
 
   claim @suggestions == old @suggestions
-  claim @callouts.respects_rests(old @callouts, now, piece => pieces.has(piece))
+  claim @callouts.respects_rests(
+    old @callouts,
+    now,
+    piece => pieces.has(piece),
+    callout => @is_in_use(callout),
+  )
   claim if any piece in pieces { @callouts.number(piece) is none } {
     every callout in 1..=@callouts.highest {
-      @callouts.piece(callout) is some(owner)
-        and (pieces.has(owner)
-          or @is_in_use(callout)
-          or not (old @callouts).has_rested(callout, now))
+      (@callouts.piece(callout) is some(owner) and pieces.has(owner))
+        or @is_in_use(callout)
+        or @callouts.is_resting(callout, now)
     }
   }
 
