@@ -60,9 +60,17 @@ pub type Table { clusters: Clusters, chat: Chat, hand: Hand? = none }
   // Joined pieces never come apart, and only a drop joins any.
   claim every method { @clusters.keeps_joins_of(old @clusters) }
   claim every method except [drop] { (old @clusters).keeps_joins_of(@clusters) }
-  // No call takes a callout from a suggestion that was open when the call began.
+  // No call gives another piece the callout of a suggestion that was open when the call began.
   claim every method {
     every open in old @chat.suggestions { open.is_current(@chat.callouts) }
+  }
+  // Only new settings can leave such a callout without its piece.
+  claim every method except [set_chat_rules] {
+    every callout: Int {
+      if (old @chat).is_in_use(callout) and (old self).called_piece(callout) is some(piece) {
+        @called_piece(callout) == piece
+      }
+    }
   }
   // When numbers are short, no call lets chat hold on to one by naming it after it has rested.
   claim every method {
@@ -80,9 +88,11 @@ pub type Table { clusters: Clusters, chat: Chat, hand: Hand? = none }
   claim every method except [drop, dismiss, withdraw, expire] {
     (old @chat.suggestions).is_prefix_of(@chat.suggestions)
   }
-  // Only a frame hands out callouts, and nothing changes the game's rules.
-  claim every method except [show_callouts] { identical(@chat.callouts, old @chat.callouts) }
-  claim every method { @chat.rules() == (old @chat).rules() }
+  // Only a frame hands out callouts, and only the game changes its rules.
+  claim every method except [show_callouts, set_chat_rules] {
+    identical(@chat.callouts, old @chat.callouts)
+  }
+  claim every method except [set_chat_rules] { @chat.rules() == (old @chat).rules() }
 
 // Deals the pieces around an empty space for the picture, whose top left corner is at (0, 0).
 // If a setting is outside its range, this says which, and there's no table to free.
@@ -139,6 +149,32 @@ export fn Table.resume(bytes: [u8], now: Millis) -> Table fails BadSave {
 export fn Table.puzzle(self) -> Puzzle { @clusters.puzzle }
 
 export fn Table.chat_rules(self) -> ChatRules { @chat.rules() }
+
+// Changes the chat's settings, at any moment. If one is outside its range, this says which, and
+// changes nothing. Open suggestions stay open, and rests keep their starts. Numbers above the new
+// highest are retired. If it goes up again, one of those goes to another piece only once it has
+// rested and no suggestion uses it.
+export fn Table.set_chat_rules(edit self, rules: ChatRules) fails BadSetting {
+  claim succeeds == (ValidRules.of(rules) is not none)
+  claim if fails setting {
+    setting
+      == if not (1 <= rules.highest_callout <= 1_000_000) {
+        :highest_callout
+      } else if rules.callout_rest_ms < 0 {
+        :callout_rest_ms
+      } else {
+        :suggestions_per_viewer
+      }
+  }
+
+  claim if fails or rules == (old self).chat_rules() { identical(self, old self) }
+  claim if succeeds { @chat_rules() == rules }
+  claim @suggestions() == (old self).suggestions()
+  claim @chat.callouts.only_retires_from(old @chat.callouts)
+  claim never panics
+
+  @chat.set_rules(settings.check_rules(rules))
+}
 
 // Says where one piece lies.
 export fn Table.sprite(self, piece: Int) -> Sprite fails Problem {
@@ -425,7 +461,8 @@ export fn Table.show_callouts(edit self, view: Rect, now: Millis) -> List<Label>
   })
 }
 
-// Returns the piece that has this callout, even if it's now hidden or joined.
+// Returns the piece that has this callout, even if it's now hidden or joined. A retired number has
+// none.
 export fn Table.called_piece(self, callout: Int) -> Piece? { @chat.callouts.piece(callout) }
 
 // Records that a viewer said to try the piece with this callout.
@@ -485,7 +522,8 @@ spec fn Table.judge_pair(self, viewer: Viewer, a: Int, b: Int, now: Millis) -> S
   suggestion
 }
 
-// Returns the open suggestions, in the order that they arrived.
+// Returns the open suggestions, in the order that they arrived. Each has the callouts that the
+// viewer used, even if those have been retired since.
 export fn Table.suggestions(self) -> List<Suggestion> { @chat.suggestions }
 
 // Ends every viewer's suggestion of just this piece, or with `other`, of just this pair in either
@@ -567,6 +605,16 @@ pub proof fn she_points_at_what_she_sees(game: Table, view: Rect, pointer: Point
 
   claim game.piece_at(pointer)
     == game.pieces_in_view(view).last_where(sprite => sprite.body.has(pointer))?.piece
+}
+
+// Whatever has been done to the settings, an open suggestion's number never means another piece.
+pub proof fn a_suggested_number_means_no_other_piece(game: Table, open: Suggestion) {
+  require game.suggestions().has(open)
+
+  claim if game.called_piece(open.first.callout) is some(piece) { piece == open.first.piece }
+  claim if open.second is some(second) and game.called_piece(second.callout) is some(piece) {
+    piece == second.piece
+  }
 }
 
 // A suggestion gets the same answer on two tables that differ only in what she holds, and in where

@@ -1,4 +1,4 @@
-// Checks the settings that a game starts a table with, which may be any numbers.
+// Checks the settings that a game gives a table, which may be any numbers.
 
 import ./chat { ChatRules, ValidRules }
 import ./puzzle { Puzzle, ValidPuzzle }
@@ -22,8 +22,12 @@ pub fn check(puzzle: Puzzle, rules: ChatRules) -> (ValidPuzzle, ValidRules) fail
   if not (1 <= puzzle.piece_height <= 65_535) { fail :piece_height }
   if not (0 <= puzzle.tab <= 65_535) { fail :tab }
   if not (0 <= puzzle.snap_distance <= 65_535) { fail :snap_distance }
+  (puzzle, check_rules(rules))
+}
+
+pub fn check_rules(rules: ChatRules) -> ValidRules fails BadSetting {
   if not (1 <= rules.highest_callout <= 1_000_000) { fail :highest_callout }
   if rules.callout_rest_ms < 0 { fail :callout_rest_ms }
   if rules.suggestions_per_viewer < 0 { fail :suggestions_per_viewer }
-  (puzzle, rules)
+  rules
 }

@@ -23,6 +23,16 @@ pub const rules = ChatRules { highest_callout: 99, callout_rest_ms: 100, suggest
 // 3 4 5
 pub const six = Puzzle { ..nine, rows: 2 }
 
+// The same, with the tickets' sizes.
+pub const picture = Puzzle {
+  columns: 3,
+  rows: 2,
+  piece_width: 60,
+  piece_height: 50,
+  tab: 12,
+  snap_distance: 15,
+}
+
 pub const stream_rules = ChatRules {
   highest_callout: 999,
   callout_rest_ms: 30_000,
@@ -61,4 +71,15 @@ pub fn numbered_table(puzzle: Puzzle = nine, chat_rules: ChatRules = rules) -> (
   var game = upright_table(puzzle, chat_rules)
   labels = game.show_callouts(everywhere, 0).sorted_by(label => label.piece)
   (game, labels.map(label => Int(label.callout)))
+}
+
+// Joins piece 1 to piece 0, and returns who is credited for each join.
+pub fn join_the_first_two(edit game: Table) -> List<u64?> {
+  put(edit game, 0, 0, 0)
+  put(edit game, 1, 60, 0).map(join => join.viewer)
+}
+
+// Shows just one piece, and returns the callouts in that frame.
+pub fn look_at(edit game: Table, piece: Int, now: Int) -> List<Int> {
+  game.show_callouts(game.sprite(piece).body, now).map(label => Int(label.callout))
 }

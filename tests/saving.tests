@@ -5,28 +5,14 @@ import ../jigsaw { Table }
 import ../src/chat { ChatRules }
 import ../src/geometry { Point, Rect }
 import ../src/puzzle { Puzzle }
-import ./helpers { carry, corner_of, everywhere, numbered_table, put, stream_rules, upright_table }
+import ./helpers {
+  carry, corner_of, everywhere, join_the_first_two, look_at, numbered_table, picture, put,
+  stream_rules, upright_table,
+}
 
 const ann: u64 = 1
 const bob: u64 = 2
 const cy: u64 = 3
-
-// 0 1 2
-// 3 4 5
-const picture = Puzzle {
-  columns: 3,
-  rows: 2,
-  piece_width: 60,
-  piece_height: 50,
-  tab: 12,
-  snap_distance: 15,
-}
-
-// Joins piece 1 to piece 0, and returns who is credited for each join.
-fn join_the_first_two(edit game: Table) -> List<u64?> {
-  put(edit game, 0, 0, 0)
-  put(edit game, 1, 60, 0).map(join => join.viewer)
-}
 
 fn viewers_and_times(game: Table) -> List<(u64, Int)> {
   game.suggestions().map(open => (open.viewer, open.made_at))
@@ -92,11 +78,6 @@ test "saved suggestions are as old as they were, and come before later ones" {
   expect join_the_first_two(edit game) == [winner]
 }
 
-// Shows just one piece, and returns the callouts in that frame.
-fn look_at(edit game: Table, piece: Int, now: Int) -> List<Int> {
-  game.show_callouts(game.sprite(piece).body, now).map(label => Int(label.callout))
-}
-
 test "a rest has as long left as it had" {
   var game = upright_table(picture, ChatRules { ..stream_rules, highest_callout: 2 })
   expect look_at(edit game, 0, 0) == [1]
@@ -122,6 +103,15 @@ test "a time stops at the end of the clock's range" {
     each((0, most, most - 5, most), (0, least, least, least + 5), (least, most, most, most))
   expect viewers_and_times(Table.resume(game.save(saved_at), resumed_at))
     == [(ann, first), (u64.max_value(), second)]
+}
+
+test "so does a rest's start, so a number that had rested may rest again" {
+  var game = upright_table(picture, ChatRules { ..stream_rules, highest_callout: 1 })
+  expect look_at(edit game, 0, 0) == [1]
+  expect look_at(edit game, 1, 0) == []
+  game = Table.resume(game.save(90_000), Int.min_value())
+  expect game.suggest_piece(ann, 1, Int.min_value() + 29_999) succeeds
+  expect game.suggest_piece(bob, 1, Int.min_value() + 30_000) fails :stale_callout
 }
 
 test "a suggestion is resumed even if it was stamped long after its number was hidden" {
