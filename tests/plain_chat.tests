@@ -5,7 +5,13 @@ import ../src/geometry { Point, Rect }
 import ./plain_table { PlainTable, covers }
 
 pub data Tag { callout: Int, piece: Int, hidden_since: Int? }
-pub data PlainChat { rules: ChatRules, tags: List<Tag> = [], open: List<Suggestion> = [] }
+
+pub data PlainChat {
+  rules: ChatRules,
+  tags: List<Tag> = [],
+  retired: List<Tag> = [],
+  open: List<Suggestion> = [],
+}
 
 fn center(body: Rect) -> Point {
   Point { x: body.left + (body.right - body.left) / 2, y: body.top + (body.bottom - body.top) / 2 }
@@ -40,10 +46,13 @@ pub fn PlainChat.show(
     tag.hidden_since = if is_shown { none } else { tag.hidden_since else now }
   }
 
+  for edit tag in @retired { tag.hidden_since = tag.hidden_since else now }
+
   var labels = List<(Int, Int, Point)>()
   for tile in exposed {
     own = @tags.first_where(tag => tag.piece == tile.piece)?.callout
-    callout = own else @spare(plain, now) else continue
+    callout = own else @spare(plain, tile.piece, now) else continue
+    @retired.retain(tag => tag.callout != callout)
     @tags.retain(tag => tag.callout != callout)
     @tags.push(Tag { callout, piece: tile.piece, hidden_since: none })
     labels.push((callout, tile.piece, center(tile.body)))
@@ -52,14 +61,26 @@ pub fn PlainChat.show(
   labels
 }
 
-fn PlainChat.rested(self, now: Int) -> List<Tag> {
-  @tags.filter(tag => tag.hidden_since is some(since) and since + @rules.callout_rest_ms <= now)
+fn PlainChat.has_rested(self, tag: Tag, now: Int) -> Bool {
+  tag.hidden_since is some(since) and since + @rules.callout_rest_ms <= now
 }
 
-fn PlainChat.spare(self, plain: PlainTable, now: Int) -> Int? {
-  if @tags.size < @rules.highest_callout { return @tags.size + 1 }
+fn PlainChat.rested(self, now: Int) -> List<Tag> { @tags.filter(tag => @has_rested(tag, now)) }
 
-  rested = @rested(now).filter(tag => not @open.any(other => pieces_of(other).has(tag.piece)))
+pub fn PlainChat.is_suggested(self, callout: Int) -> Bool {
+  @open.any(other => other.first.callout == callout or other.second?.callout == callout)
+}
+
+fn PlainChat.spare(self, plain: PlainTable, piece: Int, now: Int) -> Int? {
+  held = @retired.filter(tag => @is_suggested(tag.callout) or not @has_rested(tag, now))
+  own = held.filter(tag => tag.piece == piece and tag.callout <= @rules.highest_callout)
+  if own.map(tag => tag.callout).min() is some(callout) { return callout }
+
+  for callout in 1..=@rules.highest_callout {
+    if not (@tags + held).any(tag => tag.callout == callout) { return callout }
+  }
+
+  rested = @rested(now).filter(tag => not @is_suggested(tag.callout))
   rested.min_by(
     tag => (plain.group(tag.piece).size == 1, tag.hidden_since else 0, tag.callout)
   )?.callout
@@ -92,9 +113,19 @@ pub fn PlainChat.suggest(
   none
 }
 
+pub fn PlainChat.set_rules(edit self, rules: ChatRules) {
+  @rules = rules
+  @retired.extend(@tags.filter(tag => tag.callout > rules.highest_callout))
+  @tags.retain(tag => tag.callout <= rules.highest_callout)
+}
+
 // The sessions' clocks stay far from the ends of their range.
 pub fn PlainChat.move_times(edit self, by_ms: Int) {
   for edit tag in @tags {
+    tag.hidden_since = tag.hidden_since.map(since => since + by_ms)
+  }
+
+  for edit tag in @retired {
     tag.hidden_since = tag.hidden_since.map(since => since + by_ms)
   }
 

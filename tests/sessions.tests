@@ -23,17 +23,22 @@ type Occasion =
   | wrong_pair_came_first
   | only_wrong_pairs
 
+// What a frame did with a retired number that was in range again.
+type Comeback = given_back | given_to_another | kept_for_a_suggestion | kept_for_its_rest
+
 type Session {
   rng: Rng,
   real: Table,
   plain: PlainTable,
   chat: PlainChat,
   viewers: Int,
+  changes_settings: Bool = false,
   now: Int = 0,
   joins: Int = 0,
   reuses: Int = 0,
   refusals: List<Refusal> = [],
   occasions: List<Occasion> = [],
+  comebacks: List<Comeback> = [],
 }
 
 fn tile_of(sprite: Sprite) -> Tile {
@@ -42,6 +47,14 @@ fn tile_of(sprite: Sprite) -> Tile {
 
 // Returns a number from 1 to `most`, and more often a high one.
 fn leaning_high(edit rng: Rng, most: Int) -> Int { 1 + max(rng.below(most), rng.below(most)) }
+
+fn any_rules(edit rng: Rng, count: Int) -> ChatRules {
+  ChatRules {
+    highest_callout: if rng.chance(0.3) { count } else { leaning_high(edit rng, count) },
+    callout_rest_ms: rng.below(4),
+    suggestions_per_viewer: leaning_high(edit rng, 5) - 1,
+  }
+}
 
 // The pieces are tiny, so that edges and ties come up often. Credit can only go astray with several
 // pieces, callouts and suggestions, so those settings lean high.
@@ -56,13 +69,7 @@ fn Session.new(seed: u64) -> Session {
     snap_distance: rng.below(4),
   }
 
-  count = puzzle.columns * puzzle.rows
-  rules = ChatRules {
-    highest_callout: if rng.chance(0.3) { count } else { leaning_high(edit rng, count) },
-    callout_rest_ms: rng.below(4),
-    suggestions_per_viewer: leaning_high(edit rng, 5) - 1,
-  }
-
+  rules = any_rules(edit rng, puzzle.columns * puzzle.rows)
   real = Table.new(puzzle, Deal { seed, turns_pieces: rng.chance(0.5) }, rules)
   plain = PlainTable { puzzle, tiles: real.pieces_in_view(everywhere).map(tile_of) }
   viewers = if rng.chance(0.3) { 4 } else { 16 }
@@ -117,6 +124,7 @@ fn Session.move_a_piece(edit self) {
   @plain.shift(piece, goal.x - pointer.x, goal.y - pointer.y)
   @shout()
   @guess(piece, target.piece)
+  @vary_settings()
   @compare()
   if @rng.chance(0.1) {
     @resume()
@@ -134,6 +142,18 @@ fn Session.resume(edit self) {
   expect @real.held_piece() is none
   @chat.move_times(now - @now)
   @now = now
+}
+
+// The real table is always given its own settings again, which the plain one never hears of.
+fn Session.vary_settings(edit self) {
+  @real.set_chat_rules(@chat.rules)
+  while @changes_settings and @rng.chance(0.3) {
+    rules = any_rules(edit @rng, @plain.tiles.size + 1)
+    @real.set_chat_rules(rules)
+    @chat.set_rules(rules)
+  }
+
+  expect @real.chat_rules() == @chat.rules
 }
 
 // Gathers a piece's loose neighbors around it, which joins nothing, and then lifts and drops it.
@@ -264,11 +284,27 @@ fn Session.moderate(edit self) {
 fn Session.show_a_frame(edit self, view: Rect) {
   @now += @rng.below(3)
   tags = copy @chat.tags
+  retired = @chat.retired.filter(tag => tag.callout <= @chat.rules.highest_callout)
   labels = @real.show_callouts(view, @now)
   expect labels.map(label => (Int(label.callout), Int(label.piece), label.center))
     == @chat.show(@plain, view, @now)
   expect @real.suggestions() == @chat.open
   @reuses += tags.count(tag => @real.called_piece(tag.callout) != tag.piece)
+  for callout in 0..@plain.tiles.size + 3 {
+    expect @real.called_piece(callout).map(piece => Int(piece))
+      == @chat.tags.first_where(tag => tag.callout == callout)?.piece
+  }
+
+  // A retired number only counts as kept if the frame gave out a higher one.
+  newest = labels.filter(label => not tags.any(tag => tag.piece == label.piece))
+  for tag in retired {
+    if @real.called_piece(tag.callout) is some(piece) {
+      @comebacks.push(if piece == tag.piece { :given_back } else { :given_to_another })
+    } else if newest.any(label => label.callout > tag.callout) {
+      is_suggested = @chat.is_suggested(tag.callout)
+      @comebacks.push(if is_suggested { :kept_for_a_suggestion } else { :kept_for_its_rest })
+    }
+  }
 }
 
 fn Session.compare(edit self) {
@@ -301,6 +337,7 @@ fn Session.play(edit self, actions: Int) {
   for _ in 0..actions {
     for _ in 0..@rng.below(8) { @shout() }
     if @rng.chance(strictness) { @moderate() }
+    @vary_settings()
     if @rng.chance(0.1) { @resume() }
     match @rng.below(10) {
       0 => @gather()
@@ -315,6 +352,22 @@ fn Session.play(edit self, actions: Int) {
 test "the table agrees with a plain one" (seed: u64) {
   var session = Session.new(seed)
   session.play(60)
+}
+
+test "so does one whose settings keep changing" (seed: u64) {
+  var session = Session { ..Session.new(seed), changes_settings: true }
+  session.play(60)
+}
+
+test "those sessions often hand out and keep back retired numbers, for each reason" {
+  var comebacks = List<Comeback>()
+  for seed in 0..60 {
+    var session = Session { ..Session.new(u64(seed)), changes_settings: true }
+    session.play(60)
+    comebacks.extend(session.comebacks)
+  }
+
+  for comeback in Comeback.all { expect comebacks.count(seen => seen == comeback) >= 10 }
 }
 
 test "the sessions have plenty of joins, reuses of a callout, and each kind of credit and refusal" {
