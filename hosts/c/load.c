@@ -63,6 +63,21 @@ static void time_saving(const char *name) {
   lap(NULL, 0);
 }
 
+static void set_highest(const char *name, int64_t highest_callout) {
+  jigsaw_ChatRules rules = jigsaw_Table_chat_rules(&table);
+  rules.highest_callout = highest_callout;
+  assert(jigsaw_Table_set_chat_rules(&table, &rules).kind == jigsaw_NothingOrBadSetting_ok);
+  lap(name, 1);
+}
+
+// Times one frame of the whole table, which has to have this many labels.
+static void time_numbering(const char *name, size_t expected) {
+  jigsaw_LabelList labels = jigsaw_Table_show_callouts(&table, &everywhere, 0);
+  assert(labels.size == expected);
+  jigsaw_drop_LabelList(&labels);
+  lap(name, 1);
+}
+
 static void flood_chat(void) {
   for (int viewer = 0; viewer < VIEWERS; viewer++) {
     jigsaw_Table_suggest_pair(&table, viewer, 1 + rand() % CALLOUTS, 1 + rand() % CALLOUTS, 0);
@@ -139,5 +154,19 @@ int main(int argc, char **argv) {
   lap(NULL, 0);
   time_saving("saving a callout for every piece");
   assert(jigsaw_Table_called_piece(&table, count).is_some);
+
+  set_highest("retiring all but 99 callouts", 99);
+  time_frames("a 4K frame with those retired", &screen);
+  time_saving("saving it with those retired");
+  set_highest(NULL, count);
+  time_numbering("a frame that hands them all out again", count);
+
+  // With a rest, each of them has to find its last piece.
+  rules.callout_rest_ms = INT64_MAX;
+  jigsaw_Table_set_chat_rules(&table, &rules);
+  set_highest(NULL, 99);
+  set_highest(NULL, count);
+  time_frames("a 4K frame while they rest", &screen);
+  time_numbering("a frame that gives them all back", count);
   jigsaw_drop_Table(&table);
 }

@@ -225,6 +225,27 @@ static void test_settings(void) {
   assert(is_refused((jigsaw_Puzzle){0}, (jigsaw_ChatRules){0}, jigsaw_BadSetting_columns));
 }
 
+static void test_new_settings(jigsaw_Table *table) {
+  jigsaw_LabelList labels = jigsaw_Table_show_callouts(table, &everywhere, 0);
+  jigsaw_drop_LabelList(&labels);
+  carry(table, 4, 500, 500);
+
+  jigsaw_NothingOrBadSetting set =
+    jigsaw_Table_set_chat_rules(table, &(jigsaw_ChatRules){4, INT64_MIN, INT64_MIN});
+  assert(set.kind == jigsaw_NothingOrBadSetting_failed);
+  assert(set.failed == jigsaw_BadSetting_callout_rest_ms);
+  assert(jigsaw_Table_called_piece(table, 5).is_some);
+
+  set = jigsaw_Table_set_chat_rules(table, &(jigsaw_ChatRules){4, INT64_MAX, 0});
+  assert(set.kind == jigsaw_NothingOrBadSetting_ok);
+  jigsaw_ChatRules given = jigsaw_Table_chat_rules(table);
+  assert(given.highest_callout == 4 && given.callout_rest_ms == INT64_MAX);
+  assert(given.suggestions_per_viewer == 0);
+  assert(jigsaw_Table_called_piece(table, 4).is_some);
+  assert(!jigsaw_Table_called_piece(table, 5).is_some);
+  assert(jigsaw_Table_held_piece(table).value == 4);
+}
+
 static void on_new_table(void (*test)(jigsaw_Table *)) {
   jigsaw_TableOrBadSetting made = jigsaw_Table_new(&puzzle, &deal, &rules);
   assert(made.kind == jigsaw_TableOrBadSetting_ok);
@@ -242,6 +263,7 @@ int main(void) {
   on_new_table(test_credit);
   on_new_table(test_dismissing);
   on_new_table(test_saving);
+  on_new_table(test_new_settings);
   test_settings();
   puts("The C tests passed.");
 }
