@@ -18,7 +18,7 @@ build hosts/c/tests.c dist/tests
 dist/tests
 
 build hosts/c/demo.c dist/demo
-for script in stream picture; do
+for script in stream picture settings; do
   dist/demo < hosts/c/$script.txt > dist/$script.out
   diff hosts/c/$script.expected dist/$script.out
 done

@@ -6,6 +6,8 @@
 //   wait SECONDS                                   lets time pass
 //   look                                           prints the callouts on the screen
 //   save FILE, resume FILE                         keeps the table and the names for a later run
+//   chat HIGHEST REST_MS SUGGESTIONS               changes the chat's settings
+#include <errno.h>
 #include <inttypes.h>
 #include <signal.h>
 #include <stdio.h>
@@ -57,8 +59,7 @@ static void forget_names(void) {
   while (name_count > 0) free(names[--name_count]);
 }
 
-// Makes the table, or else says which setting is wrong and returns false.
-static bool start(jigsaw_Deal deal, const jigsaw_ChatRules *chat_rules) {
+static void name_bad_setting(FILE *stream, jigsaw_BadSetting setting) {
   static const char *const settings[] = {
     [jigsaw_BadSetting_columns] = "columns",
     [jigsaw_BadSetting_rows] = "rows",
@@ -70,9 +71,14 @@ static bool start(jigsaw_Deal deal, const jigsaw_ChatRules *chat_rules) {
     [jigsaw_BadSetting_callout_rest_ms] = "callout_rest_ms",
     [jigsaw_BadSetting_suggestions_per_viewer] = "suggestions_per_viewer",
   };
+  fprintf(stream, "This setting is out of range: %s\n", settings[setting]);
+}
+
+// Makes the table, or else says which setting is wrong and returns false.
+static bool start(jigsaw_Deal deal, const jigsaw_ChatRules *chat_rules) {
   jigsaw_TableOrBadSetting made = jigsaw_Table_new(&puzzle, &deal, chat_rules);
   if (made.kind == jigsaw_TableOrBadSetting_failed) {
-    fprintf(stderr, "This setting is out of range: %s\n", settings[made.failed]);
+    name_bad_setting(stderr, made.failed);
     return false;
   }
   table = made.ok;
@@ -177,6 +183,27 @@ static void look(jigsaw_LabelList labels) {
   puts(labels.size == 0 ? " none" : "");
 }
 
+// Returns false unless the text is just three whole numbers, each with a space before it.
+static bool change_settings(char *text) {
+  int64_t values[3];
+  for (int i = 0; i < 3; i++) {
+    char *end;
+    errno = 0;
+    values[i] = strtoll(text, &end, 10);
+    if (end == text || strspn(text, " \t") == 0) return false;
+    if (errno == ERANGE) values[i] = -1;  // strtoll gives INT64_MAX, which may be in range.
+    text = end;
+  }
+  if (text[strspn(text, " \t")] != '\0') return false;
+
+  jigsaw_ChatRules wanted = {
+    .highest_callout = values[0], .callout_rest_ms = values[1], .suggestions_per_viewer = values[2],
+  };
+  jigsaw_NothingOrBadSetting result = jigsaw_Table_set_chat_rules(&table, &wanted);
+  if (result.kind == jigsaw_NothingOrBadSetting_failed) name_bad_setting(stdout, result.failed);
+  return true;
+}
+
 // The file holds each name with a zero after it, then a colon, which no name has, and then the
 // library's bytes.
 static void save(const char *path) {
@@ -278,6 +305,8 @@ static bool handle(char *line, jigsaw_LabelList labels) {
     now += count * INT64_C(1000);
   } else if (strcmp(line, "look") == 0) {
     look(labels);
+  } else if (strncmp(line, "chat", 4) == 0) {
+    return change_settings(line + 4);
   } else {
     return false;
   }

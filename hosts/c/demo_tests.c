@@ -84,6 +84,25 @@ static void test_a_stale_number_gets_a_reply(void) {
   jigsaw_drop_Table(&table);
 }
 
+static void test_chat_takes_just_three_whole_numbers(void) {
+  char lines[][20] = {
+    "chat", "chat 4 5", "chat 4 5 ", "chat 4 5 6 7", "chat 4 5 6.5", "chat 4 5s 6", "chat4 5 6",
+    "chat 4+5 6", "chatter 4 5 6",
+  };
+  deal();
+  for (size_t i = 0; i < sizeof lines / sizeof *lines; i++) {
+    assert(!handle(lines[i], (jigsaw_LabelList){0}));
+    assert(jigsaw_Table_chat_rules(&table).highest_callout == rules.highest_callout);
+  }
+
+  char spaced[] = "chat  4\t5 6 ";
+  assert(handle(spaced, (jigsaw_LabelList){0}));
+  jigsaw_ChatRules given = jigsaw_Table_chat_rules(&table);
+  assert(given.highest_callout == 4 && given.callout_rest_ms == 5);
+  assert(given.suggestions_per_viewer == 6);
+  jigsaw_drop_Table(&table);
+}
+
 static void test_a_full_tray_shows_every_callout(void) {
   deal();
   hear("ann", "1 2");
@@ -270,6 +289,7 @@ static void test_a_resumed_table_has_its_own_columns(void) {
 int main(void) {
   test_only_bare_numbers_are_suggestions();
   test_a_stale_number_gets_a_reply();
+  test_chat_takes_just_three_whole_numbers();
   test_a_full_tray_shows_every_callout();
   test_gathering_moves_just_the_loose_suggested_pieces();
   test_gathered_pieces_are_on_the_screen();

@@ -57,3 +57,7 @@ run "$new_table" 'press 25 230' 'move 30 25' 'resume night1' look
 run "$new_table" 'press 25 230' 'move 30 25' 'resume at 20:30' look
 run 'Sorry, save me, no piece has that number.' 'save me: 42'
 [ "$(echo me*)" = 'me*' ]
+
+# A save has the settings that `chat` gave.
+run '' 'chat 1 30000 3' 'save few'
+run 'Callouts: 1 at (125, 230)' 'resume few' look
