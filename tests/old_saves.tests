@@ -5,7 +5,7 @@ import ../jigsaw { Sprite, Table }
 import ../src/chat { Called, ChatRules, Suggestion }
 import ../src/geometry { Rect, Turn }
 import ../src/puzzle { Piece }
-import ./helpers { everywhere, six, stream_rules }
+import ./helpers { everywhere, look_at, six, stream_rules }
 
 // This was saved at 5,000, while she held piece 5 over piece 4. The last frame was at 4,500.
 const first_version: List<Text> = [
@@ -56,4 +56,28 @@ test "a save from the first version still opens" {
   expect game.suggest_piece(1, 1, 29_499) succeeds
   expect game.suggest_piece(2, 1, 29_500) fails :stale_callout
   expect game.suggest_piece(2, 2, Int.max_value()) succeeds
+}
+
+// This was saved at 32,000. The numbers 4 to 6 had been retired, and then the highest became 5.
+const with_retired_numbers: List<Text> = [
+  "4a4947534156450ae9000000000000004f0cbb55833114d93de05b19007d83ae0155b193f2a602313863a700",
+  "8230433143828badf8b2382b382bc07e92038230433143828badf8b2382b1844c07e92018230433143828bad",
+  "f8b2381d382bc07e92058230433143828badf8b2383b1844c07e92028230433143828badf8b22f382bc07e92",
+  "048230433143828badf8b20e1844c07e92861543cb668f90af99bbb6e0b7181e140302040546000102030405",
+  "832f271d49d8f483571a802883290305193075a104ba76257fc0902aa707e0824006939c0405198813a60340",
+  "063e3f6cd30400e0010019d007020019b80b030119a00f04011988130501191879",
+]
+
+test "a save with retired numbers still opens" {
+  save = codec.from_hex(with_retired_numbers.join("")) else panic("it's in hex")
+  var game = Table.resume(save, 32_000)
+  expect game.chat_rules() == ChatRules { ..stream_rules, highest_callout: 5 }
+  for at, piece in [4, 1, 2] { expect game.called_piece(at + 1) == piece }
+  for callout in 4..=6 { expect game.called_piece(callout) is none }
+  expect game.suggestions().map(open => open.first) == [Called { callout: 5, piece: 4 }]
+
+  // Number 4 left the screen at 4,000, and number 5 is in that suggestion.
+  expect look_at(edit game, 0, 33_999) == [2]
+  expect look_at(edit game, 1, 34_000) == [4]
+  expect look_at(edit game, 5, 90_000) == [3]
 }
