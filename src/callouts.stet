@@ -181,6 +181,10 @@ pub fn Callouts.set_rules(edit self, highest: Callout, rest_ms: Int) {
 
 pub fn Callouts.piece_count(self) -> Size { @numbers.size }
 
+pub spec fn Callouts.knows(self, pieces: [Piece]) -> Bool {
+  every piece in pieces { piece < @numbers.size }
+}
+
 // Returns the piece that a number stands for. The number may be anything that a viewer typed.
 pub fn Callouts.piece(self, callout: Int) -> Piece? {
   claim if result is some(piece) { piece < @piece_count() and @number(piece) == callout }
@@ -188,8 +192,8 @@ pub fn Callouts.piece(self, callout: Int) -> Piece? {
 
   claim if result is not none { result == @last_piece(callout) }
 
-  piece = try @last_piece(callout)
-  if @slots[callout - 1].is_retired { none } else { piece }
+  if not (1 <= callout <= @slots.size) or @slots[callout - 1].is_retired { return none }
+  @slots[callout - 1].piece
 }
 
 // Returns the piece that a number was last given to, even if it's been retired since.
@@ -225,7 +229,7 @@ pub fn Callouts.show(
   now: Millis,
   is_loose: fn(Piece) -> Bool,
 ) {
-  proved require every piece in pieces { piece < @piece_count() }
+  proved require @knows(pieces)
 
   claim @piece_count() == (old self).piece_count()
 
@@ -255,27 +259,35 @@ pub fn Callouts.show(
   if pieces.all(piece => @number(piece) is not none) { return }
 
   @bring_back(pieces, in_use, now)
+  spare = @spare_numbers(in_use, now, is_loose)
+  @hand_out(pieces, spare.reversed())
+}
 
-  var spare = @spare_numbers(in_use, now, is_loose).reversed()
+// Gives new numbers to the pieces that have none, and then spare ones, from the end of that list.
+fn Callouts.hand_out(edit self, pieces: [Piece], take spare: List<Callout>) {
+  proved require @knows(pieces) and has_no_repeats(spare)
+  proved require every callout in spare {
+    callout <= @slots.size
+      and not @slots[callout - 1].is_retired
+      and not @slots[callout - 1].is_among(pieces)
+  }
+
+  claim @only_hands_out(old self, pieces, old spare)
+  claim if any piece in pieces { @numbers[piece] is none } {
+    @slots.size >= @highest and every callout in old spare { @slots[callout - 1].is_among(pieces) }
+  }
+
   for done, piece in pieces {
-    invariant every callout in in_use {
-      not spare.has(callout)
-        and (if (old self).piece(callout) is some(owner) { @piece(callout) == owner })
-    }
-
-    invariant every shown in pieces {
-      if (old self).numbers[shown] is some(callout) {
-        @numbers[shown] == callout and not spare.has(callout)
+    invariant @only_hands_out(old self, pieces, old spare)
+    invariant every earlier in pieces[..done] { @numbers[earlier] is not none }
+    invariant spare.is_prefix_of(old spare)
+    invariant every at, callout in old spare {
+      if at < spare.size {
+        @slots[callout - 1] == (old @slots)[callout - 1]
+      } else {
+        @slots[callout - 1].is_among(pieces)
       }
     }
-
-    invariant every earlier in pieces[..done] { @numbers[earlier] is not none }
-    invariant every j in 0..spare.size {
-      every i in 0..j { spare[i] != spare[j] }
-    }
-
-    invariant every callout: Callout { spare.has(callout) == @is_spare(callout, in_use, now) }
-    invariant every slot in @slots { slot.is_among(pieces) == (slot.hidden_since is none) }
 
     if @number(piece) is not none { continue }
     if @slots.size < @highest {
@@ -290,14 +302,47 @@ pub fn Callouts.show(
   }
 }
 
+// Whether all that has changed is that these pieces got new numbers, or spare ones if they had to.
+spec fn Callouts.only_hands_out(self, before: Callouts, pieces: [Piece], spare: [Callout]) -> Bool {
+  @highest == before.highest
+    and @rest_ms == before.rest_ms
+    and @numbers.size == before.numbers.size
+    and @slots.size >= before.slots.size
+    and (every piece in pieces {
+      if before.numbers[piece] is not none { @numbers[piece] == before.numbers[piece] }
+    })
+    and every at, slot in @slots {
+      (at < before.slots.size and slot == before.slots[at])
+        or (slot.is_among(pieces)
+          and slot.hidden_since is none
+          and before.numbers[slot.piece] is none
+          and (at >= before.slots.size or (spare.has(at + 1) and @slots.size >= @highest)))
+    }
+}
+
 // Hands out the retired numbers that are in range again, lowest first, to the pieces that have
 // none. One that's resting or in use can only go back to its last piece, which takes it ahead of
 // the rest.
 fn Callouts.bring_back(edit self, pieces: [Piece], in_use: Set<Callout>, now: Millis) {
-  proved require every piece in pieces { piece < @piece_count() }
+  proved require @knows(pieces)
+
+  claim @only_brings_back(old self, pieces, in_use, now)
+  claim if any piece in pieces { @numbers[piece] is none } {
+    every callout: Callout { not @is_free(callout, in_use, now) }
+  }
 
   var free = List<Callout>(), held = Map<Piece, Callout>()
   for at in reverse 0..min(@highest, @slots.size) {
+    invariant every callout: Callout {
+      free.has(callout) == (callout > at and @is_free(callout, in_use, now))
+    }
+
+    invariant has_no_repeats(free)
+
+    invariant every piece, callout in held {
+      @is_held_for(piece, callout) and not free.has(callout) and callout > at
+    }
+
     if not @slots[at].is_retired { continue }
     callout = Callout(at + 1)
     if @may_switch(callout, in_use, now) {
@@ -309,12 +354,57 @@ fn Callouts.bring_back(edit self, pieces: [Piece], in_use: Set<Callout>, now: Mi
 
   if free.is_empty() and held.is_empty() { return }
 
-  for piece in pieces {
+  for done, piece in pieces {
+    invariant @only_brings_back(old self, pieces, in_use, now)
+    invariant every callout: Callout { free.has(callout) == @is_free(callout, in_use, now) }
+    invariant has_no_repeats(free)
+
+    invariant every last, callout in held {
+      not free.has(callout)
+        and (@is_held_for(last, callout) or (last < @numbers.size and @numbers[last] is not none))
+    }
+
+    invariant free.is_empty() or every earlier in pieces[..done] { @numbers[earlier] is not none }
+
     if @number(piece) is not none { continue }
     callout = held.get(piece) else free.pop() else continue
     @slots[callout - 1] = Slot { piece }
     @numbers[piece] = callout
   }
+}
+
+// Whether all that has changed is that retired numbers went to these pieces: each to its last
+// piece, unless it was free.
+spec fn Callouts.only_brings_back(
+  self,
+  before: Callouts,
+  pieces: [Piece],
+  in_use: Set<Callout>,
+  now: Millis,
+) -> Bool {
+  @highest == before.highest
+    and @rest_ms == before.rest_ms
+    and @numbers.size == before.numbers.size
+    and @slots.size == before.slots.size
+    and every at, slot in @slots {
+      slot == before.slots[at]
+        or (before.slots[at].is_retired
+          and slot.is_among(pieces)
+          and slot.hidden_since is none
+          and (slot.piece == before.slots[at].piece or before.is_free(at + 1, in_use, now)))
+    }
+}
+
+// Whether a number is retired but in range, and may go to any piece.
+spec fn Callouts.is_free(self, callout: Callout, in_use: Set<Callout>, now: Millis) -> Bool {
+  callout <= @highest
+    and @piece(callout) is none
+    and @is_due_back(callout, now)
+    and not in_use.has(callout)
+}
+
+spec fn Callouts.is_held_for(self, piece: Piece, callout: Callout) -> Bool {
+  callout <= @highest and @piece(callout) is none and @last_piece(callout) == piece
 }
 
 // Whether a number may go to another piece.
@@ -330,7 +420,7 @@ fn Callouts.may_switch(self, callout: Callout, in_use: Set<Callout>, now: Millis
 spec fn Slot.is_among(self, pieces: [Piece]) -> Bool { not @is_retired and pieces.has(@piece) }
 
 fn Callouts.note_hidden(edit self, shown: [Piece], now: Millis) {
-  proved require every piece in shown { piece < @piece_count() }
+  proved require @knows(shown)
 
   claim @numbers == old @numbers and @slots.size == old @slots.size
   claim every at, slot in @slots {
@@ -361,9 +451,7 @@ fn Callouts.spare_numbers(
   is_loose: fn(Piece) -> Bool,
 ) -> List<Callout> {
   claim every callout: Callout { result.has(callout) == @is_spare(callout, in_use, now) }
-  claim every j in 0..result.size {
-    every i in 0..j { result[i] != result[j] }
-  }
+  claim has_no_repeats(result)
 
   var spare = List<Spare>()
   for at, slot in @slots {
@@ -390,5 +478,11 @@ fn Callouts.spare_numbers(
 }
 
 spec fn Callouts.is_spare(self, callout: Callout, in_use: Set<Callout>, now: Millis) -> Bool {
-  @piece(callout) is not none and @is_due_back(callout, now) and not in_use.has(callout)
+  @is_due_back(callout, now) and not @slots[callout - 1].is_retired and not in_use.has(callout)
+}
+
+spec fn has_no_repeats(callouts: [Callout]) -> Bool {
+  every j in 0..callouts.size {
+    every i in 0..j { callouts[i] != callouts[j] }
+  }
 }

@@ -69,6 +69,11 @@ pub spec fn Suggestion.is_current(self, callouts: Callouts) -> Bool {
     and (if @second is some(second) { callouts.last_piece(second.callout) == second.piece })
 }
 
+spec fn Suggestion.uses_a_retired_callout(self, callouts: Callouts) -> Bool {
+  callouts.piece(@first.callout) is none
+    or (@second is some(second) and callouts.piece(second.callout) is none)
+}
+
 // Whether no join has settled it: its one piece is still loose, or its two are still apart.
 pub spec fn Suggestion.is_pending(self, clusters: Clusters) -> Bool {
   second = @second else return clusters.is_alone(@first.piece)
@@ -248,10 +253,8 @@ pub fn Chat.look_up(self, callout: Int) -> Called fails Refusal {
 }
 
 pub fn Chat.add(edit self, suggestion: Suggestion) fails Refusal {
-  proved require @callouts.piece(suggestion.first.callout) == suggestion.first.piece
-  proved require if suggestion.second is some(other) {
-    @callouts.piece(other.callout) == other.piece
-  }
+  proved require suggestion.is_current(@callouts)
+    and not suggestion.uses_a_retired_callout(@callouts)
 
   claim @suggestions == if succeeds { old @suggestions + [suggestion] } else { old @suggestions }
   claim match (old self).objection_to(suggestion) {
