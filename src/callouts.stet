@@ -7,6 +7,7 @@ import ./puzzle { Piece }
 
 pub type Callout = Int where 1 <= it <= 1_000_000
 
+// No setting allows a higher callout.
 const highest_possible = 1_000_000
 
 // A time in milliseconds, by any clock of the game's that doesn't go back.
@@ -278,6 +279,7 @@ fn Callouts.hand_out(edit self, pieces: [Piece], take spare: List<Callout>) {
   }
 
   for done, piece in pieces {
+    // The first claim holds all along, and `spare` has just the numbers that haven't been taken.
     invariant @only_hands_out(old self, pieces, old spare)
     invariant every earlier in pieces[..done] { @numbers[earlier] is not none }
     invariant spare.is_prefix_of(old spare)
