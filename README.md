@@ -11,7 +11,8 @@ dist/demo < hosts/c/stream.txt
 ```
 [The demo](hosts/c/demo.c) is a small game without a window, and a good place to start your own. It
 plays [a scripted stream](hosts/c/stream.txt), and prints lines such as `Snap! ann called it.` Its
-lines `save FILE` and `resume FILE` keep the table and the viewers' names from one run to the next.
+lines `save FILE` and `resume FILE` keep the table and the viewers' names from one run to the next,
+and `chat HIGHEST REST_MS SUGGESTIONS` changes the chat's settings.
 
 ## Use it
 dist/c/jigsaw.h describes each call. Their names begin with `jigsaw_Table_`.
@@ -26,6 +27,7 @@ dist/c/jigsaw.h describes each call. Their names begin with `jigsaw_Table_`.
 | She tidies up | `gather` lays the pieces that you name out in rows. |
 | A viewer shouts | `suggest_piece` for "try 12", or `suggest_pair` for "12 fits 47" |
 | You moderate | `suggestions` lists the open ones. `dismiss` ends those of a piece or a pair, and `withdraw` ends a viewer's. |
+| She changes the chat's settings | `set_chat_rules` takes all three, even in the middle of a drag. |
 | She stops, or each minute | `save` returns bytes for you to store. It works at any moment, and changes nothing. |
 | The next stream starts | `resume` makes a table from those bytes. `puzzle` and `chat_rules` give any table's settings, so that you can cut the picture again. |
 
@@ -35,11 +37,16 @@ dist/c/jigsaw.h describes each call. Their names begin with `jigsaw_Table_`.
 - A puzzle is a grid of up to 1,000 by 1,000 pieces. Positions are whole numbers, and turns are
   quarter turns.
 - The header gives each setting's range. If one is outside it, `new` says which, and there's no
-  table to free. `suggestions_per_viewer` and `callout_rest_ms` go up to `INT64_MAX`.
+  table to free. `set_chat_rules` says which too, and changes nothing. `suggestions_per_viewer` and
+  `callout_rest_ms` go up to `INT64_MAX`.
+- Lowering `highest_callout` retires the numbers above it. An open suggestion still lists the number
+  that the viewer typed, so go by its pieces. If you raise it again, a retired number goes to
+  another piece only once it has rested and no suggestion uses it.
 - Give `save` and `resume` the time by your clock, which may have started again. The break doesn't
   count toward a rest or a suggestion's age. Her hand is empty afterward.
 - A save has your viewers' ids, so keep whatever tells you their names with it. If `resume` says
-  `not_a_save` or `damaged`, there's no table to free.
+  `not_a_save` or `damaged`, there's no table to free. Earlier versions' saves open, but those
+  versions refuse this one's.
 - A bad point, piece or callout is refused, or in `dismiss` ends nothing. Running out of memory
   aborts the game, unless the call is inside `jigsaw_TRY`. If that stops a call that changes a
   table, don't use that table again.
@@ -47,18 +54,20 @@ dist/c/jigsaw.h describes each call. Their names begin with `jigsaw_Table_`.
 With 10,000 pieces, the calls for one frame of a 4K screen take about half a millisecond, or about
 4 ms with every piece in view. Each frame looks at every piece, so with a million, that screen takes
 about 25 ms. [load.c](hosts/c/load.c) measures these. Each new suggestion looks at every open one,
-so the first 100,000 take about 0.1 ms each if none ends.
+so the first 100,000 take about 0.1 ms each if none ends. Changing the settings takes under
+0.1 ms with 10,000 pieces, and about 12 ms if it retires a million numbers.
 
-load.c measures saves too. Each open suggestion adds about 25 bytes.
+load.c measures saves too. Each open suggestion adds about 25 bytes. A retired number takes as
+much room as it did before.
 
 | Pieces | The table | Size | Saving | Resuming |
 |-|-|-:|-:|-:|
-| 10,000 | just dealt, with 999 callouts | 243 KB | 0.8 ms | 1.5 ms |
-| 10,000 | the same, after 10,000 viewers have shouted | 497 KB | 2.5 ms | 2.5 ms |
-| 10,000 | with a callout for every piece | 359 KB | 1.2 ms | 2.3 ms |
-| 10,000 | finished | 16 KB | 0.05 ms | 0.3 ms |
+| 10,000 | just dealt, with 999 callouts | 244 KB | 0.8 ms | 1.5 ms |
+| 10,000 | the same, after 10,000 viewers have shouted | 498 KB | 2.5 ms | 2.5 ms |
+| 10,000 | with a callout for every piece | 369 KB | 1.2 ms | 2.3 ms |
+| 10,000 | finished | 17 KB | 0.05 ms | 0.3 ms |
 | 1,000,000 | just dealt, with 999 callouts | 27 MB | 200 ms | 380 ms |
-| 1,000,000 | with a callout for every piece | 40 MB | 210 ms | 580 ms |
+| 1,000,000 | with a callout for every piece | 41 MB | 210 ms | 580 ms |
 | 1,000,000 | finished | 1 MB | 9 ms | 32 ms |
 
 ## What's proved
@@ -88,12 +97,14 @@ load.c measures saves too. Each open suggestion adds about 25 bytes.
   `withdraw` and `expire` end just the ones that they name.
 
 **Callouts**
-- No call gives a callout to another piece while an open suggestion uses it.
+- No call gives a callout to another piece while an open suggestion uses it, even if it's been
+  retired. Only a change of settings can take it from its piece.
 - If there are more pieces than callouts, no new suggestion names one that has been off the screen
   for `callout_rest_ms`. Otherwise none is refused for that.
 - Only exposed loose pieces show a callout, at their centers, and two never show the same one.
 - Every exposed piece gets one, unless each number is on the screen, in a suggestion or resting.
-- A piece keeps its callout until every number is taken, and its own has been off the screen for
+- Unless it's retired, a piece keeps its callout until every number is with a piece, in a suggestion
+  or resting. No number, retired or not, goes to another piece until it has been off the screen for
   `callout_rest_ms`. That goes by the views and times that you give `show_callouts`.
 
 **The view and the pointer**
@@ -113,18 +124,23 @@ load.c measures saves too. Each open suggestion adds about 25 bytes.
 
 **Settings**
 - `new` makes a table with the settings that it's given if they're all in range, and refuses if not.
+- `set_chat_rules` takes the new ones if they're all in range. If not, it names the first that
+  isn't, and changes nothing. Nor does it change anything if they're the ones that the table has.
+- It leaves the pieces, her hand, the open suggestions and each rest's start as they were. Numbers
+  above the new highest then stand for no piece, and the others stand for what they did. No other
+  call changes a table's settings, and the rules above go by the latest ones.
 
 **Saves**
 - Any table can be saved, and its save resumes. The new table has the same settings, and each piece
   has the same place, turn, cluster number, callout and order in the stack. The same suggestions are
-  open, in the same order, and her hand is empty.
+  open, in the same order, each retired number has the same last piece, and her hand is empty.
 - Each rest's start and each suggestion's time moves by the time of resuming minus the time of
   saving, and stops at the end of the clock's range.
 - A save that's cut short, added to or has one byte changed is refused. A refusal is `not_a_save`
   just when the bytes don't begin with a save's first eight.
 - Whatever the bytes, `resume` ends, and doesn't abort unless memory runs out. If it gives a table,
   all that's proved here holds of that too: each piece is in one cluster, no two share a callout,
-  and each suggestion's callouts stand for its pieces, which no join has settled.
+  and each suggestion's callouts were last given to its pieces, which no join has settled.
 
 No index or sum goes out of range, the deal has a spot for every piece, and a point on a piece can
 always be found in its picture. The proofs take the claims of Stet's own library as given.
@@ -137,12 +153,14 @@ examples cover the rest:
   they're made.
 - where the deal puts the pieces, and how it turns and stacks them
 - which pieces get the spare callouts when they run short, and which number is reused first
+- which piece gets a retired number that's in range again, and that its last piece can have it back
+  without waiting
 - that labels are listed once each, from the top down
 - `piece_at_shape`: which pieces it asks about, in what order, at which point, and what it returns
 - which setting `new` names when it refuses
 - that a resumed table answers later calls just as the saved one would have. What it starts with is
   proved, and the sessions save and resume at random, even in the middle of a drag.
-- that the first version's saves still open, and how long saving and resuming take
+- that earlier saves still open, and how long saving, resuming and changing the settings take
 - the demo, and its files
 - calling the library from C. test/hosts.sh also checks that no call has a condition on its
   arguments that would abort the game.
