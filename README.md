@@ -90,22 +90,27 @@ much room as it did before.
 - Each join that `drop` returns credits the viewer whose open suggestion of it arrived first, or
   nobody if there was none. A wrong pair earns nothing, and "try 12" earns only that piece's first
   join.
-- A suggestion is taken, and goes last in line, unless one of the six reasons to refuse it applies.
-  A refusal gives that reason and changes nothing. It never depends on whether a pair is right, or
-  on what she holds, except that a number that she hides rests like any other.
-- A suggestion stays open, in its order, until a join settles it or the game ends it. `dismiss`,
-  `withdraw` and `expire` end just the ones that they name.
+- A suggestion is taken, and goes last in line, unless one of the reasons in `jigsaw_Refusal`
+  applies. A refusal gives that reason and changes nothing. It never depends on whether a pair is
+  right. What she holds only matters if it keeps a number off the screen.
+- A suggestion stays open, in its order, until its one piece is joined, its pair is in one cluster,
+  or the game ends it. `dismiss`, `withdraw` and `expire` end just the ones that they name.
 
 **Callouts**
-- No call gives a callout to another piece while an open suggestion uses it, even if it's been
-  retired. Only a change of settings can take it from its piece.
-- If there are more pieces than callouts, no new suggestion names one that has been off the screen
-  for `callout_rest_ms`. Otherwise none is refused for that.
-- Only exposed loose pieces show a callout, at their centers, and two never show the same one.
+
+A loose piece is *exposed* if its center is in view and under no other piece's body. A number is
+*resting* for its first `callout_rest_ms` off the screen. Both go by the views and times that you
+give `show_callouts`.
+- Only exposed pieces show a callout, at their centers, and two never show the same one.
 - Every exposed piece gets one, unless each number is on the screen, in a suggestion or resting.
-- Unless it's retired, a piece keeps its callout until every number is with a piece, in a suggestion
-  or resting. No number, retired or not, goes to another piece until it has been off the screen for
-  `callout_rest_ms`. That goes by the views and times that you give `show_callouts`.
+  Retired numbers count too, so once you've lowered `highest_callout` and raised it again, a piece
+  can go without even if there's a number for every piece.
+- No number goes to another piece while an open suggestion uses it, or before its rest is over, even
+  if it's been retired.
+- A piece loses its number in just two ways. A change of settings can retire it. Or an exposed piece
+  can take it, if no number is free and no suggestion uses it.
+- If the puzzle has more pieces than `highest_callout`, counting joined ones, a new suggestion can't
+  name a number whose rest is over. Otherwise none is refused for that.
 
 **The view and the pointer**
 - A piece's rectangle covers just its own part of the picture, however it's turned.
@@ -125,10 +130,11 @@ much room as it did before.
 **Settings**
 - `new` makes a table with the settings that it's given if they're all in range, and refuses if not.
 - `set_chat_rules` takes the new ones if they're all in range. If not, it names the first that
-  isn't, and changes nothing. Nor does it change anything if they're the ones that the table has.
-- It leaves the pieces, her hand, the open suggestions and each rest's start as they were. Numbers
-  above the new highest then stand for no piece, and the others stand for what they did. No other
-  call changes a table's settings, and the rules above go by the latest ones.
+  isn't, and changes nothing. Giving a table the settings that it already has changes nothing.
+- A change leaves the pieces, her hand, the open suggestions and each rest's start as they were.
+  Numbers above the new highest are retired, and stand for no piece. The others keep their pieces.
+- No other call changes a table's settings. The rules above go by the latest ones, so a shorter rest
+  also shortens those that have begun.
 
 **Saves**
 - Any table can be saved, and its save resumes. The new table has the same settings, and each piece
@@ -139,11 +145,11 @@ much room as it did before.
 - A save that's cut short, added to or has one byte changed is refused. A refusal is `not_a_save`
   just when the bytes don't begin with a save's first eight.
 - Whatever the bytes, `resume` ends, and doesn't abort unless memory runs out. If it gives a table,
-  all that's proved here holds of that too: each piece is in one cluster, no two share a callout,
-  and each suggestion's callouts were last given to its pieces, which no join has settled.
+  all that's proved here holds of that too. For example, each piece is in one cluster, no two share
+  a callout, and no suggestion's number stands for another piece.
 
-No index or sum goes out of range, the deal has a spot for every piece, and a point on a piece can
-always be found in its picture. The proofs take the claims of Stet's own library as given.
+No index or sum goes out of range. Unless memory runs out, no setting aborts `new`, and no point
+aborts finding or lifting a piece. The proofs take the claims of Stet's own library as given.
 jigsaw.h lists the `every method` claims as not proved, but `stet prove` does prove them.
 
 ## What's only tested
