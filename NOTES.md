@@ -1,11 +1,7 @@
 # Notes
 
 ## Open questions
-- **If the highest callout goes down and then up again, may a retired number go straight to another
-  piece?** The ticket hands out the added numbers "as usual". Now it may not while an open
-  suggestion uses it, since rule 3 outranks the ticket. Nor may it until it has rested, since a
-  viewer who sees the stream late would name the wrong piece. So a piece can go without for that
-  long, even on a table with a number for every piece.
+None.
 
 ## Rules that must always hold
 1. Pieces join only when they are true neighbors, equally turned and within snapping distance.
