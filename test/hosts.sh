@@ -17,6 +17,9 @@ build() {
 build hosts/c/tests.c dist/tests
 dist/tests
 
+build hosts/c/memory_tests.c dist/memory_tests
+dist/memory_tests
+
 build hosts/c/demo.c dist/demo
 for script in stream picture settings; do
   dist/demo < hosts/c/$script.txt > dist/$script.out
