@@ -9,15 +9,19 @@ stet build --lib c jigsaw.stet -o dist/c
 grep -q 'Table.new may stop' dist/c/jigsaw.h  # This checks that the header still has that list.
 if grep 'in its entry point' dist/c/jigsaw.h; then exit 1; fi
 
+# Takes a caller, the program to make, and any more flags.
 build() {
-  cc -O2 -Wall -Wextra -Werror -iquote dist/c "$1" dist/c/jigsaw_rt.c dist/c/libjigsaw.a \
-    -pthread -o "$2"
+  caller=$1 program=$2
+  shift 2
+  cc -O2 -Wall -Wextra -Werror "$@" -iquote dist/c "$caller" dist/c/jigsaw_rt.c dist/c/libjigsaw.a \
+    -pthread -o "$program"
 }
 
 build hosts/c/tests.c dist/tests
 dist/tests
 
-build hosts/c/memory_tests.c dist/memory_tests
+# Without spans, a heap asks for each small block by itself, so that the test can refuse it.
+build hosts/c/memory_tests.c dist/memory_tests -Djigsaw_WITHOUT_SPANS
 dist/memory_tests
 
 build hosts/c/demo.c dist/demo
