@@ -23,6 +23,7 @@ None.
 11. A save that's cut short, has bytes added or has any one byte changed is refused.
 12. Giving a table the settings that it already has changes no later answer.
 13. A change of settings never moves, joins or parts any pieces.
+14. A save that's made as README.md shows keeps the table, even if memory runs out.
 
 ## Other rules
 - Pieces are dealt apart from each other, in rings around an empty space for the picture.

@@ -47,9 +47,7 @@ dist/c/jigsaw.h describes each call. Their names begin with `jigsaw_Table_`.
 - A save has your viewers' ids, so keep whatever tells you their names with it. If `resume` says
   `not_a_save` or `damaged`, there's no table to free. Earlier versions' saves open, but those
   versions refuse this one's.
-- A bad point, piece or callout is refused, or in `dismiss` ends nothing. Running out of memory
-  aborts the game, unless the call is inside `jigsaw_TRY`. If that stops a call that changes a
-  table, don't use that table again.
+- A bad point, piece or callout is refused, or in `dismiss` ends nothing.
 
 With 10,000 pieces, the calls for one frame of a 4K screen take about half a millisecond, or about
 4 ms with every piece in view. Each frame looks at every piece, so with a million, that screen takes
@@ -69,6 +67,37 @@ much room as it did before.
 | 1,000,000 | just dealt, with 999 callouts | 27 MB | 200 ms | 380 ms |
 | 1,000,000 | with a callout for every piece | 41 MB | 210 ms | 580 ms |
 | 1,000,000 | finished | 1 MB | 9 ms | 32 ms |
+
+## If memory runs out
+That aborts the game, unless the call is inside `jigsaw_TRY(heap, …)`, which stops the call and
+gives `jigsaw_OUT_OF_MEMORY`. A stopped call has no result, and it loses any table that it changes.
+Those are the calls whose table isn't `const`, such as `show_callouts`. What else it loses depends
+on the heap that you gave it:
+- **With a heap, it loses everything that was made with that heap:** each table, list and save's
+  bytes. That's so even if it only read the table, as `save` and `pieces_in_view` do, or was making
+  another, as `new` and `resume` do. The heap's memory is freed, and later calls with that heap give
+  `jigsaw_HEAP_LOST`. What was made with another heap, or with none, is kept.
+- **With `NULL` for the heap, it loses nothing else,** so a table that it only read is kept. But the
+  memory that the call held is leaked, and so is a lost table's.
+
+Don't use or free anything that's lost, since that can crash the game.
+
+A call that changes or frees a table has to use the heap that the table was made with, or none if it
+had none. A call that only reads it needn't. So **to keep the table, give each save a heap of its
+own.** That leaks nothing, and works whether or not the table has a heap:
+```c
+jigsaw_TryStatus try_to_save(const jigsaw_Table *table, int64_t now) {
+  jigsaw_Heap scratch = {0};
+  jigsaw_U8List bytes;
+  jigsaw_TryStatus status = jigsaw_TRY(&scratch, bytes = jigsaw_Table_save(table, now));
+  if (status == jigsaw_RETURNED) store(bytes.data, bytes.size);  // Your own code writes them out.
+  jigsaw_free_heap(&scratch);  // This frees the bytes too.
+  return status;
+}
+```
+If that stops, play on and save again later. The same way works for `pieces_in_view`, `suggestions`
+and `piece_at_shape`. Give `new` or `resume` a fresh heap too, but if it makes a table, that's the
+table's heap. Keep it, at the same address, for as long as you keep the table.
 
 ## What's proved
 **Joins**
@@ -167,6 +196,8 @@ examples cover the rest:
 - that a resumed table answers later calls just as the saved one would have. What it starts with is
   proved, and the sessions save and resume at random, even in the middle of a drag.
 - that earlier saves still open, and how long saving, resuming and changing the settings take
+- what's lost when memory runs out in a call that changes no table. The tests compile `try_to_save`
+  from this page, and refuse each block that those calls ask for.
 - the demo, and its files
 - calling the library from C. test/hosts.sh also checks that no call has a condition on its
   arguments that would abort the game.

@@ -21,8 +21,11 @@ build hosts/c/tests.c dist/tests
 dist/tests
 
 # Without spans, a heap asks for each small block by itself, so that the test can refuse it.
-build hosts/c/memory_tests.c dist/memory_tests -Djigsaw_WITHOUT_SPANS
-dist/memory_tests
+sed -n '/^```c$/,/^```$/{/^```/!p;}' README.md > dist/readme.c
+for spans in -Ujigsaw_WITHOUT_SPANS -Djigsaw_WITHOUT_SPANS; do
+  build hosts/c/memory_tests.c dist/memory_tests -iquote dist $spans
+  dist/memory_tests
+done
 
 build hosts/c/demo.c dist/demo
 for script in stream picture settings; do

@@ -48,19 +48,20 @@ static void store(const uint8_t *data, size_t size) {
   memcpy(stored.data, data, stored.size = size);
 }
 
-// README.md only warns of calls that change a table, so this uses the table's heap.
-static jigsaw_TryStatus try_to_save(const jigsaw_Table *table, int64_t now) {
-  static jigsaw_U8List bytes;
-  jigsaw_TryStatus status = jigsaw_TRY(home, bytes = jigsaw_Table_save(table, now));
-  if (status == jigsaw_RETURNED) store(bytes.data, bytes.size);
-  return status;
-}
+// This is README.md's `try_to_save`, which test/hosts.sh copies out.
+#include "readme.c"
 
 static jigsaw_TryStatus call_with(jigsaw_Heap *heap, void (*call)(void)) {
   return jigsaw_TRY(heap, call());
 }
 
-static jigsaw_TryStatus try_to_call(void (*call)(void)) { return call_with(home, call); }
+// Makes another call in the same way.
+static jigsaw_TryStatus try_to_call(void (*call)(void)) {
+  jigsaw_Heap scratch = {0};
+  jigsaw_TryStatus status = call_with(&scratch, call);
+  jigsaw_free_heap(&scratch);
+  return status;
+}
 
 static jigsaw_TableOrBadSetting new_table(int64_t side) {
   jigsaw_Puzzle puzzle = {
@@ -158,6 +159,8 @@ static void test_the_safe_way_loses_and_leaks_nothing(jigsaw_Heap *heap) {
   clear_away();
 }
 
+// With spans, a small call may fit in memory that the heap already has, and then doesn't stop.
+#ifdef jigsaw_WITHOUT_SPANS
 static void test_a_stopped_call_loses_all_of_its_heap(void) {
   for (int call = 0; call < READERS; call++) {
     int64_t held = blocks_held;
@@ -168,6 +171,7 @@ static void test_a_stopped_call_loses_all_of_its_heap(void) {
     assert(blocks_held == held && call_with(home, save) == jigsaw_HEAP_LOST);
   }
 }
+#endif
 
 static void test_without_a_heap_a_stopped_call_loses_no_table_that_it_only_reads(void) {
   play(NULL);
@@ -190,6 +194,8 @@ int main(void) {
   test_the_safe_way_loses_and_leaks_nothing(NULL);
   test_a_large_table_outlasts_a_stopped_save_view_or_resume(&(jigsaw_Heap){0});
   test_a_large_table_outlasts_a_stopped_save_view_or_resume(NULL);
+#ifdef jigsaw_WITHOUT_SPANS
   test_a_stopped_call_loses_all_of_its_heap();
+#endif
   test_without_a_heap_a_stopped_call_loses_no_table_that_it_only_reads();
 }
