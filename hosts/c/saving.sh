@@ -61,3 +61,26 @@ run 'Sorry, save me, no piece has that number.' 'save me: 42'
 # A save has the settings that `chat` gave.
 run '' 'chat 1 30000 3' 'save few'
 run 'Callouts: 1 at (125, 230)' 'resume few' look
+
+# Takes files, and prints their modes on one line.
+modes() { echo $(stat -c %a "$@"); }
+
+# A file that isn't a save is never replaced.
+echo 'hello, chat' > notes.txt
+ln -s notes.txt shortcut
+run "Couldn't save notes.txt: It isn't a save.
+Couldn't save shortcut: It isn't a save.
+$new_table" 'save notes.txt' 'save shortcut' look
+echo 'hello, chat' | cmp - notes.txt
+[ "$(readlink shortcut)" = notes.txt ]
+
+# A save, a damaged save and an empty file are replaced, and keep their modes.
+run '' 'save night'
+head -c 40 night > cut
+: > blank
+chmod 664 night
+chmod 640 cut
+chmod 644 blank
+run '' 'save night' 'save cut' 'save blank' 'save fresh'
+run '' 'resume night' 'resume cut' 'resume blank' 'resume fresh'
+[ "$(modes night cut blank fresh)" = '664 640 644 600' ]
