@@ -33,8 +33,10 @@ for script in stream picture settings; do
   diff hosts/c/$script.expected dist/$script.out
 done
 
-rm -rf dist/saves
-mkdir dist/saves
+rm -rf dist/files dist/saves
+mkdir dist/files dist/saves
+build hosts/c/save_file_tests.c dist/save_file_tests
+(cd dist/files && ../save_file_tests)
 (cd dist/saves && sh ../../hosts/c/saving.sh ../demo)
 
 build hosts/c/demo_tests.c dist/demo_tests
