@@ -24,12 +24,6 @@ static void make_head(unsigned char head[HEAD_SIZE], const char *contents, size_
   for (int i = 0; i < 4; i++) head[SIGNATURE_SIZE + i] = sum >> 8 * i;
 }
 
-// A folder, a device or a pipe mustn't be replaced, and reading one might never end.
-static bool is_special(const char *path) {
-  struct stat status;
-  return stat(path, &status) == 0 && !S_ISREG(status.st_mode);
-}
-
 static bool write_all(int file, const void *data, size_t size) {
   for (size_t done = 0; done < size;) {
     ssize_t count = write(file, (const char *)data + done, size - done);
@@ -39,9 +33,28 @@ static bool write_all(int file, const void *data, size_t size) {
   return true;
 }
 
-// Returns why it failed, or NULL. An earlier file is only replaced once this one is on the disk.
-static const char *write_save_file(const char *path, const char *contents, size_t size) {
-  if (is_special(path)) return NOT_A_FILE;
+// Returns why a file mustn't be replaced, or NULL if it's empty or begins as a save does.
+static const char *objection_to_replacing(const char *path) {
+  FILE *file = fopen(path, "rb");
+  if (!file) return strerror(errno);
+  char start[SIGNATURE_SIZE] = {0};
+  bool is_empty = fread(start, 1, SIGNATURE_SIZE, file) == 0;
+  const char *failure = ferror(file) ? strerror(errno) : NULL;
+  fclose(file);
+  if (failure) return failure;
+  return is_empty || memcmp(start, SIGNATURE, SIGNATURE_SIZE) == 0 ? NULL : NOT_A_SAVE;
+}
+
+// A mode is about an owner and a group, so each of those is kept too, unless the system forbids it.
+static bool copy_permissions(int file, const struct stat *earlier) {
+  return (fchown(file, -1, earlier->st_gid) == 0 || errno == EPERM || errno == EINVAL)
+    && (fchown(file, earlier->st_uid, -1) == 0 || errno == EPERM || errno == EINVAL)
+    && fchmod(file, earlier->st_mode & 07777) == 0;
+}
+
+// Writes a draft, which only takes the place of any `earlier` file once it's on the disk.
+static const char *put_in_place(const char *path, const struct stat *earlier, const char *contents,
+                                size_t size) {
   char *draft = malloc(strlen(path) + sizeof ".XXXXXX");
   if (!draft) return strerror(errno);
   strcpy(stpcpy(draft, path), ".XXXXXX");
@@ -50,12 +63,24 @@ static const char *write_save_file(const char *path, const char *contents, size_
   make_head(head, contents, size);
   int file = mkstemp(draft);
   bool is_saved = file >= 0 && write_all(file, head, HEAD_SIZE) && write_all(file, contents, size)
-    && fsync(file) == 0 && rename(draft, path) == 0;
+    && (!earlier || copy_permissions(file, earlier)) && fsync(file) == 0
+    && rename(draft, path) == 0;
   const char *failure = is_saved ? NULL : strerror(errno);
   if (file >= 0) close(file);
   if (file >= 0 && !is_saved) unlink(draft);
   free(draft);
   return failure;
+}
+
+// Returns why it failed, or NULL. If it fails, every file is as it was.
+static const char *write_save_file(const char *path, const char *contents, size_t size) {
+  struct stat earlier;
+  if (stat(path, &earlier) != 0) {
+    return errno == ENOENT ? put_in_place(path, NULL, contents, size) : strerror(errno);
+  }
+  if (!S_ISREG(earlier.st_mode)) return NOT_A_FILE;
+  const char *failure = objection_to_replacing(path);
+  return failure ? failure : put_in_place(path, &earlier, contents, size);
 }
 
 static const char *read_contents(FILE *file, char **contents, size_t *size) {
@@ -75,7 +100,9 @@ static const char *read_contents(FILE *file, char **contents, size_t *size) {
 
 // Returns why it failed, or NULL. Start `contents` at NULL, and free it either way.
 static const char *read_save_file(const char *path, char **contents, size_t *size) {
-  if (is_special(path)) return NOT_A_FILE;
+  struct stat status;
+  if (stat(path, &status) != 0) return strerror(errno);
+  if (!S_ISREG(status.st_mode)) return NOT_A_FILE;  // Reading a device or a pipe might never end.
   FILE *file = fopen(path, "rb");
   if (!file) return strerror(errno);
   const char *failure = read_contents(file, contents, size);

@@ -24,6 +24,7 @@ static bool fails(void) {
 // `fopen` has a second way to fail, which is to give a file that can't be read.
 #define fopen(path, mode) (fails() ? NULL : fopen(path, fails() ? "ab" : mode))
 #define fchmod(...) (fails() ? -1 : fchmod(__VA_ARGS__))
+#define fchown(...) (fails() ? -1 : fchown(__VA_ARGS__))
 #define fsync(...) (fails() ? -1 : fsync(__VA_ARGS__))
 #define lstat(...) (fails() ? -1 : lstat(__VA_ARGS__))
 #define malloc(...) (fails() ? NULL : malloc(__VA_ARGS__))
