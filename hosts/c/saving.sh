@@ -84,3 +84,30 @@ chmod 644 blank
 run '' 'save night' 'save cut' 'save blank' 'save fresh'
 run '' 'resume night' 'resume cut' 'resume blank' 'resume fresh'
 [ "$(modes night cut blank fresh)" = '664 640 644 600' ]
+
+# A save goes through a chain of links, to the file at its end.
+mkdir kept
+run '' 'save kept/night'
+chmod 664 kept/night
+ln -s night kept/latest
+ln -s kept/latest current
+run 'Snap!' 'resume current' 'press 25 230' 'turn 1' 'move 30 25' release \
+  'press 30 -75' 'turn 2' 'move 94 28' release 'save current'
+run 'Callouts: 1 at (125, 230) 2 at (130, -75) 5 at (-70, 225) 6 at (-75, -70)' \
+  'resume kept/night' look
+[ "$(readlink current) $(readlink kept/latest) $(modes kept/night)" = 'kept/latest night 664' ]
+
+# Prints each file's name, inode and mode, and where each link leads.
+list_files() { stat -c '%N %i %a' * kept/*; }
+
+# If a link leads nowhere, or the save can't be written, every file stays as it was.
+ln -s kept/none gone
+ln -s circle circle
+cp kept/night before
+files=$(list_files)
+run "Couldn't save gone: No such file or directory.
+Couldn't save circle: Too many levels of symbolic links." 'save gone' 'save circle'
+[ "$(list_files)" = "$files" ]
+(ulimit -f 0; run "Couldn't save current: File too large." 'save current')
+cmp before kept/night
+[ "$(list_files)" = "$files" ]
