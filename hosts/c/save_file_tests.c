@@ -1,10 +1,11 @@
-// Saves over each kind of file, while each of the system's calls fails in turn, and looks at every
-// file afterward. test/hosts.sh runs this in an empty folder.
+// Saves over each kind of file, by each kind of name, while each of the system's calls fails in
+// turn, and looks at every file afterward. test/hosts.sh runs this in an empty folder.
 #undef NDEBUG
 #include <assert.h>
 #include <dirent.h>
 #include <errno.h>
 #include <fcntl.h>
+#include <limits.h>
 #include <stdbool.h>
 #include <stdio.h>
 #include <stdlib.h>
@@ -29,6 +30,7 @@ static bool fails(void) {
 #define lstat(...) (fails() ? -1 : lstat(__VA_ARGS__))
 #define malloc(...) (fails() ? NULL : malloc(__VA_ARGS__))
 #define mkstemp(...) (fails() ? -1 : mkstemp(__VA_ARGS__))
+#define realpath(...) (fails() ? NULL : realpath(__VA_ARGS__))
 #define rename(...) (fails() ? -1 : rename(__VA_ARGS__))
 #define stat(...) (fails() ? -1 : stat(__VA_ARGS__))
 #define write(...) (fails() ? -1 : write(__VA_ARGS__))
@@ -59,7 +61,27 @@ static const Target targets[] = {
 static const mode_t modes[] = {0600, 0664, 0444, 02750};
 
 // Each of these leads to kept/night.
-static const char *const names[] = {"kept/night", "./kept/../kept/night"};
+typedef struct { const char *path; bool is_link; } Name;
+
+static const Name names[] = {
+  {"kept/night", false}, {"./kept/../kept/night", false}, {"shelf/night", false},
+  {"direct", true}, {"kept/latest", true}, {"current", true}, {"absolute", true},
+  {"shelf/latest", true}, {"kept/up", true}, {"shelf/up", true},
+};
+
+static void make_links(void) {
+  char *absolute = realpath(".", NULL), target[PATH_MAX];
+  assert(absolute);
+  snprintf(target, sizeof target, "%s/current", absolute);
+  free(absolute);
+  const char *const links[][2] = {
+    {"shelf", "kept"}, {"direct", "kept/night"}, {"kept/latest", "night"},
+    {"current", "kept/latest"}, {"absolute", target}, {"kept/up", "../shelf/../current"},
+  };
+  for (size_t i = 0; i < sizeof links / sizeof *links; i++) {
+    assert(symlink(links[i][1], links[i][0]) == 0);
+  }
+}
 
 static void put_file(const char *path, const void *bytes, size_t size) {
   int file = open(path, O_WRONLY | O_CREAT | O_TRUNC, 0600);
@@ -127,14 +149,15 @@ static char *every_file_if_saved(Target target, mode_t mode) {
   return every_file();
 }
 
-static void check_saving(const char *name, Target target, mode_t mode) {
+static void check_saving(Name name, Target target, mode_t mode) {
+  if (name.is_link && !target.type) target.refusal = strerror(ENOENT);
   char *if_saved = every_file_if_saved(target, mode);
   bool has_fault = true;
   for (int call = 1; has_fault; call++) {
     lay_out(target, mode);
     char *before = every_file();
     countdown = call;
-    const char *failure = write_save_file(name, "new", 3);
+    const char *failure = write_save_file(name.path, "new", 3);
     has_fault = countdown <= 0;
     countdown = 0;
 
@@ -142,8 +165,8 @@ static void check_saving(const char *name, Target target, mode_t mode) {
     const char *reason = has_fault ? strerror(EBADF) : target.refusal;
     bool is_right = reason ? failure && strcmp(failure, reason) == 0 : !failure;
     if (!is_right || strcmp(after, reason ? before : if_saved) != 0) {
-      fprintf(stderr, "Saving %s should give \"%s\", and gave \"%s\".\nBefore:\n%sAfter:\n%s", name,
-              reason ? reason : "", failure ? failure : "", before, after);
+      fprintf(stderr, "Saving %s should give \"%s\", and gave \"%s\".\nBefore:\n%sAfter:\n%s",
+              name.path, reason ? reason : "", failure ? failure : "", before, after);
       exit(1);
     }
     free(before);
@@ -155,6 +178,7 @@ static void check_saving(const char *name, Target target, mode_t mode) {
 int main(void) {
   (void)read_save_file;  // demo_tests.c tests that.
   assert(mkdir("kept", 0700) == 0);
+  make_links();
   for (size_t name = 0; name < sizeof names / sizeof *names; name++) {
     for (size_t target = 0; target < sizeof targets / sizeof *targets; target++) {
       for (size_t mode = 0; mode < sizeof modes / sizeof *modes; mode++) {
