@@ -24,8 +24,9 @@ None.
 12. Giving a table the settings that it already has changes no later answer.
 13. A change of settings never moves, joins or parts any pieces.
 14. A save that's made as README.md shows keeps the table, even if memory runs out.
-15. The demo's `save` never destroys contents that aren't a save. If it fails, every file is as it
-    was, with no draft left behind.
+15. The demo's `save` never destroys a symbolic link, or contents that aren't a save. If it prints
+    nothing, the file that the name leads to has the new save. If it fails, every file is as it was,
+    with no draft left behind.
 
 ## Other rules
 - Pieces are dealt apart from each other, in rings around an empty space for the picture.
@@ -90,7 +91,8 @@ None.
 - A made-up save with a cluster that the pointer can't reach is `damaged`, since that's a lost
   piece. One that only gives a viewer repeated or too many suggestions is taken as it is.
 - The demo's `resume` replaces the table and the viewers' names, and leaves its clock alone. If
-  `save` or `resume` fails, it says why and plays on.
+  `save` or `resume` fails, it says why and plays on. It names the file as she typed it, even if
+  that's a link.
 - The demo takes a file for one of its saves if it begins with the whole line `jigsaw demo`. So
   `save` refuses one that's been cut shorter than that, unless it's empty. It also refuses a file
   that it can't read, with the system's reason.

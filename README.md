@@ -15,7 +15,8 @@ lines `save FILE` and `resume FILE` keep the table and the viewers' names from o
 and `chat HIGHEST REST_MS SUGGESTIONS` changes the chat's settings.
 
 `save` replaces only an empty file or one of the demo's saves, even a damaged one, and keeps its
-permissions. A new file has mode 600. Other hard links to a replaced file may keep the old save.
+permissions. A new file has mode 600. It saves through symbolic links, which stay, and refuses one
+that leads nowhere. Other hard links to a replaced file may keep the old save.
 
 ## Use it
 dist/c/jigsaw.h describes each call. Their names begin with `jigsaw_Table_`.

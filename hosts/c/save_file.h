@@ -74,11 +74,21 @@ static const char *put_in_place(const char *path, const struct stat *earlier, co
 
 // Returns why it failed, or NULL. If it fails, every file is as it was.
 static const char *write_save_file(const char *path, const char *contents, size_t size) {
-  struct stat earlier;
-  if (stat(path, &earlier) != 0) {
+  struct stat entry, earlier;
+  if (lstat(path, &entry) != 0) {
     return errno == ENOENT ? put_in_place(path, NULL, contents, size) : strerror(errno);
   }
+  if (stat(path, &earlier) != 0) return strerror(errno);
   if (!S_ISREG(earlier.st_mode)) return NOT_A_FILE;
+
+  // A rename would replace a link itself, so the save goes by the name at the end of the chain.
+  if (S_ISLNK(entry.st_mode)) {
+    char *target = realpath(path, NULL);
+    const char *failure = target ? write_save_file(target, contents, size) : strerror(errno);
+    free(target);
+    return failure;
+  }
+
   const char *failure = objection_to_replacing(path);
   return failure ? failure : put_in_place(path, &earlier, contents, size);
 }
