@@ -33,11 +33,14 @@ for script in stream picture settings; do
   diff hosts/c/$script.expected dist/$script.out
 done
 
-rm -rf dist/files dist/saves
-mkdir dist/files dist/saves
+# These two make links, which `stet test` refuses to find in the package's folder.
+package=$PWD
+scratch=$(mktemp -d)
+trap 'rm -rf "$scratch"' EXIT
+mkdir "$scratch/files" "$scratch/saves"
 build hosts/c/save_file_tests.c dist/save_file_tests
-(cd dist/files && ../save_file_tests)
-(cd dist/saves && sh ../../hosts/c/saving.sh ../demo)
+(cd "$scratch/files" && "$package/dist/save_file_tests")
+(cd "$scratch/saves" && sh "$package/hosts/c/saving.sh" "$package/dist/demo")
 
 build hosts/c/demo_tests.c dist/demo_tests
 dist/demo_tests > /dev/null  # This hides the demo's replies to chat.
