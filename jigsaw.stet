@@ -446,6 +446,12 @@ export fn Table.show_callouts(edit self, view: Rect, now: Millis) -> List<Label>
     }
   }
 
+  // An empty view shows no number, hands none out and takes none from its piece.
+  claim if view.width() <= 0 or view.height() <= 0 {
+    result.is_empty()
+      and every callout: Int { @called_piece(callout) == (old self).called_piece(callout) }
+  }
+
   // A viewer who sees the table late can still rely on a number.
   claim @chat.callouts.respects_rests(
     old @chat.callouts,
