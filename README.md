@@ -25,6 +25,7 @@ dist/c/jigsaw.h describes each call. Their names begin with `jigsaw_Table_`.
 |-|-|
 | A puzzle starts | `new` deals the pieces. They're numbered from 0, a row of the picture at a time. |
 | Each frame | `pieces_in_view` lists what to draw, from the bottom up, and `show_callouts` lists the numbers to draw over that. `expire` ends old suggestions. |
+| She zooms out too far to read numbers | Draw none, and give `show_callouts` an empty view. |
 | She presses the button | `piece_at` finds the piece, or `piece_at_shape` if you know its real outline. Then `lift` it. |
 | She moves or turns it | `drag` and `turn` |
 | She lets go | `drop` returns the joins, each with the viewer who suggested it first. She's finished when `cluster_count` is 1. |
@@ -43,6 +44,13 @@ dist/c/jigsaw.h describes each call. Their names begin with `jigsaw_Table_`.
 - The header gives each setting's range. If one is outside it, `new` says which, and there's no
   table to free. `set_chat_rules` says which too, and changes nothing. `suggestions_per_viewer` and
   `callout_rest_ms` go up to `INT64_MAX`.
+- The library can't know when numbers are too small to read. If `show_callouts` is given a wide
+  view, even for one frame, it can hand them all out, and they have to rest before other pieces get
+  them. With 5,000 pieces, 999 callouts and a rest of 30 seconds, one look at the whole table left
+  only 33 of a screen's 209 exposed pieces with a number for those 30 seconds. So while she's zoomed
+  out too far to read numbers, draw none, and ask for callouts with an empty view,
+  `&(jigsaw_Rect){0}`. Keep doing so for each frame, since that's how the library learns that the
+  numbers are off the screen. `pieces_in_view` still takes the real view.
 - Lowering `highest_callout` retires the numbers above it. An open suggestion still lists the number
   that the viewer typed, so go by its pieces. If you raise it again, a retired number goes to
   another piece only once it has rested and no suggestion uses it.
@@ -138,6 +146,7 @@ give `show_callouts`.
 - Every exposed piece gets one, unless each number is on the screen, in a suggestion or resting.
   Retired numbers count too, so once you've lowered `highest_callout` and raised it again, a piece
   can go without even if there's a number for every piece.
+- An empty view shows no number, hands none out and takes none from its piece.
 - No number goes to another piece while an open suggestion uses it, or before its rest is over, even
   if it's been retired.
 - A piece loses its number in just two ways. A change of settings can retire it. Or an exposed piece

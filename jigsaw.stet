@@ -425,6 +425,9 @@ export fn Table.gather(edit self, pieces: [Int], corner: Point, width: Int) fail
 
 // Numbers the exposed loose pieces in `view`, and returns their labels. Call this for each frame,
 // with the view that's streamed. If numbers run short, the topmost pieces get the spare ones.
+// This can't know when numbers are too small to read. So even one frame of a wide view can take
+// them all, and leave other pieces without until `callout_rest_ms` after it. While she's zoomed out
+// too far to read numbers, draw none, and call this with an empty view, such as one of all zeros.
 export fn Table.show_callouts(edit self, view: Rect, now: Millis) -> List<Label> {
   claim every label in result {
     @clusters.has(label.piece)
