@@ -28,7 +28,7 @@ for spans in -Ujigsaw_WITHOUT_SPANS -Djigsaw_WITHOUT_SPANS; do
 done
 
 build hosts/c/demo.c dist/demo
-for script in stream picture settings; do
+for script in stream picture settings tray tray_order; do
   dist/demo < hosts/c/$script.txt > dist/$script.out
   diff hosts/c/$script.expected dist/$script.out
 done
