@@ -223,6 +223,65 @@ static void test_gathered_pieces_are_on_the_screen(void) {
   }
 }
 
+// Half of these are at or beside an edge of the tray, which makes for ties too.
+static int64_t near_tray(int64_t first, int64_t last) {
+  if (rand() % 2) return (rand() % 2 ? first : last) + rand() % 3 - 1;
+  return first - 40 + rand() % (last - first + 81);
+}
+
+static jigsaw_Point center_of(int64_t piece) {
+  jigsaw_Rect body = sprite_of(piece).body;
+  return (jigsaw_Point){(body.left + body.right) / 2, (body.top + body.bottom) / 2};
+}
+
+// Does something that she or chat might do between two gatherings.
+static void act_at_random(void) {
+  int64_t piece = rand() % PIECES;
+  int action = rand() % 10;
+  if (action < 5) {
+    pick_up(piece);
+    check(jigsaw_Table_turn(&table, rand() % 2));
+    release();
+    jigsaw_Point center = center_of(piece);
+    check(jigsaw_Table_lift(&table, piece, &center));
+    check(jigsaw_Table_drag(&table, &(jigsaw_Point){near_tray(-100, 459), near_tray(330, 389)}));
+    release();
+  } else if (action < 8) {
+    suggest(rand() % 3, rand() % (PIECES * PIECES));
+  } else if (action < 9) {
+    jigsaw_Table_expire(&table, ++now);
+  } else {
+    jigsaw_ChatRules few = {.highest_callout = 1 + rand() % 9, .suggestions_per_viewer = 3};
+    jigsaw_Table_set_chat_rules(&table, &few);
+  }
+}
+
+static bool has_label(jigsaw_LabelList labels, jigsaw_Label wanted) {
+  for (size_t i = 0; i < labels.size; i++) {
+    jigsaw_Label label = labels.data[i];
+    if (label.callout == wanted.callout && label.piece == wanted.piece) return true;
+  }
+  return false;
+}
+
+static void test_gathering_never_hides_a_callout(void) {
+  srand(1);
+  for (int session = 0; session < 5000; session++) {
+    deal();
+    arrange(rand() % 2 ? 0 : rand() % (1 << PIECES), 0);
+    for (int round = 0; round < 10; round++) {
+      for (int actions = rand() % 8; actions > 0; actions--) act_at_random();
+      jigsaw_LabelList before = jigsaw_Table_show_callouts(&table, &screen, now);
+      gather_suggested();
+      jigsaw_LabelList after = jigsaw_Table_show_callouts(&table, &screen, now);
+      for (size_t i = 0; i < before.size; i++) assert(has_label(after, before.data[i]));
+      jigsaw_drop_LabelList(&before);
+      jigsaw_drop_LabelList(&after);
+    }
+    jigsaw_drop_Table(&table);
+  }
+}
+
 static const char SAVE_PATH[] = "dist/demo_tests.save";
 
 static bool is_readable(const char *bytes, size_t size) {
@@ -293,6 +352,7 @@ int main(void) {
   test_a_full_tray_shows_every_callout();
   test_gathering_moves_just_the_loose_suggested_pieces();
   test_gathered_pieces_are_on_the_screen();
+  test_gathering_never_hides_a_callout();
   test_a_file_that_is_cut_added_to_or_changed_is_refused();
   test_a_suggestion_without_a_name_is_refused();
   test_a_resumed_table_has_its_own_columns();
