@@ -27,6 +27,7 @@ None.
 15. The demo's `save` never destroys a symbolic link, or contents that aren't a save. If it prints
     nothing, the file that the name leads to has the new save. If it fails, every file is as it was,
     with no draft left behind.
+16. On the demo's own puzzle, its `gather` never hides a callout that was showing.
 
 ## Other rules
 - Pieces are dealt apart from each other, in rings around an empty space for the picture.
@@ -80,7 +81,10 @@ None.
   number, if it's exposed and has none, or the lowest if there are several. After that it's handed
   out like a new number, lowest first.
 - Gathering lays clusters out in rows, and a joined piece brings its whole cluster. The demo gathers
-  only the suggested pieces that are loose, in the order that they were named.
+  the suggested pieces that are loose, in the order that they were named. After them, it takes every
+  other loose piece whose center is in the tray, where x is from -100 to 459 and y from 330 to 389.
+  Those go from left to right by their centers, with the lower in the stack first in a tie. Joined
+  pieces stay put, and if no loose piece is suggested, nothing moves.
 - A cluster that she held when the table was saved is resumed where it was, on top. Resuming joins
   nothing and credits nobody, even where pieces lie in a perfect fit.
 - Resuming moves every time that the table remembers by the time of resuming minus the time of

@@ -26,9 +26,9 @@ static const jigsaw_ChatRules rules = {
 };
 static const jigsaw_Rect screen = {.left = -130, .top = -130, .right = 480, .bottom = 530};
 
-// The tray holds every piece in one row.
+// The tray holds every piece in one row, however they're turned.
 static const jigsaw_Point tray = {.x = -100, .y = 330};
-enum { TRAY_WIDTH = 560 };
+enum { TRAY_WIDTH = 560, TRAY_HEIGHT = 60 };
 
 static jigsaw_Table table;
 static int64_t now;
@@ -157,6 +157,38 @@ static bool is_loose(int64_t piece) {
   return true;
 }
 
+// A piece in the tray, with its center's x and its place in the stack.
+typedef struct { int64_t piece, x; size_t layer; } TrayPiece;
+
+static int from_left_to_right(const void *first, const void *second) {
+  const TrayPiece *a = first, *b = second;
+  if (a->x != b->x) return a->x < b->x ? -1 : 1;
+  return (a->layer > b->layer) - (a->layer < b->layer);
+}
+
+// Adds the loose pieces whose centers are in the tray to a list, and returns its new size.
+static size_t add_tray_pieces(int64_t **pieces, size_t count) {
+  jigsaw_Rect area = {tray.x, tray.y, tray.x + TRAY_WIDTH, tray.y + TRAY_HEIGHT};
+  jigsaw_SpriteList near = jigsaw_Table_pieces_in_view(&table, &area);
+  TrayPiece *found = allocated(calloc(near.size + 1, sizeof *found));
+  size_t found_count = 0;
+  for (size_t layer = 0; layer < near.size; layer++) {
+    int64_t piece = near.data[layer].piece;
+    jigsaw_Rect body = near.data[layer].body;
+    int64_t x = body.left + (body.right - body.left) / 2;
+    int64_t y = body.top + (body.bottom - body.top) / 2;
+    bool is_in_tray = area.left <= x && x < area.right && area.top <= y && y < area.bottom;
+    if (is_in_tray && is_loose(piece)) found[found_count++] = (TrayPiece){piece, x, layer};
+  }
+  qsort(found, found_count, sizeof *found, from_left_to_right);
+
+  *pieces = allocated(realloc(*pieces, (count + found_count) * sizeof **pieces));
+  for (size_t i = 0; i < found_count; i++) (*pieces)[count++] = found[i].piece;
+  free(found);
+  jigsaw_drop_SpriteList(&near);
+  return count;
+}
+
 // A pair may name a joined piece. That's left out, or it would bring her whole picture along.
 static void gather_suggested(void) {
   jigsaw_SuggestionList open = jigsaw_Table_suggestions(&table);
@@ -168,6 +200,10 @@ static void gather_suggested(void) {
     if (is_loose(first.piece)) pieces[count++] = first.piece;
     if (second.is_some && is_loose(second.value.piece)) pieces[count++] = second.value.piece;
   }
+
+  // The row would cover what's in the tray, so that joins it. A piece that's listed twice keeps its
+  // first place.
+  if (count > 0) count = add_tray_pieces(&pieces, count);
   check(jigsaw_Table_gather(&table, (jigsaw_IntSlice){pieces, count}, &tray, TRAY_WIDTH));
   free(pieces);
   jigsaw_drop_SuggestionList(&open);

@@ -150,27 +150,56 @@ static bool is_alone(int64_t piece) {
   return members == 1;
 }
 
-// Gathers, and checks that the suggested loose pieces go to the tray, each to the right of those
-// that were named before it, and that nothing else moves.
-static void check_gathering(void) {
-  jigsaw_Rect before[PIECES];
-  for (int piece = 0; piece < PIECES; piece++) before[piece] = sprite_of(piece).body;
-  gather_suggested();
+static jigsaw_Point center_of(int64_t piece) {
+  jigsaw_Rect body = sprite_of(piece).body;
+  return (jigsaw_Point){(body.left + body.right) / 2, (body.top + body.bottom) / 2};
+}
 
-  bool is_due[PIECES] = {false};
-  int64_t edge = tray.x;
+// Lists the suggested loose pieces as they were named. If there are any, the loose ones in the tray
+// follow, from the left and then from the bottom up. It returns the size of the list, with repeats.
+static int list_the_row(int64_t row[]) {
+  int count = 0;
   jigsaw_SuggestionList open = jigsaw_Table_suggestions(&table);
   for (size_t i = 0; i < open.size; i++) {
     jigsaw_Called named[] = {open.data[i].first, open.data[i].second.value};
     for (int side = 0; side <= open.data[i].second.is_some; side++) {
-      int64_t piece = named[side].piece;
-      if (is_due[piece] || !is_alone(piece)) continue;
-      is_due[piece] = true;
-      assert(sprite_of(piece).body.top == tray.y && sprite_of(piece).body.left >= edge);
-      edge = sprite_of(piece).body.right;
+      if (is_alone(named[side].piece)) row[count++] = named[side].piece;
     }
   }
   jigsaw_drop_SuggestionList(&open);
+  if (count == 0) return 0;
+
+  jigsaw_SpriteList stack = jigsaw_Table_pieces_in_view(&table, &screen);
+  jigsaw_Point centers[PIECES];
+  for (size_t i = 0; i < stack.size; i++) centers[i] = center_of(stack.data[i].piece);
+  for (int x = -100; x <= 459; x++) {
+    for (size_t i = 0; i < stack.size; i++) {
+      bool is_here = centers[i].x == x && 330 <= centers[i].y && centers[i].y <= 389;
+      if (is_here && is_alone(stack.data[i].piece)) row[count++] = stack.data[i].piece;
+    }
+  }
+  jigsaw_drop_SpriteList(&stack);
+  return count;
+}
+
+// Gathers, and checks that those pieces go to the tray, each to the right of the ones that were
+// listed before it, and that nothing else moves.
+static void check_gathering(void) {
+  jigsaw_Rect before[PIECES];
+  for (int piece = 0; piece < PIECES; piece++) before[piece] = sprite_of(piece).body;
+  int64_t row[100];
+  int count = list_the_row(row);
+  gather_suggested();
+
+  bool is_due[PIECES] = {false};
+  int64_t edge = tray.x;
+  for (int i = 0; i < count; i++) {
+    if (is_due[row[i]]) continue;
+    is_due[row[i]] = true;
+    jigsaw_Rect body = sprite_of(row[i]).body;
+    assert(body.top == tray.y && body.left >= edge);
+    edge = body.right;
+  }
 
   for (int piece = 0; piece < PIECES; piece++) {
     jigsaw_Rect body = sprite_of(piece).body;
@@ -229,11 +258,6 @@ static int64_t near_tray(int64_t first, int64_t last) {
   return first - 40 + rand() % (last - first + 81);
 }
 
-static jigsaw_Point center_of(int64_t piece) {
-  jigsaw_Rect body = sprite_of(piece).body;
-  return (jigsaw_Point){(body.left + body.right) / 2, (body.top + body.bottom) / 2};
-}
-
 // Does something that she or chat might do between two gatherings.
 static void act_at_random(void) {
   int64_t piece = rand() % PIECES;
@@ -272,7 +296,7 @@ static void test_gathering_never_hides_a_callout(void) {
     for (int round = 0; round < 10; round++) {
       for (int actions = rand() % 8; actions > 0; actions--) act_at_random();
       jigsaw_LabelList before = jigsaw_Table_show_callouts(&table, &screen, now);
-      gather_suggested();
+      check_gathering();
       jigsaw_LabelList after = jigsaw_Table_show_callouts(&table, &screen, now);
       for (size_t i = 0; i < before.size; i++) assert(has_label(after, before.data[i]));
       jigsaw_drop_LabelList(&before);
