@@ -57,8 +57,8 @@ dist/c/jigsaw.h describes each call. Their names begin with `jigsaw_Table_`.
 - Give `save` and `resume` the time by your clock, which may have started again. The break doesn't
   count toward a rest or a suggestion's age. Her hand is empty afterward.
 - A save has your viewers' ids, so keep whatever tells you their names with it. If `resume` says
-  `not_a_save` or `damaged`, there's no table to free. Earlier versions' saves open, but those
-  versions refuse this one's.
+  `not_a_save` or `damaged`, there's no table to free. Earlier versions' saves open, but the
+  versions from before `set_chat_rules` refuse this one's.
 - A bad point, piece or callout is refused, or in `dismiss` ends nothing.
 
 With 10,000 pieces, the calls for one frame of a 4K screen take about half a millisecond, or about
@@ -94,9 +94,9 @@ on the heap that you gave it:
 
 Don't use or free anything that's lost, since that can crash the game.
 
-A call that changes or frees a table has to use the heap that the table was made with, or none if it
-had none. A call that only reads it needn't. So **to keep the table, give each save a heap of its
-own.** That leaks nothing, and works whether or not the table has a heap:
+A call that changes a table, or frees a table or a list, has to use the heap that it was made with,
+or none if it had none. A call that only reads a table needn't. So **to keep the table, give each
+save a heap of its own.** That leaks nothing, and works whether or not the table has a heap:
 ```c
 jigsaw_TryStatus try_to_save(const jigsaw_Table *table, int64_t now) {
   jigsaw_Heap scratch = {0};

@@ -20,7 +20,8 @@ build() {
 build hosts/c/tests.c dist/tests
 dist/tests
 
-# Without spans, a heap asks for each small block by itself, so that the test can refuse it.
+# The memory tests include README.md's C. Without spans, a heap asks for each small block by itself,
+# so that a test can refuse it.
 sed -n '/^```c$/,/^```$/{/^```/!p;}' README.md > dist/readme.c
 for spans in -Ujigsaw_WITHOUT_SPANS -Djigsaw_WITHOUT_SPANS; do
   build hosts/c/memory_tests.c dist/memory_tests -iquote dist $spans
