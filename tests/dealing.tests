@@ -2,7 +2,7 @@ import ../jigsaw { Table }
 import ../src/geometry { Rect, Turn }
 import ../src/layout { Deal }
 import ../src/puzzle { Puzzle, ValidPuzzle }
-import ./helpers { everywhere, nine, rules, upright_table }
+import ./helpers { everywhere, expect_each_piece_once, nine, rules, upright_table }
 
 type SmallPuzzle = ValidPuzzle where it.columns <= 12 and it.rows <= 12
 
@@ -19,10 +19,10 @@ test "a deal has each piece once, clear of the others and of the picture's space
   puzzle: SmallPuzzle,
   deal: Deal,
 ) {
-  sprites = Table.new(puzzle, deal, rules).pieces_in_view(everywhere)
-  expect sprites.map(sprite => Int(sprite.piece)).sorted()
-    == List.filled_by(puzzle.columns * puzzle.rows, piece => piece)
+  game = Table.new(puzzle, deal, rules)
+  expect_each_piece_once(game, puzzle)
 
+  sprites = game.pieces_in_view(everywhere)
   right = puzzle.columns * puzzle.piece_width
   picture = Rect { left: 0, top: 0, right, bottom: puzzle.rows * puzzle.piece_height }
   for at, sprite in sprites {

@@ -5,7 +5,7 @@ import ../src/chat { ValidRules }
 import ../src/geometry { Point, Rect, table_reach }
 import ../src/layout { Deal }
 import ../src/puzzle { Puzzle, ValidPuzzle }
-import ./helpers { carry, corner_of, everywhere, put, rules, upright_table }
+import ./helpers { carry, corner_of, everywhere, expect_each_piece_once, put, rules, upright_table }
 
 type TinyPuzzle = ValidPuzzle where it.columns <= 3 and it.rows <= 3
 
@@ -58,8 +58,7 @@ test "any event either is refused and changes nothing, or leaves each piece on t
       expect (game.pieces_in_view(everywhere), game.held_piece(), game.suggestions()) == before
     }
 
-    expect game.pieces_in_view(everywhere).map(sprite => Int(sprite.piece)).sorted()
-      == List.filled_by(puzzle.columns * puzzle.rows, piece => piece)
+    expect_each_piece_once(game, puzzle)
   }
 }
 

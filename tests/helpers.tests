@@ -1,9 +1,15 @@
+// The viewers, puzzles and moves that the tests in this folder share.
+
 import ../jigsaw { Table }
-import ../src/chat { ChatRules }
+import ../src/chat { ChatRules, Viewer }
 import ../src/geometry { Point, Rect }
 import ../src/layout { Deal }
 import ../src/puzzle { Puzzle }
 import ../src/snapping { Join }
+
+pub const ann: Viewer = 1
+pub const bob: Viewer = 2
+pub const cy: Viewer = 3
 
 // 0 1 2
 // 3 4 5
@@ -82,4 +88,18 @@ pub fn join_the_first_two(edit game: Table) -> List<u64?> {
 // Shows just one piece, and returns the callouts in that frame.
 pub fn look_at(edit game: Table, piece: Int, now: Int) -> List<Int> {
   game.show_callouts(game.sprite(piece).body, now).map(label => Int(label.callout))
+}
+
+// Pieces 0 and 1 have the only two numbers, which left the screen at 0 and 1,000.
+pub fn table_with_two_hidden_numbers() -> Table {
+  var game = upright_table(picture, ChatRules { ..stream_rules, highest_callout: 2 })
+  expect look_at(edit game, 0, 0) == [1]
+  expect look_at(edit game, 1, 0) == [2]
+  expect look_at(edit game, 5, 1000) == []
+  game
+}
+
+pub fn expect_each_piece_once(game: Table, puzzle: Puzzle) {
+  expect game.pieces_in_view(everywhere).map(sprite => Int(sprite.piece)).sorted()
+    == List.filled_by(puzzle.columns * puzzle.rows, piece => piece)
 }

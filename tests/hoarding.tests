@@ -5,31 +5,27 @@ import ../jigsaw { Table }
 import ../src/chat { ChatRules }
 import ../src/geometry { Point, Rect }
 import ../src/puzzle { Puzzle }
-import ./helpers { everywhere, put, six, stream_rules, upright_table }
-
-const ann: u64 = 1
-const bob: u64 = 2
-const cy: u64 = 3
+import ./helpers { ann, bob, cy, everywhere, put, six, stream_rules, upright_table }
 
 // Shows the pieces from `first` to `last` in a row, and returns each label's callout and piece.
-fn look_at(edit game: Table, first: Int, last: Int, now: Int) -> List<(Int, Int)> {
+fn look_along(edit game: Table, first: Int, last: Int, now: Int) -> List<(Int, Int)> {
   view = Rect { ..game.sprite(first).body, right: game.sprite(last).body.right }
   game.show_callouts(view, now).map(label => (Int(label.callout), Int(label.piece))).sorted()
 }
 
 // Returns a table on which pieces 0 and 1 have the numbers 1 and 2, and are in the latest frame.
-fn table_with_two_numbers(highest_callout: Int, callout_rest_ms: Int = 30_000) -> Table {
+fn table_showing_two_numbers(highest_callout: Int, callout_rest_ms: Int = 30_000) -> Table {
   var game = upright_table(six, ChatRules { ..stream_rules, highest_callout, callout_rest_ms })
   game.gather([0, 1, 5], Point { x: 500, y: 500 }, 1000)
-  expect look_at(edit game, 0, 0, 0) == [(1, 0)]
-  expect look_at(edit game, 1, 1, 0) == [(2, 1)]
-  expect look_at(edit game, 0, 1, 0) == [(1, 0), (2, 1)]
+  expect look_along(edit game, 0, 0, 0) == [(1, 0)]
+  expect look_along(edit game, 1, 1, 0) == [(2, 1)]
+  expect look_along(edit game, 0, 1, 0) == [(1, 0), (2, 1)]
   game
 }
 
 test "a number that has rested is refused until it's shown again, but an open suggestion stands" {
-  var game = table_with_two_numbers(2)
-  expect look_at(edit game, 5, 5, 1000) == []
+  var game = table_showing_two_numbers(2)
+  expect look_along(edit game, 5, 5, 1000) == []
   expect game.suggest_piece(ann, 1, 30_999) succeeds
   expect game.suggest_piece(bob, 1, 31_000) fails :stale_callout
   expect game.suggest_pair(bob, 1, 2, 31_000) fails :stale_callout
@@ -38,11 +34,11 @@ test "a number that has rested is refused until it's shown again, but an open su
   expect game.suggest_pair(bob, 1, 3, 31_000) fails :unknown_callout
   expect game.suggestions().map(open => open.viewer) == [ann]
 
-  expect look_at(edit game, 5, 5, 31_000) == [(2, 5)]
+  expect look_along(edit game, 5, 5, 31_000) == [(2, 5)]
   expect game.suggest_piece(bob, 2, 31_000) succeeds
   expect game.suggestions()[1].first.piece == 5
   expect game.suggest_pair(bob, 2, 1, 31_000) fails :stale_callout
-  expect look_at(edit game, 0, 0, 32_000) == [(1, 0)]
+  expect look_along(edit game, 0, 0, 32_000) == [(1, 0)]
   expect game.suggest_piece(cy, 1, 500_000) succeeds
 
   put(edit game, 1, 930, 900)
@@ -50,17 +46,17 @@ test "a number that has rested is refused until it's shown again, but an open su
 }
 
 test "a table with a number for every piece never calls one stale" {
-  var enough = table_with_two_numbers(6), short = table_with_two_numbers(5)
-  expect look_at(edit enough, 5, 5, 1000) == [(3, 5)]
-  expect look_at(edit short, 5, 5, 1000) == [(3, 5)]
+  var enough = table_showing_two_numbers(6), short = table_showing_two_numbers(5)
+  expect look_along(edit enough, 5, 5, 1000) == [(3, 5)]
+  expect look_along(edit short, 5, 5, 1000) == [(3, 5)]
   expect enough.suggest_pair(bob, 1, 2, 3_600_000) succeeds
   expect short.suggest_pair(bob, 1, 2, 3_600_000) fails :stale_callout
 }
 
 test "with no rest, a number can be named until the first frame that doesn't show it" {
-  var game = table_with_two_numbers(2, callout_rest_ms: 0)
+  var game = table_showing_two_numbers(2, callout_rest_ms: 0)
   expect game.suggest_piece(ann, 1, Int.max_value()) succeeds
-  expect look_at(edit game, 1, 1, 1000) == [(2, 1)]
+  expect look_along(edit game, 1, 1, 1000) == [(2, 1)]
   expect game.suggest_piece(bob, 1, each(Int.min_value(), 999)) succeeds
   expect game.suggest_piece(cy, 1, each(1000, Int.max_value())) fails :stale_callout
 }

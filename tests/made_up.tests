@@ -6,7 +6,7 @@ import ../src/chat { Called, ChatRules }
 import ../src/envelope
 import ../src/geometry { Point, table_reach }
 import ../src/saves
-import ./helpers { everywhere, nine, numbered_table, put, rules }
+import ./helpers { everywhere, expect_each_piece_once, nine, numbered_table, put, rules }
 
 // Returns the body of a save that has two joined clusters, and each kind of callout and suggestion.
 fn real_body() -> List<u8> {
@@ -47,8 +47,7 @@ fn lift_any(edit game: Table, cluster: [Sprite]) -> Bool {
 
 fn check_soundness(take game: Table) {
   count = game.puzzle().columns * game.puzzle().rows
-  expect game.pieces_in_view(everywhere).map(sprite => Int(sprite.piece)).sorted()
-    == List.filled_by(count, piece => piece)
+  expect_each_piece_once(game, game.puzzle())
 
   slots = saves.decode(game.save(0)).chat.slots
   for open in game.suggestions() {

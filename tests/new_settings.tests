@@ -4,12 +4,9 @@ import ../jigsaw { Table }
 import ../src/chat { ChatRules }
 import ../src/settings { BadSetting }
 import ./helpers {
-  carry, everywhere, join_the_first_two, look_at, numbered_table, picture, put, stream_rules,
-  upright_table,
+  ann, bob, carry, everywhere, join_the_first_two, look_at, numbered_table, picture, put,
+  stream_rules, table_with_two_hidden_numbers, upright_table,
 }
-
-const ann: u64 = 1
-const bob: u64 = 2
 
 fn rules_of(
   highest_callout: Int,
@@ -17,15 +14,6 @@ fn rules_of(
   suggestions_per_viewer: Int = 3,
 ) -> ChatRules {
   ChatRules { highest_callout, callout_rest_ms, suggestions_per_viewer }
-}
-
-// Pieces 0 and 1 have the only two numbers, which have rested since 0 and 1,000.
-fn table_with_two_numbers() -> Table {
-  var game = upright_table(picture, rules_of(2))
-  expect look_at(edit game, 0, 0) == [1]
-  expect look_at(edit game, 1, 0) == [2]
-  expect look_at(edit game, 5, 1000) == []
-  game
 }
 
 // Each piece in turn gets the next number, a second after the one before.
@@ -39,7 +27,7 @@ fn table_with_six_numbers() -> Table {
 }
 
 test "a higher highest callout adds numbers for the next frame" {
-  var game = table_with_two_numbers()
+  var game = table_with_two_hidden_numbers()
   game.set_chat_rules(rules_of(3))
   expect game.chat_rules() == rules_of(3)
   expect look_at(edit game, 5, 1000) == [3]
@@ -60,7 +48,7 @@ test "a lower one retires the numbers above it, and is saved" {
 }
 
 test "a rest that has begun is measured by a shorter length" {
-  var game = table_with_two_numbers()
+  var game = table_with_two_hidden_numbers()
   game.set_chat_rules(rules_of(2, 5000))
   expect look_at(edit game, 5, 4999) == []
   expect look_at(edit game, 5, 5000) == [1]
@@ -69,7 +57,7 @@ test "a rest that has begun is measured by a shorter length" {
 }
 
 test "or by a longer one" {
-  var game = table_with_two_numbers()
+  var game = table_with_two_hidden_numbers()
   game.set_chat_rules(rules_of(2, 60_000))
   expect game.suggest_piece(ann, 2, 59_000) succeeds
   expect look_at(edit game, 5, 59_999) == []

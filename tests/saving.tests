@@ -6,13 +6,9 @@ import ../src/chat { ChatRules }
 import ../src/geometry { Point, Rect }
 import ../src/puzzle { Puzzle }
 import ./helpers {
-  carry, corner_of, everywhere, join_the_first_two, look_at, numbered_table, picture, put,
-  stream_rules, upright_table,
+  ann, bob, carry, corner_of, cy, everywhere, join_the_first_two, look_at, numbered_table, picture,
+  put, stream_rules, table_with_two_hidden_numbers, upright_table,
 }
-
-const ann: u64 = 1
-const bob: u64 = 2
-const cy: u64 = 3
 
 fn viewers_and_times(game: Table) -> List<(u64, Int)> {
   game.suggestions().map(open => (open.viewer, open.made_at))
@@ -79,10 +75,7 @@ test "saved suggestions are as old as they were, and come before later ones" {
 }
 
 test "a rest has as long left as it had" {
-  var game = upright_table(picture, ChatRules { ..stream_rules, highest_callout: 2 })
-  expect look_at(edit game, 0, 0) == [1]
-  expect look_at(edit game, 1, 0) == [2]
-  expect look_at(edit game, 5, 1000) == []
+  var game = table_with_two_hidden_numbers()
   game.suggest_piece(ann, 1, 2000)
 
   game = Table.resume(game.save(11_000), 0)

@@ -1,18 +1,13 @@
 import ../jigsaw { Table }
 import ../src/chat { ChatRules }
-import ../src/layout { Deal }
-import ./helpers { carry, nine, numbered_table, put, rules, six, stream_rules }
+import ./helpers {
+  carry, look_at, nine, numbered_table, put, rules, six, stream_rules, upright_table,
+}
 
 fn viewers(game: Table) -> List<u64> { game.suggestions().map(open => open.viewer) }
 
-// Looks at just one piece, and returns the callouts on the screen.
-fn look_at(edit game: Table, piece: Int, now: Int) -> List<Int> {
-  game.show_callouts(game.sprite(piece).body, now).map(label => Int(label.callout))
-}
-
 test "a suggestion holds both of its callouts until it ends" {
-  deal = Deal { seed: 1, turns_pieces: false }
-  var game = Table.new(nine, deal, ChatRules { ..rules, highest_callout: 2 })
+  var game = upright_table(nine, ChatRules { ..rules, highest_callout: 2 })
   expect look_at(edit game, 0, 0) == [1] and look_at(edit game, 8, 10) == [2]
   game.suggest_pair(7, 1, 2, 20)
   expect look_at(edit game, 4, 30) == [] and look_at(edit game, 4, 1_000_000) == []
