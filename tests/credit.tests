@@ -1,5 +1,5 @@
 import ../jigsaw { Table }
-import ./helpers { ann, bob, carry, numbered_table, put, six, stream_rules }
+import ./helpers { ann, bob, carry, numbered_table, put, six_small, stream_rules }
 
 // Puts a piece in its place in a picture at (500, 500), and returns each join's credit.
 fn place(edit game: Table, piece: Int) -> ignorable List<u64?> {
@@ -60,7 +60,7 @@ test "a suggestion that has ended earns nothing" {
 }
 
 test "the first viewer gets the credit, even if she had already lifted the piece" {
-  var (game, callout) = numbered_table(six, stream_rules)
+  var (game, callout) = numbered_table(six_small, stream_rules)
   place(edit game, 0)
   carry(edit game, 1, 530, 500)
   expect game.suggest_piece(ann, callout[1], 0) succeeds

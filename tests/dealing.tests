@@ -2,7 +2,7 @@ import ../jigsaw { Table }
 import ../src/geometry { Rect, Turn }
 import ../src/layout { Deal }
 import ../src/puzzle { Puzzle, ValidPuzzle }
-import ./helpers { everywhere, expect_each_piece_once, nine, rules, upright_table }
+import ./helpers { everywhere, expect_each_piece_once, nine_small, rules, upright_table }
 
 type SmallPuzzle = ValidPuzzle where it.columns <= 12 and it.rows <= 12
 
@@ -33,7 +33,7 @@ test "a deal has each piece once, clear of the others and of the picture's space
 }
 
 test "the seed decides the order and the turns" {
-  puzzle = Puzzle { ..nine, columns: 10, rows: 10 }
+  puzzle = Puzzle { ..nine_small, columns: 10, rows: 10 }
   deal = Deal { seed: 7, turns_pieces: true }
   sprites = Table.new(puzzle, deal, rules).pieces_in_view(everywhere)
   expect sprites == Table.new(puzzle, deal, rules).pieces_in_view(everywhere)

@@ -11,10 +11,11 @@ pub const ann: Viewer = 1
 pub const bob: Viewer = 2
 pub const cy: Viewer = 3
 
+// Each puzzle is named for the number and the size of its pieces.
 // 0 1 2
 // 3 4 5
 // 6 7 8
-pub const nine = Puzzle {
+pub const nine_small = Puzzle {
   columns: 3,
   rows: 3,
   piece_width: 30,
@@ -23,14 +24,11 @@ pub const nine = Puzzle {
   snap_distance: 5,
 }
 
-pub const rules = ChatRules { highest_callout: 99, callout_rest_ms: 100, suggestions_per_viewer: 3 }
-
 // 0 1 2
 // 3 4 5
-pub const six = Puzzle { ..nine, rows: 2 }
+pub const six_small = Puzzle { ..nine_small, rows: 2 }
 
-// The same, with the tickets' sizes.
-pub const picture = Puzzle {
+pub const six_large = Puzzle {
   columns: 3,
   rows: 2,
   piece_width: 60,
@@ -39,6 +37,9 @@ pub const picture = Puzzle {
   snap_distance: 15,
 }
 
+pub const rules = ChatRules { highest_callout: 99, callout_rest_ms: 100, suggestions_per_viewer: 3 }
+
+// These are like a real stream's, with a rest of 30 seconds.
 pub const stream_rules = ChatRules {
   highest_callout: 999,
   callout_rest_ms: 30_000,
@@ -52,7 +53,7 @@ pub const everywhere = Rect {
   bottom: Int.max_value(),
 }
 
-pub fn upright_table(puzzle: Puzzle = nine, chat_rules: ChatRules = rules) -> Table {
+pub fn upright_table(puzzle: Puzzle = nine_small, chat_rules: ChatRules = rules) -> Table {
   Table.new(puzzle, Deal { seed: 1, turns_pieces: false }, chat_rules)
 }
 
@@ -73,7 +74,10 @@ pub fn put(edit game: Table, piece: Int, x: Int, y: Int) -> ignorable List<Join>
 }
 
 // Returns a table with every callout shown, and a list of each piece's callout.
-pub fn numbered_table(puzzle: Puzzle = nine, chat_rules: ChatRules = rules) -> (Table, List<Int>) {
+pub fn numbered_table(
+  puzzle: Puzzle = nine_small,
+  chat_rules: ChatRules = rules,
+) -> (Table, List<Int>) {
   var game = upright_table(puzzle, chat_rules)
   labels = game.show_callouts(everywhere, 0).sorted_by(label => label.piece)
   (game, labels.map(label => Int(label.callout)))
@@ -82,7 +86,7 @@ pub fn numbered_table(puzzle: Puzzle = nine, chat_rules: ChatRules = rules) -> (
 // Joins piece 1 to piece 0, and returns who is credited for each join.
 pub fn join_the_first_two(edit game: Table) -> List<u64?> {
   put(edit game, 0, 0, 0)
-  put(edit game, 1, 60, 0).map(join => join.viewer)
+  put(edit game, 1, game.puzzle().piece_width, 0).map(join => join.viewer)
 }
 
 // Shows just one piece, and returns the callouts in that frame.
@@ -92,7 +96,7 @@ pub fn look_at(edit game: Table, piece: Int, now: Int) -> List<Int> {
 
 // Pieces 0 and 1 have the only two numbers, which left the screen at 0 and 1,000.
 pub fn table_with_two_hidden_numbers() -> Table {
-  var game = upright_table(picture, ChatRules { ..stream_rules, highest_callout: 2 })
+  var game = upright_table(six_large, ChatRules { ..stream_rules, highest_callout: 2 })
   expect look_at(edit game, 0, 0) == [1]
   expect look_at(edit game, 1, 0) == [2]
   expect look_at(edit game, 5, 1000) == []

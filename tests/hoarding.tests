@@ -5,7 +5,7 @@ import ../jigsaw { Table }
 import ../src/chat { ChatRules }
 import ../src/geometry { Point, Rect }
 import ../src/puzzle { Puzzle }
-import ./helpers { ann, bob, cy, everywhere, put, six, stream_rules, upright_table }
+import ./helpers { ann, bob, cy, everywhere, put, six_small, stream_rules, upright_table }
 
 // Shows the pieces from `first` to `last` in a row, and returns each label's callout and piece.
 fn look_along(edit game: Table, first: Int, last: Int, now: Int) -> List<(Int, Int)> {
@@ -15,7 +15,8 @@ fn look_along(edit game: Table, first: Int, last: Int, now: Int) -> List<(Int, I
 
 // Returns a table on which pieces 0 and 1 have the numbers 1 and 2, and are in the latest frame.
 fn table_showing_two_numbers(highest_callout: Int, callout_rest_ms: Int = 30_000) -> Table {
-  var game = upright_table(six, ChatRules { ..stream_rules, highest_callout, callout_rest_ms })
+  var game =
+    upright_table(six_small, ChatRules { ..stream_rules, highest_callout, callout_rest_ms })
   game.gather([0, 1, 5], Point { x: 500, y: 500 }, 1000)
   expect look_along(edit game, 0, 0, 0) == [(1, 0)]
   expect look_along(edit game, 1, 1, 0) == [(2, 1)]
@@ -72,7 +73,7 @@ fn turn_to_unnumbered(edit game: Table, count: Int) -> Rect {
 }
 
 test "167 viewers who keep naming all 999 numbers lose them when their first suggestions expire" {
-  var game = upright_table(Puzzle { ..six, columns: 100, rows: 50 }, stream_rules)
+  var game = upright_table(Puzzle { ..six_small, columns: 100, rows: 50 }, stream_rules)
   view = turn_to_unnumbered(edit game, 200)
   expect game.called_piece(999) is not none
 
@@ -88,7 +89,7 @@ test "167 viewers who keep naming all 999 numbers lose them when their first sug
 
 test "whatever chat names, a new view gets its numbers after one rest and one expiry" (seed: u64) {
   var rng = random.new(seed)
-  puzzle = Puzzle { ..six, columns: 2 + rng.below(4), rows: 1 + rng.below(4) }
+  puzzle = Puzzle { ..six_small, columns: 2 + rng.below(4), rows: 1 + rng.below(4) }
   count = puzzle.columns * puzzle.rows
   (highest, rest, life) = (1 + rng.below(count - 1), rng.below(6), rng.below(6))
   chat_rules = ChatRules { ..stream_rules, highest_callout: highest, callout_rest_ms: rest }

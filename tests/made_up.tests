@@ -6,11 +6,11 @@ import ../src/chat { Called, ChatRules }
 import ../src/envelope
 import ../src/geometry { Point, table_reach }
 import ../src/saves
-import ./helpers { everywhere, expect_each_piece_once, nine, numbered_table, put, rules }
+import ./helpers { everywhere, expect_each_piece_once, nine_small, numbered_table, put, rules }
 
 // Returns the body of a save that has two joined clusters, and each kind of callout and suggestion.
 fn real_body() -> List<u8> {
-  var (game, callouts) = numbered_table(nine, ChatRules { ..rules, highest_callout: 9 })
+  var (game, callouts) = numbered_table(nine_small, ChatRules { ..rules, highest_callout: 9 })
   for piece in [0, 1, 4] { put(edit game, piece, piece % 3 * 30, piece / 3 * 20) }
   for piece in [6, 7] { put(edit game, piece, piece % 3 * 30, table_reach) }
   game.suggest_pair(1, callouts[1], callouts[2], 5)

@@ -5,7 +5,7 @@ import ../jigsaw { Sprite, Table }
 import ../src/chat { Called, ChatRules, Suggestion }
 import ../src/geometry { Rect, Turn }
 import ../src/puzzle { Piece }
-import ./helpers { everywhere, look_at, six, stream_rules }
+import ./helpers { everywhere, look_at, six_small, stream_rules }
 
 // This was saved at 5,000, while she held piece 5 over piece 4. The last frame was at 4,500.
 const first_version: List<Text> = [
@@ -30,7 +30,7 @@ fn sprite(piece: Piece, cluster: Piece, left: Int, top: Int, turn: Turn) -> Spri
 test "a save from the first version still opens" {
   save = codec.from_hex(first_version.join("")) else panic("it's in hex")
   var game = Table.resume(save, 0)
-  expect game.puzzle() == six
+  expect game.puzzle() == six_small
   expect game.chat_rules() == ChatRules { ..stream_rules, highest_callout: 5 }
   expect game.pieces_in_view(everywhere) == [
     sprite(0, 0, 81, 170, :quarter),

@@ -1,7 +1,7 @@
 import ../jigsaw { Table }
 import ../src/geometry { Point }
 import ../src/layout { Deal }
-import ./helpers { nine, rules, upright_table }
+import ./helpers { nine_small, rules, upright_table }
 
 test "a body has its left and top edges, and not its right and bottom ones" {
   game = upright_table()
@@ -13,7 +13,7 @@ test "a body has its left and top edges, and not its right and bottom ones" {
 }
 
 test "a shape is asked about in the piece's upright picture" {
-  game = Table.new(nine, Deal { seed: u64(each(0..4)), turns_pieces: true }, rules)
+  game = Table.new(nine_small, Deal { seed: u64(each(0..4)), turns_pieces: true }, rules)
   sprite = game.sprite(each(0..9))
   body = sprite.body
 

@@ -6,8 +6,8 @@ import ../src/chat { ChatRules }
 import ../src/geometry { Point, Rect }
 import ../src/puzzle { Puzzle }
 import ./helpers {
-  ann, bob, carry, corner_of, cy, everywhere, join_the_first_two, look_at, numbered_table, picture,
-  put, stream_rules, table_with_two_hidden_numbers, upright_table,
+  ann, bob, carry, corner_of, cy, everywhere, join_the_first_two, look_at, numbered_table, put,
+  six_large, stream_rules, table_with_two_hidden_numbers, upright_table,
 }
 
 fn viewers_and_times(game: Table) -> List<(u64, Int)> {
@@ -15,7 +15,7 @@ fn viewers_and_times(game: Table) -> List<(u64, Int)> {
 }
 
 test "every piece, label and setting is resumed as it was" {
-  var (game, _) = numbered_table(picture, stream_rules)
+  var (game, _) = numbered_table(six_large, stream_rules)
   expect join_the_first_two(edit game) == [none]
   carry(edit game, 0, 0, 0)
   game.turn(1)
@@ -30,11 +30,11 @@ test "every piece, label and setting is resumed as it was" {
   pointer = Point { x: -10, y: 30 }
   expect resumed.sprite(0).body.has(pointer) and resumed.piece_at(pointer) == 5
   expect resumed.show_callouts(view, 5000) == game.show_callouts(view, 5000)
-  expect resumed.puzzle() == picture and resumed.chat_rules() == stream_rules
+  expect resumed.puzzle() == six_large and resumed.chat_rules() == stream_rules
 }
 
 test "a piece that she held over its place is resumed there, on top and still loose" {
-  var (game, callouts) = numbered_table(picture, stream_rules)
+  var (game, callouts) = numbered_table(six_large, stream_rules)
   put(edit game, 0, 0, 0)
   game.suggest_piece(ann, callouts[1], 0)
   carry(edit game, 1, 60, 0)
@@ -55,7 +55,7 @@ test "a piece that she held over its place is resumed there, on top and still lo
 
 // Returns a save with two suggestions, and each piece's callout.
 fn save_after_an_hour() -> (List<u8>, List<Int>) {
-  var (game, callouts) = numbered_table(picture, stream_rules)
+  var (game, callouts) = numbered_table(six_large, stream_rules)
   game.suggest_pair(ann, callouts[0], callouts[1], 3_500_000)
   game.suggest_piece(bob, callouts[4], 3_590_000)
   (game.save(3_600_000), callouts)
@@ -87,7 +87,7 @@ test "a rest has as long left as it had" {
 }
 
 test "a time stops at the end of the clock's range" {
-  var (game, callouts) = numbered_table(picture, stream_rules)
+  var (game, callouts) = numbered_table(six_large, stream_rules)
   game.suggest_piece(ann, callouts[0], -5)
   game.suggest_piece(u64.max_value(), callouts[1], 5)
 
@@ -99,7 +99,7 @@ test "a time stops at the end of the clock's range" {
 }
 
 test "so does a rest's start, so a number that had rested may rest again" {
-  var game = upright_table(picture, ChatRules { ..stream_rules, highest_callout: 1 })
+  var game = upright_table(six_large, ChatRules { ..stream_rules, highest_callout: 1 })
   expect look_at(edit game, 0, 0) == [1]
   expect look_at(edit game, 1, 0) == []
   game = Table.resume(game.save(90_000), Int.min_value())
@@ -108,7 +108,7 @@ test "so does a rest's start, so a number that had rested may rest again" {
 }
 
 test "a suggestion is resumed even if it was stamped long after its number was hidden" {
-  var game = upright_table(picture, ChatRules { ..stream_rules, highest_callout: 1 })
+  var game = upright_table(six_large, ChatRules { ..stream_rules, highest_callout: 1 })
   expect look_at(edit game, 0, 0) == [1]
   game.suggest_piece(ann, 1, 500_000)
   expect look_at(edit game, 1, 1000) == []
@@ -133,7 +133,7 @@ test "other bytes aren't a save, and one that's cut, added to or changed is refu
 }
 
 test "10,000 pieces make the same joins if the table is saved and resumed after every 500" {
-  var plain = upright_table(Puzzle { ..picture, columns: 100, rows: 100 }, stream_rules)
+  var plain = upright_table(Puzzle { ..six_large, columns: 100, rows: 100 }, stream_rules)
   var game = copy plain, rng = random.new(7), joins = 0
   var pieces = List.filled_by(10_000, piece => piece)
   rng.shuffle(edit pieces)

@@ -1,13 +1,13 @@
 import ../jigsaw { Table }
 import ../src/chat { ChatRules }
 import ./helpers {
-  carry, look_at, nine, numbered_table, put, rules, six, stream_rules, upright_table,
+  carry, look_at, nine_small, numbered_table, put, rules, six_small, stream_rules, upright_table,
 }
 
 fn viewers(game: Table) -> List<u64> { game.suggestions().map(open => open.viewer) }
 
 test "a suggestion holds both of its callouts until it ends" {
-  var game = upright_table(nine, ChatRules { ..rules, highest_callout: 2 })
+  var game = upright_table(nine_small, ChatRules { ..rules, highest_callout: 2 })
   expect look_at(edit game, 0, 0) == [1] and look_at(edit game, 8, 10) == [2]
   game.suggest_pair(7, 1, 2, 20)
   expect look_at(edit game, 4, 30) == [] and look_at(edit game, 4, 1_000_000) == []
@@ -40,7 +40,7 @@ test "each way of ending suggestions leaves the others open" {
 }
 
 test "dismissing goes by just the piece or the pair, and takes any numbers" {
-  var (game, callout) = numbered_table(six, stream_rules)
+  var (game, callout) = numbered_table(six_small, stream_rules)
   game.suggest_piece(1, callout[4], 0)
   game.suggest_piece(2, callout[4], 0)
   game.suggest_pair(3, callout[4], callout[3], 0)

@@ -3,13 +3,13 @@
 import ../jigsaw { Table }
 import ../src/geometry { Rect }
 import ../src/puzzle { Puzzle }
-import ./helpers { everywhere, picture, stream_rules, upright_table }
+import ./helpers { everywhere, six_large, stream_rules, upright_table }
 
 const screen = Rect { left: -1920, top: 0, right: 0, bottom: 1080 }
 const nowhere = Rect { left: 0, top: 0, right: 0, bottom: 0 }
 
 fn large_table() -> Table {
-  upright_table(Puzzle { ..picture, columns: 100, rows: 50 }, stream_rules)
+  upright_table(Puzzle { ..six_large, columns: 100, rows: 50 }, stream_rules)
 }
 
 test "one frame of the whole table leaves the screen short of numbers for a whole rest" {

@@ -1,10 +1,10 @@
-// The chat's settings change in the middle of a puzzle.
+// `Table.set_chat_rules` changes the chat's settings in the middle of a puzzle.
 
 import ../jigsaw { Table }
 import ../src/chat { ChatRules }
 import ../src/settings { BadSetting }
 import ./helpers {
-  ann, bob, carry, everywhere, join_the_first_two, look_at, numbered_table, picture, put,
+  ann, bob, carry, everywhere, join_the_first_two, look_at, numbered_table, put, six_large,
   stream_rules, table_with_two_hidden_numbers, upright_table,
 }
 
@@ -18,7 +18,7 @@ fn rules_of(
 
 // Each piece in turn gets the next number, a second after the one before.
 fn table_with_six_numbers() -> Table {
-  var game = upright_table(picture, stream_rules)
+  var game = upright_table(six_large, stream_rules)
   for piece in 0..6 {
     expect look_at(edit game, piece, 1000 * piece) == [piece + 1]
   }
@@ -65,7 +65,7 @@ test "or by a longer one" {
 }
 
 test "a viewer who is over a new limit keeps their suggestions, and waits until they're below it" {
-  var (game, callouts) = numbered_table(picture, stream_rules)
+  var (game, callouts) = numbered_table(six_large, stream_rules)
   for piece in [0, 2, 4] { game.suggest_piece(ann, callouts[piece], 0) }
   game.set_chat_rules(rules_of(999, 30_000, 1))
   expect game.suggestions().map(open => Int(open.first.piece)) == [0, 2, 4]
@@ -81,7 +81,7 @@ test "a viewer who is over a new limit keeps their suggestions, and waits until 
 }
 
 test "the first setting that's out of range is named, and nothing changes" {
-  var (game, _) = numbered_table(picture, stream_rules)
+  var (game, _) = numbered_table(six_large, stream_rules)
   labels = game.show_callouts(everywhere, 0)
   for (bad, setting) in [
     (rules_of(0, -1, -1), BadSetting.highest_callout),
@@ -98,7 +98,7 @@ test "the first setting that's out of range is named, and nothing changes" {
 }
 
 test "a change in the middle of a drag leaves her hand and the pieces alone" {
-  var (game, callouts) = numbered_table(picture, stream_rules)
+  var (game, callouts) = numbered_table(six_large, stream_rules)
   put(edit game, 0, 0, 0)
   game.suggest_piece(ann, callouts[1], 0)
   carry(edit game, 1, 60, 0)
@@ -156,7 +156,7 @@ test "a late viewer's number doesn't mean another piece because the highest went
 }
 
 test "if the highest is put back at once, the pieces on the screen get their numbers back" {
-  var (game, _) = numbered_table(picture, stream_rules)
+  var (game, _) = numbered_table(six_large, stream_rules)
   labels = game.show_callouts(everywhere, 0)
   game.set_chat_rules(rules_of(1))
   expect game.show_callouts(everywhere, 16).size == 1

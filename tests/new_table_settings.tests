@@ -1,8 +1,10 @@
+// The settings that `Table.new` takes and refuses.
+
 import ../jigsaw { Table }
 import ../src/chat { ChatRules, ValidRules }
 import ../src/puzzle { Puzzle }
 import ../src/settings { BadSetting }
-import ./helpers { numbered_table, six, stream_rules, upright_table }
+import ./helpers { numbered_table, six_small, stream_rules, upright_table }
 
 // Each setting's lowest and highest value, in the header's order.
 const ranges: List<(BadSetting, Int, Int)> = [
@@ -72,7 +74,7 @@ test "of two bad settings, the first is named" {
 test "with no limit, one viewer can open every pair" {
   most = Int.max_value()
   rules = ChatRules { ..stream_rules, callout_rest_ms: most, suggestions_per_viewer: most }
-  var (game, _) = numbered_table(six, rules)
+  var (game, _) = numbered_table(six_small, rules)
   for a in 1..=6 {
     for b in 1..a { game.suggest_pair(1, a, b, 0) }
   }
@@ -82,8 +84,12 @@ test "with no limit, one viewer can open every pair" {
 
 test "the longest rest is counted exactly" {
   most = Int.max_value()
-  var game =
-    upright_table(six, ChatRules { ..stream_rules, highest_callout: 1, callout_rest_ms: most })
+  var game = upright_table(six_small, ChatRules {
+    ..stream_rules,
+    highest_callout: 1,
+    callout_rest_ms: most,
+  })
+
   expect game.show_callouts(game.sprite(0).body, -1).size == 1
   expect game.show_callouts(game.sprite(1).body, -1) == []
   expect game.suggest_piece(1, 1, most - 2) succeeds
@@ -94,6 +100,6 @@ test "the longest rest is counted exactly" {
 }
 
 test "a table gives back the settings that it was made with" (chat_rules: ValidRules) {
-  game = upright_table(six, chat_rules)
-  expect game.puzzle() == six and game.chat_rules() == chat_rules
+  game = upright_table(six_small, chat_rules)
+  expect game.puzzle() == six_small and game.chat_rules() == chat_rules
 }
