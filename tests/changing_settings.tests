@@ -1,7 +1,7 @@
 // `Table.set_chat_rules` changes the chat's settings in the middle of a puzzle.
 
 import ../jigsaw { Table }
-import ../src/chat { ChatRules }
+import ../src/chat { Called, ChatRules }
 import ../src/settings { BadSetting }
 import ./helpers {
   ann, bob, carry, everywhere, join_the_first_two, look_at, numbered_table, put, six_large,
@@ -162,4 +162,19 @@ test "if the highest is put back at once, the pieces on the screen get their num
   expect game.show_callouts(everywhere, 16).size == 1
   game.set_chat_rules(stream_rules)
   expect game.show_callouts(everywhere, 32) == labels
+}
+
+test "the last piece of two retired numbers gets the lower one back" {
+  var game = upright_table(six_large, rules_of(3))
+  for piece in 0..3 { expect look_at(edit game, piece, 0) == [piece + 1] }
+  game.suggest_piece(ann, 3, 0)
+  expect look_at(edit game, 0, 1000) == [1]
+  game.set_chat_rules(rules_of(2))
+  expect look_at(edit game, 2, 30_000) == [2]
+
+  game.set_chat_rules(rules_of(1))
+  game.set_chat_rules(rules_of(3))
+  expect look_at(edit game, 2, 30_000) == [2]
+  expect game.called_piece(3) is none
+  expect game.suggestions().map(open => open.first) == [Called { callout: 3, piece: 2 }]
 }

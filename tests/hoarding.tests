@@ -5,7 +5,10 @@ import ../jigsaw { Table }
 import ../src/chat { ChatRules }
 import ../src/geometry { Point, Rect }
 import ../src/puzzle { Puzzle }
-import ./helpers { ann, bob, cy, everywhere, put, six_small, stream_rules, upright_table }
+import ./helpers {
+  ann, bob, carry, corner_of, cy, everywhere, join_the_first_two, look_at, put, six_large,
+  six_small, stream_rules, upright_table,
+}
 
 // Shows the pieces from `first` to `last` in a row, and returns each label's callout and piece.
 fn look_along(edit game: Table, first: Int, last: Int, now: Int) -> List<(Int, Int)> {
@@ -60,6 +63,30 @@ test "with no rest, a number can be named until the first frame that doesn't sho
   expect look_along(edit game, 1, 1, 1000) == [(2, 1)]
   expect game.suggest_piece(bob, 1, each(Int.min_value(), 999)) succeeds
   expect game.suggest_piece(cy, 1, each(1000, Int.max_value())) fails :stale_callout
+}
+
+test "a joined piece's number rests like any other" {
+  var game = upright_table(six_large, ChatRules { ..stream_rules, highest_callout: 5 })
+  for piece in 0..3 { expect look_at(edit game, piece, 0) == [piece + 1] }
+  expect join_the_first_two(edit game) == [none]
+  expect game.suggest_pair(ann, 2, 3, 29_999) succeeds
+  expect game.suggest_pair(bob, 2, 3, 30_000) fails :stale_callout
+  expect game.suggest_piece(bob, 2, 30_000) fails :already_joined
+  expect put(edit game, 2, 120, 0).map(join => join.viewer) == [ann]
+}
+
+test "so does one that's under the piece that she's carrying" {
+  var game = upright_table(six_large, ChatRules { ..stream_rules, highest_callout: 5 })
+  expect look_at(edit game, 0, 0) == [1]
+  Point { x, y } = corner_of(game, 0)
+  carry(edit game, 5, x, y)
+  expect look_at(edit game, 0, 1000) == [2]
+  expect game.suggest_piece(ann, 1, 30_999) succeeds
+  expect game.suggest_piece(bob, 1, 31_000) fails :stale_callout
+
+  game.drag(Point { x: 900, y: 900 })
+  expect look_at(edit game, 0, 32_000) == [1]
+  expect game.suggest_piece(bob, 1, 32_000) succeeds
 }
 
 // Shows the whole table at time 0, and then moves `count` pieces that got no number to a view of
