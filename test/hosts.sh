@@ -17,21 +17,22 @@ build() {
     -pthread -o "$program"
 }
 
-build hosts/c/tests.c dist/tests
-dist/tests
+build hosts/c/tests/library_tests.c dist/library_tests
+dist/library_tests
 
 # The memory tests include README.md's C. Without spans, a heap asks for each small block by itself,
 # so that a test can refuse it.
 sed -n '/^```c$/,/^```$/{/^```/!p;}' README.md > dist/readme.c
 for spans in -Ujigsaw_WITHOUT_SPANS -Djigsaw_WITHOUT_SPANS; do
-  build hosts/c/memory_tests.c dist/memory_tests -iquote dist $spans
+  build hosts/c/tests/memory_tests.c dist/memory_tests -iquote dist $spans
   dist/memory_tests
 done
 
 build hosts/c/demo.c dist/demo
-for script in stream picture settings tray tray_order; do
-  dist/demo < hosts/c/$script.txt > dist/$script.out
-  diff hosts/c/$script.expected dist/$script.out
+for stream in hosts/c/stream.txt hosts/c/tests/streams/*.txt; do
+  name=$(basename "$stream" .txt)
+  dist/demo < "$stream" > "dist/$name.out"
+  diff "hosts/c/tests/streams/$name.expected" "dist/$name.out"
 done
 
 # These two make links, which `stet test` refuses to find in the package's folder.
@@ -39,13 +40,13 @@ package=$PWD
 scratch=$(mktemp -d)
 trap 'rm -rf "$scratch"' EXIT
 mkdir "$scratch/files" "$scratch/saves"
-build hosts/c/save_file_tests.c dist/save_file_tests
+build hosts/c/tests/save_file_tests.c dist/save_file_tests
 (cd "$scratch/files" && "$package/dist/save_file_tests")
-(cd "$scratch/saves" && sh "$package/hosts/c/saving.sh" "$package/dist/demo")
+(cd "$scratch/saves" && sh "$package/hosts/c/tests/saving.sh" "$package/dist/demo")
 
-build hosts/c/demo_tests.c dist/demo_tests
+build hosts/c/tests/demo_tests.c dist/demo_tests
 dist/demo_tests > /dev/null  # This hides the demo's replies to chat.
 
-build hosts/c/load.c dist/load
+build hosts/c/tests/load.c dist/load
 dist/load 100 100
 dist/load 1000 1000  # This is the largest puzzle.

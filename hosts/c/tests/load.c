@@ -1,15 +1,13 @@
 // Times the calls on a puzzle of a given size, and then solves it.
 // Usage: load COLUMNS ROWS
-#undef NDEBUG
-#include <assert.h>
 #include <stdio.h>
 #include <stdlib.h>
 #include <time.h>
+#include "helpers.h"
 #include "jigsaw.h"
 
 enum { WIDTH = 60, HEIGHT = 50, CALLOUTS = 999, VIEWERS = 10000, FRAMES = 5 };
 
-static const jigsaw_Rect everywhere = {INT64_MIN, INT64_MIN, INT64_MAX, INT64_MAX};
 static const jigsaw_Rect screen = {-1920, -1080, 1920, 1080};
 
 static jigsaw_Table table;

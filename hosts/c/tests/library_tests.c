@@ -1,7 +1,6 @@
 // Tries each call from C. The rules themselves are tested in Stet.
-#undef NDEBUG
-#include <assert.h>
 #include <stdio.h>
+#include "helpers.h"
 #include "jigsaw.h"
 
 // 0 1 2
@@ -13,16 +12,11 @@ static const jigsaw_Deal deal = {.seed = 1, .turns_pieces = false};
 static const jigsaw_ChatRules rules = {
   .highest_callout = 99, .callout_rest_ms = 100, .suggestions_per_viewer = 3,
 };
-static const jigsaw_Rect everywhere = {INT64_MIN, INT64_MIN, INT64_MAX, INT64_MAX};
 
 static jigsaw_Rect body_of(const jigsaw_Table *table, int64_t piece) {
   jigsaw_SpriteOrProblem sprite = jigsaw_Table_sprite(table, piece);
   assert(sprite.kind == jigsaw_SpriteOrProblem_ok);
   return sprite.ok.body;
-}
-
-static void must(jigsaw_NothingOrProblem result) {
-  assert(result.kind == jigsaw_NothingOrProblem_ok);
 }
 
 // Lifts a piece by its top left corner, and drags that to (x, y).
@@ -226,8 +220,7 @@ static void test_settings(void) {
 }
 
 static void test_new_settings(jigsaw_Table *table) {
-  jigsaw_LabelList labels = jigsaw_Table_show_callouts(table, &everywhere, 0);
-  jigsaw_drop_LabelList(&labels);
+  show(table, &everywhere, 0);
   carry(table, 4, 500, 500);
 
   jigsaw_NothingOrBadSetting set =

@@ -1,10 +1,9 @@
 // Tests what the demo itself decides, on more cases than a scripted stream can hold.
-#undef NDEBUG
-#include <assert.h>
 #include <regex.h>
+#include "helpers.h"
 
 #define main demo_main
-#include "demo.c"
+#include "../demo.c"
 #undef main
 
 enum { PIECES = 6 };
@@ -12,9 +11,7 @@ enum { PIECES = 6 };
 // Deals the pieces upright, and gives each a callout.
 static void deal(void) {
   assert(start((jigsaw_Deal){.seed = 1}, &rules));
-  jigsaw_LabelList labels = jigsaw_Table_show_callouts(&table, &screen, now);
-  assert((int64_t)labels.size == puzzle.columns * puzzle.rows);
-  jigsaw_drop_LabelList(&labels);
+  assert(show(&table, &screen, now) == PIECES);
 }
 
 // Returns how many callouts the demo records for a message. They have to be 3, and then 4.
@@ -68,11 +65,8 @@ static void test_only_bare_numbers_are_suggestions(void) {
 static void test_a_stale_number_gets_a_reply(void) {
   jigsaw_ChatRules few = {.highest_callout = 2, .callout_rest_ms = 0, .suggestions_per_viewer = 3};
   assert(start((jigsaw_Deal){.seed = 1}, &few));
-  const jigsaw_Rect views[] = {screen, {0}};
-  for (int i = 0; i < 2; i++) {
-    jigsaw_LabelList labels = jigsaw_Table_show_callouts(&table, &views[i], now);
-    jigsaw_drop_LabelList(&labels);
-  }
+  show(&table, &screen, now);
+  show(&table, &nowhere, now);
 
   char reply[100] = "";
   FILE *console = stdout;
@@ -109,9 +103,7 @@ static void test_a_full_tray_shows_every_callout(void) {
   hear("ann", "3 4");
   hear("ann", "5 6");
   gather_suggested();
-  jigsaw_LabelList labels = jigsaw_Table_show_callouts(&table, &screen, now);
-  assert(labels.size == 6);
-  jigsaw_drop_LabelList(&labels);
+  assert(show(&table, &screen, now) == PIECES);
   jigsaw_drop_Table(&table);
 }
 

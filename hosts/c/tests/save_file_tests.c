@@ -34,7 +34,7 @@ static bool fails(void) {
 #define rename(...) (fails() ? -1 : rename(__VA_ARGS__))
 #define stat(...) (fails() ? -1 : stat(__VA_ARGS__))
 #define write(...) (fails() ? -1 : write(__VA_ARGS__))
-#include "save_file.h"
+#include "../save_file.h"
 
 #define BYTES(text) .bytes = text, .size = sizeof text - 1
 

@@ -1,11 +1,8 @@
 // Tests what README.md says of running out of memory.
-#undef NDEBUG
-#include <assert.h>
 #include <stdlib.h>
 #include <string.h>
+#include "helpers.h"
 #include "jigsaw.h"
-
-static const jigsaw_Rect everywhere = {INT64_MIN, INT64_MIN, INT64_MAX, INT64_MAX};
 
 // The library gets all of its memory from here. A negative `blocks_left` means no limit.
 static size_t largest_block = SIZE_MAX;
