@@ -35,6 +35,13 @@ for stream in hosts/c/stream.txt hosts/c/tests/streams/*.txt; do
   diff "hosts/c/tests/streams/$name.expected" "dist/$name.out"
 done
 
+# A line may end in a carriage return too. The first that isn't an event stops the demo.
+status=0
+printf 'look\r\nwait -1\r\nlook\r\n' | dist/demo > dist/stopped.out 2> dist/stopped.err || status=$?
+[ $status -eq 1 ]
+head -n 1 hosts/c/tests/streams/stream.expected | diff - dist/stopped.out
+echo "This isn't an event: wait -1" | diff - dist/stopped.err
+
 # These two make links, which `stet test` refuses to find in the package's folder.
 package=$PWD
 scratch=$(mktemp -d)

@@ -62,6 +62,15 @@ run 'Sorry, save me, no piece has that number.' 'save me: 42'
 run '' 'chat 1 30000 3' 'save few'
 run 'Callouts: 1 at (125, 230)' 'resume few' look
 
+# An earlier demo wrote night.save from these lines. Games have kept such files, so never change it.
+run '' 'bob: 1' 'ann: 3 4' 'chat 2 30000 3' 'press 25 230' 'turn 1' 'move 30 25' release \
+  'save today'
+cp "$(dirname "$0")/night.save" earlier
+cmp earlier today
+run 'Snap! ann called it.
+Callouts: 1 at (125, 230) 2 at (130, -75)' \
+  'resume earlier' 'press 30 -75' 'turn 2' 'move 94 28' release look
+
 # Takes files, and prints their modes on one line.
 modes() { echo $(stat -c %a "$@"); }
 
