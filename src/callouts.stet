@@ -56,18 +56,16 @@ spec fn Callouts.hidden_since(self, callout: Int) -> Millis? {
   if 1 <= callout <= @slots.size { @slots[callout - 1].hidden_since } else { none }
 }
 
-// Whether a number will have been off the screen for long enough, if it isn't shown `now`.
-pub spec fn Callouts.has_rested(self, callout: Int, now: Millis) -> Bool {
-  now - (@hidden_since(callout) else now) >= @rest_ms
+spec fn Callouts.time_hidden(self, callout: Int, now: Millis) -> Int {
+  now - (@hidden_since(callout) else now)
 }
 
 pub spec fn Callouts.is_resting(self, callout: Int, now: Millis) -> Bool {
-  @hidden_since(callout) is not none and not @has_rested(callout, now)
+  @hidden_since(callout) is not none and @time_hidden(callout, now) < @rest_ms
 }
 
-// Whether a number is off the screen, and has been for long enough that another piece may have it.
-pub spec fn Callouts.is_due_back(self, callout: Int, now: Millis) -> Bool {
-  @hidden_since(callout) is not none and @has_rested(callout, now)
+pub spec fn Callouts.has_rested(self, callout: Int, now: Millis) -> Bool {
+  @hidden_since(callout) is not none and @time_hidden(callout, now) >= @rest_ms
 }
 
 // The rules for one frame. It notes which numbers are hidden, and gives numbers only to pieces that
@@ -84,7 +82,7 @@ pub spec fn Callouts.respects_rests(
     match @piece(callout) {
       some(piece) if is_shown(piece) => @hidden_since(callout) is none
         and (if before.last_piece(callout) is some(last) and last != piece {
-          before.has_rested(callout, now)
+          before.time_hidden(callout, now) >= before.rest_ms
         })
         and (if before.piece(callout) is some(owner) and owner != piece {
           not is_shown(owner) and every other in 1..=@highest {
@@ -216,9 +214,14 @@ pub fn Callouts.number(self, piece: Piece) -> Callout? {
 pub fn Callouts.is_stale(self, callout: Callout, now: Millis) -> Bool {
   require @piece(callout) is not none
 
-  @piece_count() > @highest
-    and @slots[callout - 1].hidden_since is some(since)
-    and i128(now) - since >= @rest_ms
+  @piece_count() > @highest and @is_rest_over(callout, now)
+}
+
+// The claims check this against `has_rested`, so neither may call the other.
+fn Callouts.is_rest_over(self, callout: Callout, now: Millis) -> Bool {
+  require callout <= @slots.size
+
+  @slots[callout - 1].hidden_since is some(since) and i128(now) - since >= @rest_ms
 }
 
 // Notes that just these pieces are on the screen, and numbers as many of them as it can, in order.
@@ -401,7 +404,7 @@ spec fn Callouts.only_brings_back(
 spec fn Callouts.is_free(self, callout: Callout, in_use: Set<Callout>, now: Millis) -> Bool {
   callout <= @highest
     and @piece(callout) is none
-    and @is_due_back(callout, now)
+    and @has_rested(callout, now)
     and not in_use.has(callout)
 }
 
@@ -413,9 +416,7 @@ spec fn Callouts.is_held_for(self, piece: Piece, callout: Callout) -> Bool {
 fn Callouts.may_switch(self, callout: Callout, in_use: Set<Callout>, now: Millis) -> Bool {
   require callout <= @slots.size
 
-  @slots[callout - 1].hidden_since is some(since)
-    and i128(now) - since >= @rest_ms
-    and not in_use.has(callout)
+  @is_rest_over(callout, now) and not in_use.has(callout)
 }
 
 // Whether its number stands for one of these pieces.
@@ -480,7 +481,7 @@ fn Callouts.spare_numbers(
 }
 
 spec fn Callouts.is_spare(self, callout: Callout, in_use: Set<Callout>, now: Millis) -> Bool {
-  @is_due_back(callout, now) and not @slots[callout - 1].is_retired and not in_use.has(callout)
+  @has_rested(callout, now) and not @slots[callout - 1].is_retired and not in_use.has(callout)
 }
 
 spec fn has_no_repeats(callouts: [Callout]) -> Bool {

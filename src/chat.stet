@@ -83,7 +83,7 @@ pub spec fn Suggestion.is_pending(self, clusters: Clusters) -> Bool {
 // Whether it named a number that a frame at that time could otherwise have given to another piece.
 pub spec fn Suggestion.hoards(self, callouts: Callouts) -> Bool {
   any callout: Int {
-    @uses_callout(callout) and callouts.is_due_back(callout, @made_at)
+    @uses_callout(callout) and callouts.has_rested(callout, @made_at)
   }
 }
 
