@@ -1,7 +1,12 @@
 // Hands out the short numbers that viewers call pieces by.
 //
-// There are fewer numbers than pieces, so they have to be reused. But viewers see the table late,
-// so a piece keeps its number, even out of sight, until another piece needs it.
+// There may be fewer numbers than pieces, so they have to be reused. But viewers see the table
+// late, so a number only becomes *available* to other pieces once it has *rested* off the screen
+// for `rest_ms`, and no suggestion uses it.
+//
+// A piece loses its number in two ways. Another piece may take it while it's available, or the game
+// may *retire* it by lowering the highest callout. If that goes up again, the number is *reserved*
+// for its last piece until it's available. `hand_out` decides which number a piece gets.
 
 import ./puzzle { Piece }
 
@@ -29,7 +34,7 @@ pub fn Break.carry_over(self, time: Millis) -> Millis {
 // but keeps its last one and its rest here, since the highest callout may go up again.
 pub data Slot { piece: Piece, hidden_since: Millis? = none, is_retired: Bool = false }
 
-type Spare { callout: Callout, is_loose: Bool, since: Millis }
+type HiddenNumber { callout: Callout, is_loose: Bool, since: Millis }
 
 // The slot for callout n is at n - 1, and `numbers` has an item for each piece.
 pub type Callouts {
@@ -262,161 +267,8 @@ pub fn Callouts.show(
   @note_hidden(pieces, now)
   if pieces.all(piece => @number(piece) is not none) { return }
 
-  @bring_back(pieces, in_use, now)
-  spare = @spare_numbers(in_use, now, is_loose)
-  @hand_out(pieces, spare.reversed())
-}
-
-// Gives new numbers to the pieces that have none, and then spare ones, from the end of that list.
-fn Callouts.hand_out(edit self, pieces: [Piece], take spare: List<Callout>) {
-  proved require @knows(pieces) and has_no_repeats(spare)
-  proved require every callout in spare {
-    callout <= @slots.size
-      and not @slots[callout - 1].is_retired
-      and not @slots[callout - 1].is_among(pieces)
-  }
-
-  claim @only_hands_out(old self, pieces, old spare)
-  claim if any piece in pieces { @numbers[piece] is none } {
-    @slots.size >= @highest and every callout in old spare { @slots[callout - 1].is_among(pieces) }
-  }
-
-  for done, piece in pieces {
-    // The first claim holds all along, and `spare` has just the numbers that haven't been taken.
-    invariant @only_hands_out(old self, pieces, old spare)
-    invariant every earlier in pieces[..done] { @numbers[earlier] is not none }
-    invariant spare.is_prefix_of(old spare)
-    invariant every at, callout in old spare {
-      if at < spare.size {
-        @slots[callout - 1] == (old @slots)[callout - 1]
-      } else {
-        @slots[callout - 1].is_among(pieces)
-      }
-    }
-
-    if @number(piece) is not none { continue }
-    if @slots.size < @highest {
-      @slots.push(Slot { piece })
-      @numbers[piece] = Callout(@slots.size)
-    } else {
-      callout = spare.pop() else break
-      @numbers[@slots[callout - 1].piece] = none
-      @slots[callout - 1] = Slot { piece }
-      @numbers[piece] = callout
-    }
-  }
-}
-
-// Whether all that has changed is that these pieces got new numbers, or spare ones if they had to.
-spec fn Callouts.only_hands_out(self, before: Callouts, pieces: [Piece], spare: [Callout]) -> Bool {
-  @highest == before.highest
-    and @rest_ms == before.rest_ms
-    and @numbers.size == before.numbers.size
-    and @slots.size >= before.slots.size
-    and (every piece in pieces {
-      if before.numbers[piece] is not none { @numbers[piece] == before.numbers[piece] }
-    })
-    and every at, slot in @slots {
-      (at < before.slots.size and slot == before.slots[at])
-        or (slot.is_among(pieces)
-          and slot.hidden_since is none
-          and before.numbers[slot.piece] is none
-          and (at >= before.slots.size or (spare.has(at + 1) and @slots.size >= @highest)))
-    }
-}
-
-// Hands out the retired numbers that are in range again, lowest first, to the pieces that have
-// none. One that's resting or in use can only go back to its last piece, which takes it ahead of
-// the rest.
-fn Callouts.bring_back(edit self, pieces: [Piece], in_use: Set<Callout>, now: Millis) {
-  proved require @knows(pieces)
-
-  claim @only_brings_back(old self, pieces, in_use, now)
-  claim if any piece in pieces { @numbers[piece] is none } {
-    every callout: Callout { not @is_free(callout, in_use, now) }
-  }
-
-  var free = List<Callout>(), held = Map<Piece, Callout>()
-  for at in reverse 0..min(@highest, @slots.size) {
-    invariant every callout: Callout {
-      free.has(callout) == (callout > at and @is_free(callout, in_use, now))
-    }
-
-    invariant has_no_repeats(free)
-
-    invariant every piece, callout in held {
-      @is_held_for(piece, callout) and not free.has(callout) and callout > at
-    }
-
-    if not @slots[at].is_retired { continue }
-    callout = Callout(at + 1)
-    if @may_switch(callout, in_use, now) {
-      free.push(callout)
-    } else {
-      held[@slots[at].piece] = callout
-    }
-  }
-
-  if free.is_empty() and held.is_empty() { return }
-
-  for done, piece in pieces {
-    invariant @only_brings_back(old self, pieces, in_use, now)
-    invariant every callout: Callout { free.has(callout) == @is_free(callout, in_use, now) }
-    invariant has_no_repeats(free)
-
-    invariant every last, callout in held {
-      not free.has(callout)
-        and (@is_held_for(last, callout) or (last < @numbers.size and @numbers[last] is not none))
-    }
-
-    invariant free.is_empty() or every earlier in pieces[..done] { @numbers[earlier] is not none }
-
-    if @number(piece) is not none { continue }
-    callout = held.get(piece) else free.pop() else continue
-    @slots[callout - 1] = Slot { piece }
-    @numbers[piece] = callout
-  }
-}
-
-// Whether all that has changed is that retired numbers went to these pieces: each to its last
-// piece, unless it was free.
-spec fn Callouts.only_brings_back(
-  self,
-  before: Callouts,
-  pieces: [Piece],
-  in_use: Set<Callout>,
-  now: Millis,
-) -> Bool {
-  @highest == before.highest
-    and @rest_ms == before.rest_ms
-    and @numbers.size == before.numbers.size
-    and @slots.size == before.slots.size
-    and every at, slot in @slots {
-      slot == before.slots[at]
-        or (before.slots[at].is_retired
-          and slot.is_among(pieces)
-          and slot.hidden_since is none
-          and (slot.piece == before.slots[at].piece or before.is_free(at + 1, in_use, now)))
-    }
-}
-
-// Whether a number is retired but in range, and may go to any piece.
-spec fn Callouts.is_free(self, callout: Callout, in_use: Set<Callout>, now: Millis) -> Bool {
-  callout <= @highest
-    and @piece(callout) is none
-    and @has_rested(callout, now)
-    and not in_use.has(callout)
-}
-
-spec fn Callouts.is_held_for(self, piece: Piece, callout: Callout) -> Bool {
-  callout <= @highest and @piece(callout) is none and @last_piece(callout) == piece
-}
-
-// Whether a number may go to another piece.
-fn Callouts.may_switch(self, callout: Callout, in_use: Set<Callout>, now: Millis) -> Bool {
-  require callout <= @slots.size
-
-  @is_rest_over(callout, now) and not in_use.has(callout)
+  hidden = @hidden_numbers(in_use, now, is_loose)
+  @hand_out(pieces, hidden, in_use, now)
 }
 
 // Whether its number stands for one of these pieces.
@@ -445,43 +297,224 @@ fn Callouts.note_hidden(edit self, shown: [Piece], now: Millis) {
   }
 }
 
-// Returns the numbers that may be reused, with the best first. A joined piece's number goes first,
-// since it will never be shown again, and then the one that's been hidden longest.
-fn Callouts.spare_numbers(
+// Gives each piece that has no number the first of these that there is:
+// 1. the lowest that's reserved for it
+// 2. the lowest that's retired and available
+// 3. the lowest that no piece has ever had
+// 4. the last in `hidden`, which it takes from a piece that's off the screen
+fn Callouts.hand_out(
+  edit self,
+  pieces: [Piece],
+  take hidden: List<Callout>,
+  in_use: Set<Callout>,
+  now: Millis,
+) {
+  proved require @knows(pieces) and has_no_repeats(hidden)
+  proved require every callout in hidden {
+    callout <= @slots.size and not @is_retired(callout) and not @slots[callout - 1].is_among(pieces)
+  }
+
+  claim @only_hands_out(old self, pieces, old hidden, in_use, now)
+  claim if any piece in pieces { @numbers[piece] is none } {
+    @has_only_hidden_numbers_left(in_use, now)
+      and every callout in old hidden { @slots[callout - 1].is_among(pieces) }
+  }
+
+  var (reserved, retired) = @retired_numbers(in_use, now)
+  for done, piece in pieces {
+    invariant @only_hands_out(old self, pieces, old hidden, in_use, now)
+
+    // Each list has just the numbers of its kind that haven't been given out.
+    invariant has_no_repeats(retired)
+    invariant every callout: Callout {
+      retired.has(callout) == (@is_retired(callout) and @is_available(callout, in_use, now))
+    }
+
+    invariant hidden.is_prefix_of(old hidden)
+    invariant every at, callout in old hidden {
+      if at < hidden.size {
+        @slots[callout - 1] == (old @slots)[callout - 1]
+      } else {
+        @slots[callout - 1].is_among(pieces)
+      }
+    }
+
+    invariant every last, callout in reserved {
+      @is_reserved_for(last, callout, in_use, now)
+        or (pieces.has(last) and @numbers[last] is not none)
+    }
+
+    invariant if any earlier in pieces[..done] { @numbers[earlier] is none } {
+      retired.is_empty() and @slots.size >= @highest and hidden.is_empty()
+    }
+
+    if @number(piece) is not none { continue }
+    choice = reserved.get(piece) else retired.pop() else @new_number() else hidden.pop()
+    if choice is some(callout) {
+      @give(callout, piece)
+    } else if reserved.is_empty() {
+      break  // There's nothing for the later pieces either.
+    }
+  }
+}
+
+// Whether all that has changed is that those of these pieces that had no number got one that they
+// may have. They only took one from another piece as a last resort.
+spec fn Callouts.only_hands_out(
+  self,
+  before: Callouts,
+  pieces: [Piece],
+  hidden: [Callout],
+  in_use: Set<Callout>,
+  now: Millis,
+) -> Bool {
+  @highest == before.highest
+    and @rest_ms == before.rest_ms
+    and @numbers.size == before.numbers.size
+    and @slots.size >= before.slots.size
+    and (every piece in pieces {
+      if before.numbers[piece] is not none { @numbers[piece] == before.numbers[piece] }
+    })
+    and every at, slot in @slots {
+      (at < before.slots.size and slot == before.slots[at])
+        or (slot.is_among(pieces)
+          and slot.hidden_since is none
+          and before.numbers[slot.piece] is none
+          and (at >= before.slots.size
+            or before.is_reserved_for(slot.piece, at + 1, in_use, now)
+            or (before.is_retired(at + 1) and before.is_available(at + 1, in_use, now))
+            or (hidden.has(at + 1) and @has_only_hidden_numbers_left(in_use, now))))
+    }
+}
+
+spec fn Callouts.has_only_hidden_numbers_left(self, in_use: Set<Callout>, now: Millis) -> Bool {
+  @slots.size >= @highest and every callout: Callout {
+    if @is_available(callout, in_use, now) { not @is_retired(callout) }
+  }
+}
+
+spec fn Callouts.is_retired(self, callout: Callout) -> Bool {
+  callout <= @slots.size and @slots[callout - 1].is_retired
+}
+
+spec fn Callouts.is_available(self, callout: Callout, in_use: Set<Callout>, now: Millis) -> Bool {
+  callout <= @highest and @has_rested(callout, now) and not in_use.has(callout)
+}
+
+spec fn Callouts.is_reserved_for(
+  self,
+  piece: Piece,
+  callout: Callout,
+  in_use: Set<Callout>,
+  now: Millis,
+) -> Bool {
+  callout <= @highest
+    and @is_retired(callout)
+    and @last_piece(callout) == piece
+    and not @is_available(callout, in_use, now)
+}
+
+// Gives a number to a piece on the screen. Any piece that had it is left without.
+fn Callouts.give(edit self, callout: Callout, piece: Piece) {
+  proved require piece < @numbers.size and @numbers[piece] is none
+  proved require callout <= @highest and callout <= @slots.size + 1
+
+  if callout > @slots.size {
+    @slots.push(Slot { piece })
+  } else {
+    last = replace(edit @slots[callout - 1], Slot { piece })
+    if not last.is_retired { @numbers[last.piece] = none }
+  }
+
+  @numbers[piece] = callout
+}
+
+// Sorts out the retired numbers that are in range again. Returns the lowest that's reserved for
+// each piece, and the available ones, with the lowest last.
+fn Callouts.retired_numbers(
+  self,
+  in_use: Set<Callout>,
+  now: Millis,
+) -> (Map<Piece, Callout>, List<Callout>) {
+  claim every piece, callout in result.0 { @is_reserved_for(piece, callout, in_use, now) }
+  claim has_no_repeats(result.1)
+  claim every callout: Callout {
+    result.1.has(callout) == (@is_retired(callout) and @is_available(callout, in_use, now))
+  }
+
+  var reserved = Map<Piece, Callout>(), available = List<Callout>()
+  for at in reverse 0..min(@highest, @slots.size) {
+    invariant every piece, callout in reserved { @is_reserved_for(piece, callout, in_use, now) }
+    invariant every callout: Callout {
+      available.has(callout)
+        == (callout > at and @is_available(callout, in_use, now) and @is_retired(callout))
+    }
+
+    invariant has_no_repeats(available)
+
+    if not @slots[at].is_retired { continue }
+    callout = Callout(at + 1)
+    if @may_switch(callout, in_use, now) {
+      available.push(callout)
+    } else {
+      reserved[@slots[at].piece] = callout
+    }
+  }
+
+  (reserved, available)
+}
+
+fn Callouts.new_number(self) -> Callout? {
+  if @slots.size < @highest { Callout(@slots.size + 1) } else { none }
+}
+
+// Returns the available numbers that hidden pieces still have, with the best to take last. A joined
+// piece's is best, since it will never be shown again, and then the one that's been hidden longest.
+fn Callouts.hidden_numbers(
   self,
   in_use: Set<Callout>,
   now: Millis,
   is_loose: fn(Piece) -> Bool,
 ) -> List<Callout> {
-  claim every callout: Callout { result.has(callout) == @is_spare(callout, in_use, now) }
   claim has_no_repeats(result)
+  claim every callout: Callout {
+    result.has(callout) == (@is_available(callout, in_use, now) and not @is_retired(callout))
+  }
 
-  var spare = List<Spare>()
+  var found = List<HiddenNumber>()
   for at, slot in @slots {
-    invariant every each in spare { each.callout <= at and @is_spare(each.callout, in_use, now) }
+    invariant every each in found {
+      each.callout <= at
+        and @is_available(each.callout, in_use, now)
+        and not @is_retired(each.callout)
+    }
+
     invariant every earlier in 1..=at {
-      if @is_spare(earlier, in_use, now) {
-        any each in spare { each.callout == earlier }
+      if @is_available(earlier, in_use, now) and not @is_retired(earlier) {
+        any each in found { each.callout == earlier }
       }
     }
 
-    invariant every j in 0..spare.size {
-      every i in 0..j { spare[i].callout != spare[j].callout }
+    invariant every j in 0..found.size {
+      every i in 0..j { found[i].callout != found[j].callout }
     }
 
     since = slot.hidden_since else continue
     callout = Callout(at + 1)
     if not slot.is_retired and @may_switch(callout, in_use, now) {
-      spare.push(Spare { callout, is_loose: is_loose(slot.piece), since })
+      found.push(HiddenNumber { callout, is_loose: is_loose(slot.piece), since })
     }
   }
 
-  spare.sort_by(each => (each.is_loose, each.since))
-  spare.map(each => each.callout)
+  found.sort_by(each => (each.is_loose, each.since))
+  found.map(each => each.callout).reversed()
 }
 
-spec fn Callouts.is_spare(self, callout: Callout, in_use: Set<Callout>, now: Millis) -> Bool {
-  @has_rested(callout, now) and not @slots[callout - 1].is_retired and not in_use.has(callout)
+// Whether a number that's in range is available.
+fn Callouts.may_switch(self, callout: Callout, in_use: Set<Callout>, now: Millis) -> Bool {
+  require callout <= @slots.size
+
+  @is_rest_over(callout, now) and not in_use.has(callout)
 }
 
 spec fn has_no_repeats(callouts: [Callout]) -> Bool {
