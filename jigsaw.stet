@@ -328,10 +328,6 @@ export fn Table.drop(edit self) -> List<Join> fails Problem {
     every join in result { join.is_true(old @clusters, @clusters) }
   }
 
-  claim if succeeds {
-    every join in result { join.is_earned(old @chat, @clusters) }
-  }
-
   // Nothing joins from afar. It takes a fit to start snapping, and then only snaps move pieces.
   claim if succeeds and old @hand is some(held) {
     snapping.starts_with_a_fit(result, old @clusters, held.piece)

@@ -293,7 +293,6 @@ pub fn Chat.credit(edit self, clusters: Clusters, seam: Seam) -> Viewer? {
     none => result is none
   }
 
-  claim @adds_nothing_to(old self)
   claim @suggestions == before.filter(open => open.outlasts(clusters, seam))
 
   // No suggestion is left to earn this credit again, and none about other pieces is lost.

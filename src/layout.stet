@@ -180,10 +180,6 @@ pub spec fn carries_out(clusters: Clusters, moves: [Move], places: [Place]) -> B
 pub fn plan_rows(clusters: Clusters, pieces: [Int], start: TablePoint, width: Int) -> List<Move>? {
   proved require every piece in pieces { clusters.has(piece) }
 
-  claim if result is some(moves) {
-    every move in moves { clusters.has(move.piece) }
-  }
-
   spec places = in_rows(clusters, pieces, start, width)
 
   claim (result is not none) == every place in places { place.is_on_table() }

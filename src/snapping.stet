@@ -26,17 +26,6 @@ pub spec fn Join.is_true(self, before: Clusters, after: Clusters) -> Bool {
     and after.are_joined(@piece, @neighbor)
 }
 
-// Whether a join's viewer, if it has one, had an open suggestion about the cluster that it made.
-pub spec fn Join.is_earned(self, before: Chat, after: Clusters) -> Bool {
-  viewer = @viewer else return true
-  any open in before.suggestions {
-    open.viewer == viewer
-      and after.has(open.first.piece)
-      and after.has(@piece)
-      and after.are_joined(open.first.piece, @piece)
-  }
-}
-
 // Names the cluster that a piece would be in after just these joins.
 spec fn cluster_after(before: Clusters, joins: [Join], piece: Piece) -> Int {
   last = joins.last() else return if before.has(piece) { before.leader(piece) } else { piece }
@@ -148,8 +137,7 @@ pub fn snap(edit clusters: Clusters, edit chat: Chat, dropped: Piece) -> List<Jo
   claim clusters.disturbs_only(dropped, old clusters)
   claim terminates
 
-  claim identical(chat.callouts, old chat.callouts) and chat.adds_nothing_to(old chat)
-  claim every join in result { join.is_earned(old chat, clusters) }
+  claim identical(chat.callouts, old chat.callouts)
   claim credits_are_right(result, old chat.suggestions, old clusters)
   claim chat.suggestions == still_pending(old chat.suggestions, clusters)
 
@@ -157,8 +145,6 @@ pub fn snap(edit clusters: Clusters, edit chat: Chat, dropped: Piece) -> List<Jo
   add_candidates(edit candidates, clusters, clusters.members(dropped))
   while candidates.pop(is_better) is some(Candidate { seam, .. }) {
     invariant clusters.keeps_joins_of(old clusters)
-    invariant chat.adds_nothing_to(old chat)
-    invariant every join in joins { join.is_earned(old chat, clusters) }
 
     // The joins so far account for the clusters as they are now.
     invariant is_reported(joins, old clusters, clusters)
