@@ -8,6 +8,7 @@
 // may *retire* it by lowering the highest callout. If that goes up again, the number is *reserved*
 // for its last piece until it's available. `hand_out` decides which number a piece gets.
 
+import ./lists { has_no_repeats }
 import ./puzzle { Piece }
 
 pub type Callout = Int where 1 <= it <= 1_000_000
@@ -515,10 +516,4 @@ fn Callouts.may_switch(self, callout: Callout, in_use: Set<Callout>, now: Millis
   require callout <= @slots.size
 
   @is_rest_over(callout, now) and not in_use.has(callout)
-}
-
-spec fn has_no_repeats(callouts: [Callout]) -> Bool {
-  every j in 0..callouts.size {
-    every i in 0..j { callouts[i] != callouts[j] }
-  }
 }

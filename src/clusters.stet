@@ -5,6 +5,7 @@
 
 import ./connection
 import ./geometry { Area, Point, Pose, Rect, whole_table }
+import ./lists { has_no_repeats }
 import ./puzzle { Piece, ValidPuzzle }
 
 // A cluster with a higher layer lies on top of one with a lower layer.
@@ -45,12 +46,6 @@ pub type Clusters {
   // Nothing but `join` joins pieces, and nothing parts them.
   claim every method except [join] { @leaders == old @leaders }
   claim every method { @keeps_joins_of(old self) }
-
-spec fn has_no_repeats(pieces: [Piece]) -> Bool {
-  every j in 0..pieces.size {
-    every i in 0..j { pieces[i] != pieces[j] }
-  }
-}
 
 // What it means to be loose.
 pub spec fn Clusters.is_alone(self, piece: Piece) -> Bool {
