@@ -43,16 +43,19 @@ pub data Label { callout: Callout, piece: Piece, center: Point }
 type Hand { piece: Piece, grip: Pixel, pointer: TablePoint }
 
 pub type Table { clusters: Clusters, chat: Chat, hand: Hand? = none }
-  claim @chat.callouts.piece_count() == @clusters.puzzle.piece_count()
+  // ---- Her hand ----
+  // She holds a real piece, by its body or a tab.
   claim if @hand is some(hand) { @clusters.has(hand.piece) }
+  claim if @hand is some(hand) { @clusters.puzzle.outline(hand.piece).has(hand.grip) }
   // What she holds is on top, with the pixel that she took it by under the pointer.
   claim if @hand is some(hand) {
     @clusters.is_on_top(hand.piece)
       and @clusters.pose(hand.piece).to_table(hand.grip) == hand.pointer
   }
+
+  // ---- The pieces and their joins ----
   // No piece is lost beyond the table's edge.
   claim @clusters.are_all_in_reach()
-  claim if @hand is some(hand) { @clusters.puzzle.outline(hand.piece).has(hand.grip) }
   // Neither a frame nor the chat moves a piece, or changes what she holds.
   claim every method except [lift, drag, turn, hold, drop, gather] {
     identical(@clusters, old @clusters) and @hand == old @hand
@@ -60,6 +63,24 @@ pub type Table { clusters: Clusters, chat: Chat, hand: Hand? = none }
   // Joined pieces never come apart, and only a drop joins any.
   claim every method { @clusters.keeps_joins_of(old @clusters) }
   claim every method except [drop] { (old @clusters).keeps_joins_of(@clusters) }
+
+  // ---- Suggestions ----
+  // Nothing rewrites a suggestion, or makes one up.
+  claim every method except [suggest_piece, suggest_pair] { @chat.adds_nothing_to(old @chat) }
+  // A suggestion stays open, and keeps its place in line, until a drop or the game ends it.
+  claim every method except [drop, dismiss, withdraw, expire] {
+    (old @chat.suggestions).is_prefix_of(@chat.suggestions)
+  }
+  // No suggestion stays open once a join has settled it, so none can earn a later one.
+  claim every open in @chat.suggestions { open.is_pending(@clusters) }
+
+  // ---- Callouts ----
+  claim @chat.callouts.piece_count() == @clusters.puzzle.piece_count()
+  // Only a frame hands out callouts, and only the game changes its rules.
+  claim every method except [show_callouts, set_chat_rules] {
+    identical(@chat.callouts, old @chat.callouts)
+  }
+  claim every method except [set_chat_rules] { @chat.rules() == (old @chat).rules() }
   // No call gives another piece the callout of a suggestion that was open when the call began.
   claim every method {
     every open in old @chat.suggestions { open.is_current(@chat.callouts) }
@@ -80,19 +101,6 @@ pub type Table { clusters: Clusters, chat: Chat, hand: Hand? = none }
       }
     }
   }
-  // No suggestion stays open once a join has settled it, so none can earn a later one.
-  claim every open in @chat.suggestions { open.is_pending(@clusters) }
-  // Nothing rewrites a suggestion, or makes one up.
-  claim every method except [suggest_piece, suggest_pair] { @chat.adds_nothing_to(old @chat) }
-  // A suggestion stays open, and keeps its place in line, until a drop or the game ends it.
-  claim every method except [drop, dismiss, withdraw, expire] {
-    (old @chat.suggestions).is_prefix_of(@chat.suggestions)
-  }
-  // Only a frame hands out callouts, and only the game changes its rules.
-  claim every method except [show_callouts, set_chat_rules] {
-    identical(@chat.callouts, old @chat.callouts)
-  }
-  claim every method except [set_chat_rules] { @chat.rules() == (old @chat).rules() }
 
 // Deals the pieces around an empty space for the picture, whose top left corner is at (0, 0).
 // If a setting is outside its range, this says which, and there's no table to free.
