@@ -67,6 +67,10 @@ fn PlainChat.has_rested(self, tag: Tag, now: Int) -> Bool {
 
 fn PlainChat.rested(self, now: Int) -> List<Tag> { @tags.filter(tag => @has_rested(tag, now)) }
 
+pub fn PlainChat.called_piece(self, callout: Int) -> Int? {
+  @tags.first_where(tag => tag.callout == callout)?.piece
+}
+
 pub fn PlainChat.is_suggested(self, callout: Int) -> Bool {
   @open.any(other => other.first.callout == callout or other.second?.callout == callout)
 }
@@ -134,6 +138,10 @@ pub fn PlainChat.move_times(edit self, by_ms: Int) {
 
 pub fn PlainChat.dismiss(edit self, suggestion: Suggestion) {
   @open.retain(other => pieces_of(other) != pieces_of(suggestion))
+}
+
+pub fn PlainChat.settled(self, plain: PlainTable) -> List<Suggestion> {
+  @open.filter(suggestion => is_settled(pieces_of(suggestion), plain))
 }
 
 // Unlike the library, this looks at the table after the join, for suggestions that have come true.
