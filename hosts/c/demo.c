@@ -14,7 +14,10 @@
 #include <stdlib.h>
 #include <string.h>
 #include "jigsaw.h"
+#include "messages.h"
 #include "save_file.h"
+#include "tray.h"
+#include "viewers.h"
 
 enum { SUGGESTION_LIFE_MS = 120000 };
 
@@ -26,52 +29,12 @@ static const jigsaw_ChatRules rules = {
 };
 static const jigsaw_Rect screen = {.left = -130, .top = -130, .right = 480, .bottom = 530};
 
-// The tray holds every piece in one row, however they're turned.
-static const jigsaw_Point tray = {.x = -100, .y = 330};
-enum { TRAY_WIDTH = 560, TRAY_HEIGHT = 60 };
-
 static jigsaw_Table table;
+static Viewers viewers;
 static int64_t now;
 
-// A viewer's id is the position of their name here.
-static char **names;
-static size_t name_count;
-
-static void *allocated(void *memory) {
-  if (!memory) abort();
-  return memory;
-}
-
-static uint64_t add_name(const char *name) {
-  names = allocated(realloc(names, (name_count + 1) * sizeof *names));
-  names[name_count] = allocated(strdup(name));
-  return name_count++;
-}
-
-static uint64_t viewer_id(const char *name) {
-  for (size_t id = 0; id < name_count; id++) {
-    if (strcmp(names[id], name) == 0) return id;
-  }
-  return add_name(name);
-}
-
-static void forget_names(void) {
-  while (name_count > 0) free(names[--name_count]);
-}
-
 static void name_bad_setting(FILE *stream, jigsaw_BadSetting setting) {
-  static const char *const settings[] = {
-    [jigsaw_BadSetting_columns] = "columns",
-    [jigsaw_BadSetting_rows] = "rows",
-    [jigsaw_BadSetting_piece_width] = "piece_width",
-    [jigsaw_BadSetting_piece_height] = "piece_height",
-    [jigsaw_BadSetting_tab] = "tab",
-    [jigsaw_BadSetting_snap_distance] = "snap_distance",
-    [jigsaw_BadSetting_highest_callout] = "highest_callout",
-    [jigsaw_BadSetting_callout_rest_ms] = "callout_rest_ms",
-    [jigsaw_BadSetting_suggestions_per_viewer] = "suggestions_per_viewer",
-  };
-  fprintf(stream, "This setting is out of range: %s\n", settings[setting]);
+  fprintf(stream, "This setting is out of range: %s\n", setting_names[setting]);
 }
 
 // Makes the table, or else says which setting is wrong and returns false.
@@ -85,19 +48,8 @@ static bool start(jigsaw_Deal deal, const jigsaw_ChatRules *chat_rules) {
   return true;
 }
 
-static void explain(jigsaw_Problem problem) {
-  static const char *const messages[] = {
-    [jigsaw_Problem_no_such_piece] = "There's no such piece.",
-    [jigsaw_Problem_hand_is_full] = "Put that piece down first.",
-    [jigsaw_Problem_hand_is_empty] = "Pick a piece up first.",
-    [jigsaw_Problem_not_on_piece] = "The pointer isn't on that piece.",
-    [jigsaw_Problem_off_table] = "That's off the table.",
-  };
-  puts(messages[problem]);
-}
-
 static void check(jigsaw_NothingOrProblem result) {
-  if (result.kind == jigsaw_NothingOrProblem_failed) explain(result.failed);
+  if (result.kind == jigsaw_NothingOrProblem_failed) puts(problem_messages[result.failed]);
 }
 
 static void press(jigsaw_Point pointer) {
@@ -108,12 +60,12 @@ static void press(jigsaw_Point pointer) {
 static void release(void) {
   jigsaw_JoinListOrProblem joins = jigsaw_Table_drop(&table);
   if (joins.kind == jigsaw_JoinListOrProblem_failed) {
-    explain(joins.failed);
+    puts(problem_messages[joins.failed]);
     return;
   }
   for (size_t i = 0; i < joins.ok.size; i++) {
     jigsaw_U64OrNone viewer = joins.ok.data[i].viewer;
-    if (viewer.is_some) printf("Snap! %s called it.\n", names[viewer.value]);
+    if (viewer.is_some) printf("Snap! %s called it.\n", viewers.names[viewer.value]);
     else puts("Snap!");
   }
   if (joins.ok.size > 0 && jigsaw_Table_cluster_count(&table) == 1) puts("The puzzle is finished.");
@@ -122,14 +74,6 @@ static void release(void) {
 
 // A message that's just one or two numbers is a suggestion. Anything else is conversation.
 static void hear(const char *name, const char *message) {
-  static const char *const refusals[] = {
-    [jigsaw_Refusal_unknown_callout] = "no piece has that number",
-    [jigsaw_Refusal_same_piece] = "that's the same piece twice",
-    [jigsaw_Refusal_already_joined] = "that's joined already",
-    [jigsaw_Refusal_stale_callout] = "that number left the screen too long ago",
-    [jigsaw_Refusal_repeated] = "you've said that already",
-    [jigsaw_Refusal_too_many] = "you have too many suggestions open",
-  };
   // strtoll would take a sign too, but "+1" is a cheer and not a callout.
   if (message[strspn(message, "0123456789 \t")] != '\0') return;
 
@@ -138,75 +82,11 @@ static void hear(const char *name, const char *message) {
   if (after_a == message || after_b[strspn(after_b, " \t")] != '\0') return;
 
   jigsaw_NothingOrRefusal result = after_b == after_a
-    ? jigsaw_Table_suggest_piece(&table, viewer_id(name), a, now)
-    : jigsaw_Table_suggest_pair(&table, viewer_id(name), a, b, now);
+    ? jigsaw_Table_suggest_piece(&table, viewer_id(&viewers, name), a, now)
+    : jigsaw_Table_suggest_pair(&table, viewer_id(&viewers, name), a, b, now);
   if (result.kind == jigsaw_NothingOrRefusal_failed) {
-    printf("Sorry, %s, %s.\n", name, refusals[result.failed]);
+    printf("Sorry, %s, %s.\n", name, refusal_messages[result.failed]);
   }
-}
-
-// A joined piece always shares its cluster with a piece that's beside, above or below it.
-static bool is_loose(int64_t piece) {
-  int64_t cluster = jigsaw_Table_sprite(&table, piece).ok.cluster;
-  int64_t columns = jigsaw_Table_puzzle(&table).columns;  // A resumed table has its own.
-  const int64_t others[] = {piece - columns, piece - 1, piece + 1, piece + columns};
-  for (size_t i = 0; i < sizeof others / sizeof *others; i++) {
-    jigsaw_SpriteOrProblem other = jigsaw_Table_sprite(&table, others[i]);
-    if (other.kind == jigsaw_SpriteOrProblem_ok && other.ok.cluster == cluster) return false;
-  }
-  return true;
-}
-
-// A piece in the tray, with its center's x and its place in the stack.
-typedef struct { int64_t piece, x; size_t layer; } TrayPiece;
-
-static int from_left_to_right(const void *first, const void *second) {
-  const TrayPiece *a = first, *b = second;
-  if (a->x != b->x) return a->x < b->x ? -1 : 1;
-  return (a->layer > b->layer) - (a->layer < b->layer);
-}
-
-// Adds the loose pieces whose centers are in the tray to a list, and returns its new size.
-static size_t add_tray_pieces(int64_t **pieces, size_t count) {
-  jigsaw_Rect area = {tray.x, tray.y, tray.x + TRAY_WIDTH, tray.y + TRAY_HEIGHT};
-  jigsaw_SpriteList near = jigsaw_Table_pieces_in_view(&table, &area);
-  TrayPiece *found = allocated(calloc(near.size + 1, sizeof *found));
-  size_t found_count = 0;
-  for (size_t layer = 0; layer < near.size; layer++) {
-    int64_t piece = near.data[layer].piece;
-    jigsaw_Rect body = near.data[layer].body;
-    int64_t x = body.left + (body.right - body.left) / 2;
-    int64_t y = body.top + (body.bottom - body.top) / 2;
-    bool is_in_tray = area.left <= x && x < area.right && area.top <= y && y < area.bottom;
-    if (is_in_tray && is_loose(piece)) found[found_count++] = (TrayPiece){piece, x, layer};
-  }
-  qsort(found, found_count, sizeof *found, from_left_to_right);
-
-  *pieces = allocated(realloc(*pieces, (count + found_count) * sizeof **pieces));
-  for (size_t i = 0; i < found_count; i++) (*pieces)[count++] = found[i].piece;
-  free(found);
-  jigsaw_drop_SpriteList(&near);
-  return count;
-}
-
-// A pair may name a joined piece. That's left out, or it would bring her whole picture along.
-static void gather_suggested(void) {
-  jigsaw_SuggestionList open = jigsaw_Table_suggestions(&table);
-  int64_t *pieces = allocated(calloc(2 * open.size + 1, sizeof *pieces));
-  size_t count = 0;
-  for (size_t i = 0; i < open.size; i++) {
-    jigsaw_Called first = open.data[i].first;
-    jigsaw_CalledOrNone second = open.data[i].second;
-    if (is_loose(first.piece)) pieces[count++] = first.piece;
-    if (second.is_some && is_loose(second.value.piece)) pieces[count++] = second.value.piece;
-  }
-
-  // The row would cover what's in the tray, so that joins it. A piece that's listed twice keeps its
-  // first place.
-  if (count > 0) count = add_tray_pieces(&pieces, count);
-  check(jigsaw_Table_gather(&table, (jigsaw_IntSlice){pieces, count}, &tray, TRAY_WIDTH));
-  free(pieces);
-  jigsaw_drop_SuggestionList(&open);
 }
 
 static void look(jigsaw_LabelList labels) {
@@ -245,10 +125,10 @@ static bool change_settings(char *text) {
 static void save(const char *path) {
   jigsaw_U8List bytes = jigsaw_Table_save(&table, now);
   size_t size = 1 + bytes.size;
-  for (size_t id = 0; id < name_count; id++) size += strlen(names[id]) + 1;
+  for (size_t id = 0; id < viewers.count; id++) size += strlen(viewers.names[id]) + 1;
 
   char *contents = allocated(malloc(size)), *end = contents;
-  for (size_t id = 0; id < name_count; id++) end = stpcpy(end, names[id]) + 1;
+  for (size_t id = 0; id < viewers.count; id++) end = stpcpy(end, viewers.names[id]) + 1;
   *end++ = ':';
   memcpy(end, bytes.data, bytes.size);
 
@@ -283,8 +163,10 @@ static bool adopt(const char *contents, size_t size) {
 
   jigsaw_drop_Table(&table);
   table = resumed.ok;
-  forget_names();
-  for (const char *name = contents; name < colon; name += strlen(name) + 1) add_name(name);
+  forget_viewers(&viewers);
+  for (const char *name = contents; name < colon; name += strlen(name) + 1) {
+    add_viewer(&viewers, name);
+  }
   return true;
 }
 
@@ -336,7 +218,7 @@ static bool handle(char *line, jigsaw_LabelList labels) {
   } else if (strcmp(line, "release") == 0) {
     release();
   } else if (strcmp(line, "gather") == 0) {
-    gather_suggested();
+    check(gather_suggested(&table));
   } else if (sscanf(line, "wait %d", &count) == 1 && count >= 0) {
     now += count * INT64_C(1000);
   } else if (strcmp(line, "look") == 0) {
@@ -369,8 +251,7 @@ int main(void) {
   if (!is_understood) fprintf(stderr, "This isn't an event: %s\n", line);
 
   free(line);
-  forget_names();
-  free(names);
+  forget_viewers(&viewers);
   jigsaw_drop_Table(&table);
   return is_understood ? 0 : 1;
 }

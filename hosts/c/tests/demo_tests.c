@@ -25,7 +25,7 @@ static int callouts_heard(const char *message) {
     count += 1 + second.is_some;
   }
   jigsaw_drop_SuggestionList(&open);
-  jigsaw_Table_withdraw(&table, viewer_id("ann"));
+  jigsaw_Table_withdraw(&table, viewer_id(&viewers, "ann"));
   return count;
 }
 
@@ -102,7 +102,7 @@ static void test_a_full_tray_shows_every_callout(void) {
   hear("ann", "1 2");
   hear("ann", "3 4");
   hear("ann", "5 6");
-  gather_suggested();
+  must(gather_suggested(&table));
   assert(show(&table, &screen, now) == PIECES);
   jigsaw_drop_Table(&table);
 }
@@ -181,7 +181,7 @@ static void check_gathering(void) {
   for (int piece = 0; piece < PIECES; piece++) before[piece] = sprite_of(piece).body;
   int64_t row[100];
   int count = list_the_row(row);
-  gather_suggested();
+  must(gather_suggested(&table));
 
   bool is_due[PIECES] = {false};
   int64_t edge = tray.x;
@@ -231,7 +231,7 @@ static void test_gathered_pieces_are_on_the_screen(void) {
       for (int other = 2; other <= PIECES; other++) {
         jigsaw_Table_suggest_pair(&table, other, 1, other, now);
       }
-      gather_suggested();
+      must(gather_suggested(&table));
       for (int piece = 0; piece < PIECES; piece++) {
         if (!is_alone(piece)) continue;
         jigsaw_Rect body = sprite_of(piece).body;
@@ -333,9 +333,9 @@ static void test_a_file_that_is_cut_added_to_or_changed_is_refused(void) {
 // A file's checksum can't catch this, and a join would read past the end of the names.
 static void test_a_suggestion_without_a_name_is_refused(void) {
   deal();
-  jigsaw_Table_suggest_piece(&table, name_count, 1, now);
+  jigsaw_Table_suggest_piece(&table, viewers.count, 1, now);
   save(SAVE_PATH);
-  jigsaw_Table_withdraw(&table, name_count);
+  jigsaw_Table_withdraw(&table, viewers.count);
   resume(SAVE_PATH);
   assert(!has_unnamed_viewer(&table, 0));
   assert(!adopt("", 0) && !adopt("ann:", 4) && !adopt(":", 1));
@@ -357,7 +357,7 @@ static void test_a_resumed_table_has_its_own_columns(void) {
 
   deal();
   resume(SAVE_PATH);
-  assert(!is_loose(0) && is_loose(1) && !is_loose(2));
+  assert(!is_loose(&table, 0) && is_loose(&table, 1) && !is_loose(&table, 2));
   jigsaw_drop_Table(&table);
 }
 
