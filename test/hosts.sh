@@ -47,7 +47,7 @@ package=$PWD
 scratch=$(mktemp -d)
 trap 'rm -rf "$scratch"' EXIT
 mkdir "$scratch/files" "$scratch/saves"
-build hosts/c/tests/save_file_tests.c dist/save_file_tests
+build hosts/c/tests/save_file_tests.c dist/save_file_tests -Wno-unused-function  # It only writes.
 (cd "$scratch/files" && "$package/dist/save_file_tests")
 (cd "$scratch/saves" && sh "$package/hosts/c/tests/saving.sh" "$package/dist/demo")
 

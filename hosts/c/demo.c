@@ -16,6 +16,7 @@
 #include "jigsaw.h"
 #include "messages.h"
 #include "save_file.h"
+#include "save_format.h"
 #include "tray.h"
 #include "viewers.h"
 
@@ -120,63 +121,21 @@ static bool change_settings(char *text) {
   return true;
 }
 
-// The file holds each name with a zero after it, then a colon, which no name has, and then the
-// library's bytes.
 static void save(const char *path) {
-  jigsaw_U8List bytes = jigsaw_Table_save(&table, now);
-  size_t size = 1 + bytes.size;
-  for (size_t id = 0; id < viewers.count; id++) size += strlen(viewers.names[id]) + 1;
-
-  char *contents = allocated(malloc(size)), *end = contents;
-  for (size_t id = 0; id < viewers.count; id++) end = stpcpy(end, viewers.names[id]) + 1;
-  *end++ = ':';
-  memcpy(end, bytes.data, bytes.size);
-
-  const char *failure = write_save_file(path, contents, size);
+  size_t size;
+  char *bytes = pack_save(&table, &viewers, now, &size);
+  const char *failure = write_save_file(path, bytes, size);
   if (failure) printf("Couldn't save %s: %s.\n", path, failure);
-  free(contents);
-  jigsaw_drop_U8List(&bytes);
-}
-
-static bool has_unnamed_viewer(const jigsaw_Table *resumed, size_t named) {
-  jigsaw_SuggestionList open = jigsaw_Table_suggestions(resumed);
-  bool found = false;
-  for (size_t i = 0; i < open.size; i++) found |= open.data[i].viewer >= named;
-  jigsaw_drop_SuggestionList(&open);
-  return found;
-}
-
-// Replaces the table and the names, or else changes nothing and returns false.
-static bool adopt(const char *contents, size_t size) {
-  const char *colon = memchr(contents, ':', size);
-  if (!colon || (colon > contents && colon[-1] != '\0')) return false;
-  size_t named = 0;
-  for (const char *name = contents; name < colon; name += strlen(name) + 1) named++;
-
-  jigsaw_Bytes bytes = {(const uint8_t *)colon + 1, contents + size - (colon + 1)};
-  jigsaw_TableOrBadSave resumed = jigsaw_Table_resume(bytes, now);
-  if (resumed.kind == jigsaw_TableOrBadSave_failed) return false;
-  if (has_unnamed_viewer(&resumed.ok, named)) {
-    jigsaw_drop_Table(&resumed.ok);
-    return false;
-  }
-
-  jigsaw_drop_Table(&table);
-  table = resumed.ok;
-  forget_viewers(&viewers);
-  for (const char *name = contents; name < colon; name += strlen(name) + 1) {
-    add_viewer(&viewers, name);
-  }
-  return true;
+  free(bytes);
 }
 
 static void resume(const char *path) {
-  char *contents = NULL;
+  char *bytes = NULL;
   size_t size = 0;
-  const char *failure = read_save_file(path, &contents, &size);
-  if (!failure && !adopt(contents, size)) failure = DAMAGED;
+  const char *failure = read_save_file(path, &bytes, &size);
+  if (!failure && !unpack_save(&table, &viewers, now, bytes, size)) failure = "The save is damaged";
   if (failure) printf("Couldn't resume %s: %s.\n", path, failure);
-  free(contents);
+  free(bytes);
 }
 
 // Returns the file that follows a command, or NULL if the line is something else. A file's name may

@@ -1,28 +1,17 @@
-// The demo's files. Each is a signature, a checksum in 4 bytes with the lowest first, and then its
-// contents. The library checks its own bytes, but not the viewers' names that go with them.
+// Reads and writes the demo's saves, without harming any other file. It tells a save by its
+// signature, and leaves the rest of its bytes to save_format.h.
+#pragma once
 #include <errno.h>
 #include <stdbool.h>
-#include <stdint.h>
 #include <stdio.h>
 #include <stdlib.h>
 #include <string.h>
 #include <sys/stat.h>
 #include <unistd.h>
-
-static const char SIGNATURE[] = "jigsaw demo\n";
-enum { SIGNATURE_SIZE = sizeof SIGNATURE - 1, HEAD_SIZE = SIGNATURE_SIZE + 4 };
+#include "save_format.h"
 
 static const char NOT_A_FILE[] = "It isn't an ordinary file";
 static const char NOT_A_SAVE[] = "It isn't a save";
-static const char DAMAGED[] = "The save is damaged";
-
-// The checksum is FNV-1a, which any one changed byte changes.
-static void make_head(unsigned char head[HEAD_SIZE], const char *contents, size_t size) {
-  uint32_t sum = 0x811c9dc5;
-  for (size_t i = 0; i < size; i++) sum = (sum ^ (unsigned char)contents[i]) * 0x01000193;
-  memcpy(head, SIGNATURE, SIGNATURE_SIZE);
-  for (int i = 0; i < 4; i++) head[SIGNATURE_SIZE + i] = sum >> 8 * i;
-}
 
 static bool write_all(int file, const void *data, size_t size) {
   for (size_t done = 0; done < size;) {
@@ -53,16 +42,14 @@ static bool copy_permissions(int file, const struct stat *earlier) {
 }
 
 // Writes a draft, which only takes the place of any `earlier` file once it's on the disk.
-static const char *put_in_place(const char *path, const struct stat *earlier, const char *contents,
+static const char *put_in_place(const char *path, const struct stat *earlier, const char *bytes,
                                 size_t size) {
   char *draft = malloc(strlen(path) + sizeof ".XXXXXX");
   if (!draft) return strerror(errno);
   strcpy(stpcpy(draft, path), ".XXXXXX");
 
-  unsigned char head[HEAD_SIZE];
-  make_head(head, contents, size);
   int file = mkstemp(draft);
-  bool is_saved = file >= 0 && write_all(file, head, HEAD_SIZE) && write_all(file, contents, size)
+  bool is_saved = file >= 0 && write_all(file, bytes, size)
     && (!earlier || copy_permissions(file, earlier)) && fsync(file) == 0
     && rename(draft, path) == 0;
   const char *failure = is_saved ? NULL : strerror(errno);
@@ -73,10 +60,10 @@ static const char *put_in_place(const char *path, const struct stat *earlier, co
 }
 
 // Returns why it failed, or NULL. If it fails, every file is as it was.
-static const char *write_save_file(const char *path, const char *contents, size_t size) {
+static const char *write_save_file(const char *path, const char *bytes, size_t size) {
   struct stat entry, earlier;
   if (lstat(path, &entry) != 0) {
-    return errno == ENOENT ? put_in_place(path, NULL, contents, size) : strerror(errno);
+    return errno == ENOENT ? put_in_place(path, NULL, bytes, size) : strerror(errno);
   }
   if (stat(path, &earlier) != 0) return strerror(errno);
   if (!S_ISREG(earlier.st_mode)) return NOT_A_FILE;
@@ -84,38 +71,37 @@ static const char *write_save_file(const char *path, const char *contents, size_
   // A rename would replace a link itself, so the save goes by the name at the end of the chain.
   if (S_ISLNK(entry.st_mode)) {
     char *target = realpath(path, NULL);
-    const char *failure = target ? write_save_file(target, contents, size) : strerror(errno);
+    const char *failure = target ? write_save_file(target, bytes, size) : strerror(errno);
     free(target);
     return failure;
   }
 
   const char *failure = objection_to_replacing(path);
-  return failure ? failure : put_in_place(path, &earlier, contents, size);
+  return failure ? failure : put_in_place(path, &earlier, bytes, size);
 }
 
-static const char *read_contents(FILE *file, char **contents, size_t *size) {
-  unsigned char head[HEAD_SIZE] = {0}, expected[HEAD_SIZE];
-  size_t head_size = fread(head, 1, HEAD_SIZE, file);
+// It looks at the signature first, since another kind of file may be huge.
+static const char *read_if_a_save(FILE *file, char **bytes, size_t *size) {
+  char start[SIGNATURE_SIZE] = {0};
+  *size = fread(start, 1, SIGNATURE_SIZE, file);
   struct stat status;
   if (ferror(file) || fstat(fileno(file), &status) != 0) return strerror(errno);
-  if (memcmp(head, SIGNATURE, SIGNATURE_SIZE) != 0) return NOT_A_SAVE;
-  if (head_size < HEAD_SIZE) return DAMAGED;
+  if (memcmp(start, SIGNATURE, SIGNATURE_SIZE) != 0) return NOT_A_SAVE;
 
-  if (!(*contents = malloc(status.st_size))) return strerror(errno);
-  *size = fread(*contents, 1, status.st_size, file);
-  if (ferror(file)) return strerror(errno);
-  make_head(expected, *contents, *size);
-  return memcmp(head, expected, HEAD_SIZE) == 0 ? NULL : DAMAGED;
+  if (!(*bytes = malloc(*size + status.st_size))) return strerror(errno);
+  memcpy(*bytes, start, *size);
+  *size += fread(*bytes + *size, 1, status.st_size, file);
+  return ferror(file) ? strerror(errno) : NULL;
 }
 
-// Returns why it failed, or NULL. Start `contents` at NULL, and free it either way.
-static const char *read_save_file(const char *path, char **contents, size_t *size) {
+// Returns why it failed, or NULL. Start `bytes` at NULL, and free it either way.
+static const char *read_save_file(const char *path, char **bytes, size_t *size) {
   struct stat status;
   if (stat(path, &status) != 0) return strerror(errno);
   if (!S_ISREG(status.st_mode)) return NOT_A_FILE;  // Reading a device or a pipe might never end.
   FILE *file = fopen(path, "rb");
   if (!file) return strerror(errno);
-  const char *failure = read_contents(file, contents, size);
+  const char *failure = read_if_a_save(file, bytes, size);
   fclose(file);
   return failure;
 }

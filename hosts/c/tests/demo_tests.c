@@ -305,9 +305,15 @@ static bool is_readable(const char *bytes, size_t size) {
   assert(fwrite(bytes, 1, size, file) == size && fclose(file) == 0);
   char *contents = NULL;
   const char *failure = read_save_file(SAVE_PATH, &contents, &size);
-  bool is_adopted = !failure && adopt(contents, size);
+  bool is_unpacked = !failure && unpack_save(&table, &viewers, now, contents, size);
   free(contents);
-  return is_adopted;
+  return is_unpacked;
+}
+
+static bool is_readable_with_a_good_head(const char *contents) {
+  char bytes[100];
+  make_head(bytes, contents, strlen(contents));
+  return is_readable(bytes, stpcpy(bytes + HEAD_SIZE, contents) - bytes);
 }
 
 static void test_a_file_that_is_cut_added_to_or_changed_is_refused(void) {
@@ -338,7 +344,9 @@ static void test_a_suggestion_without_a_name_is_refused(void) {
   jigsaw_Table_withdraw(&table, viewers.count);
   resume(SAVE_PATH);
   assert(!has_unnamed_viewer(&table, 0));
-  assert(!adopt("", 0) && !adopt("ann:", 4) && !adopt(":", 1));
+  assert(!is_readable_with_a_good_head(""));
+  assert(!is_readable_with_a_good_head("ann:"));
+  assert(!is_readable_with_a_good_head(":"));
   jigsaw_drop_Table(&table);
 }
 

@@ -137,14 +137,11 @@ static char *every_file(void) {
 
 // Returns how the files should be after a save: as before, but for what kept/night holds.
 static char *every_file_if_saved(Target target, mode_t mode) {
-  unsigned char saved[HEAD_SIZE + 3];
-  make_head(saved, "new", 3);
-  memcpy(saved + HEAD_SIZE, "new", 3);
   if (target.type) {
-    lay_out((Target){S_IFREG, (const char *)saved, sizeof saved, NULL}, mode);
+    lay_out((Target){S_IFREG, BYTES("new")}, mode);
   } else {
     lay_out(target, mode);
-    put_file("kept/night", saved, sizeof saved);
+    put_file("kept/night", "new", 3);
   }
   return every_file();
 }
@@ -176,7 +173,6 @@ static void check_saving(Name name, Target target, mode_t mode) {
 }
 
 int main(void) {
-  (void)read_save_file;  // demo_tests.c tests that.
   assert(mkdir("kept", 0700) == 0);
   make_links();
   for (size_t name = 0; name < sizeof names / sizeof *names; name++) {
