@@ -1,18 +1,11 @@
-// A small game without a window. It reads the mouse and the chat from standard input, an event to
-// a line, as in stream.txt:
-//   press X Y, move X Y, turn QUARTERS, release    the mouse
-//   NAME: A, or NAME: A B                          a viewer suggests one callout, or a pair
-//   gather                                         brings the suggested loose pieces to the tray
-//   wait SECONDS                                   lets time pass
-//   look                                           prints the callouts on the screen
-//   save FILE, resume FILE                         keeps the table and the names for a later run
-//   chat HIGHEST REST_MS SUGGESTIONS               changes the chat's settings
-#include <errno.h>
+// A small game without a window. This file has the calls for the mouse, the chat and each frame.
+// Its events come from standard input, as in stream.txt, and events.h lists them.
 #include <inttypes.h>
 #include <signal.h>
 #include <stdio.h>
 #include <stdlib.h>
 #include <string.h>
+#include "events.h"
 #include "jigsaw.h"
 #include "messages.h"
 #include "save_file.h"
@@ -73,20 +66,13 @@ static void release(void) {
   jigsaw_drop_JoinList(&joins.ok);
 }
 
-// A message that's just one or two numbers is a suggestion. Anything else is conversation.
-static void hear(const char *name, const char *message) {
-  // strtoll would take a sign too, but "+1" is a cheer and not a callout.
-  if (message[strspn(message, "0123456789 \t")] != '\0') return;
-
-  char *after_a, *after_b;
-  int64_t a = strtoll(message, &after_a, 10), b = strtoll(after_a, &after_b, 10);
-  if (after_a == message || after_b[strspn(after_b, " \t")] != '\0') return;
-
-  jigsaw_NothingOrRefusal result = after_b == after_a
-    ? jigsaw_Table_suggest_piece(&table, viewer_id(&viewers, name), a, now)
-    : jigsaw_Table_suggest_pair(&table, viewer_id(&viewers, name), a, b, now);
+static void take_suggestion(Event event) {
+  uint64_t viewer = viewer_id(&viewers, event.name);
+  jigsaw_NothingOrRefusal result = event.kind == SUGGEST_PIECE
+    ? jigsaw_Table_suggest_piece(&table, viewer, event.callouts[0], now)
+    : jigsaw_Table_suggest_pair(&table, viewer, event.callouts[0], event.callouts[1], now);
   if (result.kind == jigsaw_NothingOrRefusal_failed) {
-    printf("Sorry, %s, %s.\n", name, refusal_messages[result.failed]);
+    printf("Sorry, %s, %s.\n", event.name, refusal_messages[result.failed]);
   }
 }
 
@@ -100,25 +86,9 @@ static void look(jigsaw_LabelList labels) {
   puts(labels.size == 0 ? " none" : "");
 }
 
-// Returns false unless the text is just three whole numbers, each with a space before it.
-static bool change_settings(char *text) {
-  int64_t values[3];
-  for (int i = 0; i < 3; i++) {
-    char *end;
-    errno = 0;
-    values[i] = strtoll(text, &end, 10);
-    if (end == text || strspn(text, " \t") == 0) return false;
-    if (errno == ERANGE) values[i] = -1;  // strtoll gives INT64_MAX, which may be in range.
-    text = end;
-  }
-  if (text[strspn(text, " \t")] != '\0') return false;
-
-  jigsaw_ChatRules wanted = {
-    .highest_callout = values[0], .callout_rest_ms = values[1], .suggestions_per_viewer = values[2],
-  };
+static void set_rules(jigsaw_ChatRules wanted) {
   jigsaw_NothingOrBadSetting result = jigsaw_Table_set_chat_rules(&table, &wanted);
   if (result.kind == jigsaw_NothingOrBadSetting_failed) name_bad_setting(stdout, result.failed);
-  return true;
 }
 
 static void save(const char *path) {
@@ -138,56 +108,30 @@ static void resume(const char *path) {
   free(bytes);
 }
 
-// Returns the file that follows a command, or NULL if the line is something else. A file's name may
-// have a colon, but "save me: 3" is from a viewer.
-static const char *file_after(const char *command, const char *line) {
-  size_t size = strlen(command);
-  return strncmp(line, command, size) == 0 && !strstr(line, ": ") ? line + size : NULL;
+// `labels` has the callouts on the screen.
+static void handle(Event event, jigsaw_LabelList labels) {
+  switch (event.kind) {
+    case PRESS: press(event.pointer); break;
+    case MOVE: check(jigsaw_Table_drag(&table, &event.pointer)); break;
+    case TURN: check(jigsaw_Table_turn(&table, event.quarters)); break;
+    case RELEASE: release(); break;
+    case SUGGEST_PIECE: case SUGGEST_PAIR: take_suggestion(event); break;
+    case GATHER: check(gather_suggested(&table)); break;
+    case WAIT: now += event.seconds * INT64_C(1000); break;
+    case LOOK: look(labels); break;
+    case SAVE: save(event.path); break;
+    case RESUME: resume(event.path); break;
+    case SET_RULES: set_rules(event.rules); break;
+    case NOTHING_TO_DO: case NOT_AN_EVENT: break;
+  }
 }
 
-// Returns false if the line isn't an event.
-static bool handle(char *line, jigsaw_LabelList labels) {
-  if (line[0] == '\0' || line[0] == '#') return true;
-
-  const char *path;
-  if ((path = file_after("save ", line))) {
-    save(path);
-    return true;
-  }
-  if ((path = file_after("resume ", line))) {
-    resume(path);
-    return true;
-  }
-
-  char *colon = strchr(line, ':');
-  if (colon) {
-    *colon = '\0';
-    hear(line, colon + 1);
-    return true;
-  }
-
-  jigsaw_Point at;
-  int count;
-  if (sscanf(line, "press %" SCNd64 " %" SCNd64, &at.x, &at.y) == 2) {
-    press(at);
-  } else if (sscanf(line, "move %" SCNd64 " %" SCNd64, &at.x, &at.y) == 2) {
-    check(jigsaw_Table_drag(&table, &at));
-  } else if (sscanf(line, "turn %d", &count) == 1) {
-    check(jigsaw_Table_turn(&table, count));
-  } else if (strcmp(line, "release") == 0) {
-    release();
-  } else if (strcmp(line, "gather") == 0) {
-    check(gather_suggested(&table));
-  } else if (sscanf(line, "wait %d", &count) == 1 && count >= 0) {
-    now += count * INT64_C(1000);
-  } else if (strcmp(line, "look") == 0) {
-    look(labels);
-  } else if (strncmp(line, "chat", 4) == 0) {
-    return change_settings(line + 4);
-  } else {
-    return false;
-  }
-  return true;
+// A game with a window would also draw `pieces_in_view` here, and the labels over them.
+static void play_frame(Event event) {
+  jigsaw_Table_expire(&table, now - SUGGESTION_LIFE_MS);
+  jigsaw_LabelList labels = jigsaw_Table_show_callouts(&table, &screen, now);
+  handle(event, labels);
+  jigsaw_drop_LabelList(&labels);
 }
 
 int main(void) {
@@ -199,13 +143,9 @@ int main(void) {
   bool is_understood = true;
   while (is_understood && getline(&line, &capacity, stdin) >= 0) {
     line[strcspn(line, "\r\n")] = '\0';
-
-    // A game makes these two calls for each frame.
-    jigsaw_Table_expire(&table, now - SUGGESTION_LIFE_MS);
-    jigsaw_LabelList labels = jigsaw_Table_show_callouts(&table, &screen, now);
-
-    is_understood = handle(line, labels);
-    jigsaw_drop_LabelList(&labels);
+    Event event = read_event(line);
+    is_understood = event.kind != NOT_AN_EVENT;
+    if (is_understood) play_frame(event);
   }
   if (!is_understood) fprintf(stderr, "This isn't an event: %s\n", line);
 

@@ -14,6 +14,17 @@ static void deal(void) {
   assert(show(&table, &screen, now) == PIECES);
 }
 
+// Gives the demo one line, without showing a frame. Returns whether it was an event.
+static bool send_line(char *line) {
+  Event event = read_event(line);
+  handle(event, (jigsaw_LabelList){0});
+  return event.kind != NOT_AN_EVENT;
+}
+
+static void hear(const char *name, const char *message) {
+  handle(read_message(name, message), (jigsaw_LabelList){0});
+}
+
 // Returns how many callouts the demo records for a message. They have to be 3, and then 4.
 static int callouts_heard(const char *message) {
   hear("ann", message);
@@ -85,12 +96,12 @@ static void test_chat_takes_just_three_whole_numbers(void) {
   };
   deal();
   for (size_t i = 0; i < sizeof lines / sizeof *lines; i++) {
-    assert(!handle(lines[i], (jigsaw_LabelList){0}));
+    assert(!send_line(lines[i]));
     assert(jigsaw_Table_chat_rules(&table).highest_callout == rules.highest_callout);
   }
 
   char spaced[] = "chat  4\t5 6 ";
-  assert(handle(spaced, (jigsaw_LabelList){0}));
+  assert(send_line(spaced));
   jigsaw_ChatRules given = jigsaw_Table_chat_rules(&table);
   assert(given.highest_callout == 4 && given.callout_rest_ms == 5);
   assert(given.suggestions_per_viewer == 6);
