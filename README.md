@@ -1,24 +1,106 @@
 # Streamed Jigsaw Table
 
-A library for a C game: a table of jigsaw pieces that snap into clusters, with callouts that let a
-stream's viewers suggest joins. The game keeps the pictures, the mouse, the chat and the clock.
+This is a library for a C game in which a streamer solves a huge jigsaw, while her viewers shout out
+pieces to try. It knows where each piece lies, and snaps true neighbors together. It gives the
+pieces short numbers for viewers to call them by, and says who first suggested each join. Your game
+keeps the pictures, the mouse, the chat and the clock. The library is written in Stet.
 
-## Build it, and run the demo
+## The words that it uses
+- A piece's *body* is its rectangle, without its tabs. Pieces are *true neighbors* if they share a
+  side in the picture.
+- Joined pieces make a *cluster*, which moves as one. A piece that's joined to no other is *loose*.
+- A loose piece is *exposed* if its center is in view and under no other piece's body. Tabs don't
+  hide it, and neither does being lifted.
+- A *callout* is the short number that you draw on an exposed piece. Your game knows the piece by
+  another number, which viewers shouldn't see, since it tells where the piece belongs.
+- A viewer's *suggestion* names two callouts ("12 fits 47") or one ("try 12"). It's *open* until a
+  join settles it or your game ends it.
+- There may be more pieces than callouts, so those are reused. But viewers see the stream late, so a
+  callout that leaves the screen *rests* for `callout_rest_ms` before another piece can have it.
+- If you lower `highest_callout`, the callouts above it are *retired*, and stand for no piece.
+
+What's exposed and what's resting go by the views and times that you give `show_callouts`.
+
+## Make a first join
+This whole program is in [hosts/c/first_join.c](hosts/c/first_join.c).
+```c
+// Deals a puzzle of two pieces, and credits the viewer who says that they fit.
+#include <inttypes.h>
+#include <stdio.h>
+#include "jigsaw.h"
+
+int main(void) {
+  const char *names[] = {"Ann", "Bob"};  // A viewer's id is the position of their name here.
+  jigsaw_Puzzle puzzle = {
+    .columns = 2, .rows = 1, .piece_width = 60, .piece_height = 50, .tab = 12, .snap_distance = 15,
+  };
+  jigsaw_ChatRules rules = {
+    .highest_callout = 99, .callout_rest_ms = 30000, .suggestions_per_viewer = 3,
+  };
+  jigsaw_TableOrBadSetting made = jigsaw_Table_new(&puzzle, &(jigsaw_Deal){.seed = 1}, &rules);
+  if (made.kind == jigsaw_TableOrBadSetting_failed) return 1;
+  jigsaw_Table table = made.ok;
+
+  // A game does this for each frame, and draws the numbers.
+  int64_t now = 0;
+  jigsaw_Rect screen = {.left = -400, .top = -300, .right = 400, .bottom = 300};
+  jigsaw_LabelList labels = jigsaw_Table_show_callouts(&table, &screen, now);
+  for (size_t i = 0; i < labels.size; i++) {
+    jigsaw_Label label = labels.data[i];
+    printf("Callout %" PRId64 " is on piece %" PRId64 ".\n", label.callout, label.piece);
+  }
+  jigsaw_drop_LabelList(&labels);
+
+  // Bob types "1 fits 2".
+  uint64_t bob = 1;
+  jigsaw_NothingOrRefusal heard = jigsaw_Table_suggest_pair(&table, bob, 1, 2, now);
+  if (heard.kind == jigsaw_NothingOrRefusal_failed) return 1;
+
+  // The streamer lifts piece 1 by its corner, and drops it near the right side of piece 0.
+  jigsaw_Rect first = jigsaw_Table_sprite(&table, 0).ok.body;
+  jigsaw_Rect second = jigsaw_Table_sprite(&table, 1).ok.body;
+  jigsaw_Table_lift(&table, 1, &(jigsaw_Point){second.left, second.top});
+  jigsaw_Table_drag(&table, &(jigsaw_Point){first.right + 4, first.top + 3});
+  jigsaw_JoinListOrProblem joins = jigsaw_Table_drop(&table);
+  if (joins.kind == jigsaw_JoinListOrProblem_failed) return 1;
+  for (size_t i = 0; i < joins.ok.size; i++) {
+    jigsaw_Join join = joins.ok.data[i];
+    printf("Piece %" PRId64 " joined piece %" PRId64 ". %s earned it.\n", join.piece, join.neighbor,
+           join.viewer.is_some ? names[join.viewer.value] : "Nobody");
+  }
+  jigsaw_drop_JoinList(&joins.ok);
+  jigsaw_drop_Table(&table);
+}
+```
+You need `stet` and a C compiler. These commands, in this folder, build the library and run
+the program:
 ```sh
-stet release --lib c jigsaw.stet -o dist/c
+stet build --lib c jigsaw.stet -o dist/c
+cc -O2 -iquote dist/c hosts/c/first_join.c dist/c/jigsaw_rt.c dist/c/libjigsaw.a -pthread \
+  -o dist/first_join
+dist/first_join
+```
+The program prints:
+```text
+Callout 1 is on piece 1.
+Callout 2 is on piece 0.
+Piece 1 joined piece 0. Bob earned it.
+```
+For a game that you'll ship, use `stet release` in place of `stet build`. That runs the proofs and
+the library's tests first.
+
+## Run the demo
+[The demo](hosts/c/demo.c) is a small game without a window, and a good place to start your own.
+Once you've built the library, these commands have it play [a scripted stream](hosts/c/stream.txt):
+```sh
 cc -O2 -iquote dist/c hosts/c/demo.c dist/c/jigsaw_rt.c dist/c/libjigsaw.a -pthread -o dist/demo
 dist/demo < hosts/c/stream.txt
 ```
-[The demo](hosts/c/demo.c) is a small game without a window, and a good place to start your own. It
-plays [a scripted stream](hosts/c/stream.txt), and prints lines such as `Snap! ann called it.` Its
-lines `save FILE` and `resume FILE` keep the table and the viewers' names from one run to the next,
+It prints lines such as `Snap! ann called it.` [events.h](hosts/c/events.h) lists the lines that it
+takes. `save FILE` and `resume FILE` keep the table and the viewers' names from one run to the next,
 and `chat HIGHEST REST_MS SUGGESTIONS` changes the chat's settings.
 
-`save` replaces only an empty file or one of the demo's saves, even a damaged one, and keeps its
-permissions. A new file has mode 600. It saves through symbolic links, which stay, and refuses one
-that leads nowhere. Other hard links to a replaced file may keep the old save.
-
-## Use it
+## Use it in your game
 dist/c/jigsaw.h describes each call. Their names begin with `jigsaw_Table_`.
 
 | When | Call |
@@ -44,16 +126,6 @@ dist/c/jigsaw.h describes each call. Their names begin with `jigsaw_Table_`.
 - The header gives each setting's range. If one is outside it, `new` says which, and there's no
   table to free. `set_chat_rules` says which too, and changes nothing. `suggestions_per_viewer` and
   `callout_rest_ms` go up to `INT64_MAX`.
-- The library can't know when numbers are too small to read. If `show_callouts` is given a wide
-  view, even for one frame, it can hand them all out, and they have to rest before other pieces get
-  them. With 5,000 pieces, 999 callouts and a rest of 30 seconds, one look at the whole table left
-  only 33 of a screen's 209 exposed pieces with a number for those 30 seconds. So while she's zoomed
-  out too far to read numbers, draw none, and ask for callouts with an empty view,
-  `&(jigsaw_Rect){0}`. Keep doing so for each frame, since that's how the library learns that the
-  numbers are off the screen. `pieces_in_view` still takes the real view.
-- Lowering `highest_callout` retires the numbers above it. An open suggestion still lists the number
-  that the viewer typed, so go by its pieces. If you raise it again, a retired number goes to
-  another piece only once it has rested and no suggestion uses it.
 - Give `save` and `resume` the time by your clock, which may have started again. The break doesn't
   count toward a rest or a suggestion's age. Her hand is empty afterward.
 - A save has your viewers' ids, so keep whatever tells you their names with it. If `resume` says
@@ -61,57 +133,9 @@ dist/c/jigsaw.h describes each call. Their names begin with `jigsaw_Table_`.
   versions from before `set_chat_rules` refuse this one's.
 - A bad point, piece or callout is refused, or in `dismiss` ends nothing.
 
-With 10,000 pieces, the calls for one frame of a 4K screen take about half a millisecond, or about
-4 ms with every piece in view. Each frame looks at every piece, so with a million, that screen takes
-about 25 ms. [load.c](hosts/c/load.c) measures these. Each new suggestion looks at every open one,
-so the first 100,000 take about 0.1 ms each if none ends. Changing the settings takes under
-0.1 ms with 10,000 pieces, and about 12 ms if it retires a million numbers.
-
-load.c measures saves too. Each open suggestion adds about 25 bytes. A retired number takes as
-much room as it did before.
-
-| Pieces | The table | Size | Saving | Resuming |
-|-|-|-:|-:|-:|
-| 10,000 | just dealt, with 999 callouts | 244 KB | 0.8 ms | 1.5 ms |
-| 10,000 | the same, after 10,000 viewers have shouted | 498 KB | 2.5 ms | 2.5 ms |
-| 10,000 | with a callout for every piece | 369 KB | 1.2 ms | 2.3 ms |
-| 10,000 | finished | 17 KB | 0.05 ms | 0.3 ms |
-| 1,000,000 | just dealt, with 999 callouts | 27 MB | 200 ms | 380 ms |
-| 1,000,000 | with a callout for every piece | 41 MB | 210 ms | 580 ms |
-| 1,000,000 | finished | 1 MB | 9 ms | 32 ms |
-
-## If memory runs out
-That aborts the game, unless the call is inside `jigsaw_TRY(heap, …)`, which stops the call and
-gives `jigsaw_OUT_OF_MEMORY`. A stopped call has no result, and it loses any table that it changes.
-Those are the calls whose table isn't `const`, such as `show_callouts`. What else it loses depends
-on the heap that you gave it:
-- **With a heap, it loses everything that was made with that heap:** each table, list and save's
-  bytes. That's so even if it only read the table, as `save` and `pieces_in_view` do, or was making
-  another, as `new` and `resume` do. The heap's memory is freed, and later calls with that heap give
-  `jigsaw_HEAP_LOST`. What was made with another heap, or with none, is kept.
-- **With `NULL` for the heap, it loses nothing else,** so a table that it only read is kept. But the
-  memory that the call held is leaked, and so is a lost table's.
-
-Don't use or free anything that's lost, since that can crash the game.
-
-A call that changes a table, or frees a table or a list, has to use the heap that it was made with,
-or none if it had none. A call that only reads a table needn't. So **to keep the table, give each
-save a heap of its own.** That leaks nothing, and works whether or not the table has a heap:
-```c
-jigsaw_TryStatus try_to_save(const jigsaw_Table *table, int64_t now) {
-  jigsaw_Heap scratch = {0};
-  jigsaw_U8List bytes;
-  jigsaw_TryStatus status = jigsaw_TRY(&scratch, bytes = jigsaw_Table_save(table, now));
-  if (status == jigsaw_RETURNED) store(bytes.data, bytes.size);  // Your own code writes them out.
-  jigsaw_free_heap(&scratch);  // This frees the bytes too.
-  return status;
-}
-```
-If that stops, play on and save again later. The same way works for `pieces_in_view`, `suggestions`
-and `piece_at_shape`. Give `new` or `resume` a fresh heap too, but if it makes a table, that's the
-table's heap. Keep it, at the same address, for as long as you keep the table.
-
 ## What's proved
+`stet prove --thorough` proves these rules for every input, from the claims in the library's code.
+
 **Joins**
 - Pieces join only in a drop, and only if they're true neighbors, equally turned and within
   snapping distance. A drop's first join goes by where she left the pieces, and each later one by
@@ -138,10 +162,6 @@ table's heap. Keep it, at the same address, for as long as you keep the table.
   or the game ends it. `dismiss`, `withdraw` and `expire` end just the ones that they name.
 
 **Callouts**
-
-A loose piece is *exposed* if its center is in view and under no other piece's body. A number is
-*resting* for its first `callout_rest_ms` off the screen. Both go by the views and times that you
-give `show_callouts`.
 - Only exposed pieces show a callout, at their centers, and two never show the same one.
 - Every exposed piece gets one, unless each number is on the screen, in a suggestion or resting.
   Retired numbers count too, so once you've lowered `highest_callout` and raised it again, a piece
@@ -195,8 +215,8 @@ aborts finding or lifting a piece. The proofs take the claims of Stet's own libr
 jigsaw.h lists the `every method` claims as not proved, but `stet prove` does prove them.
 
 ## What's only tested
-Random sessions compare the library with a slow, plain model after each action. They and the
-examples cover the rest:
+`stet test --thorough --scripts` runs the tests. Their random sessions compare the library with a
+slow, plain model after each action. Those and the examples cover the rest:
 - that a drop joins the nearest fit first. The proof of credit takes the joins in whatever order
   they're made.
 - where the deal puts the pieces, and how it turns and stacks them
@@ -211,8 +231,74 @@ examples cover the rest:
 - that earlier saves still open, and how long saving, resuming and changing the settings take
 - what's lost when memory runs out in a call that changes no table. The tests compile `try_to_save`
   from this page, and refuse each block that those calls ask for.
-- the demo, and its files
+- the demo and its files, and the first program on this page, which they build and run as shown
 - calling the library from C. test/hosts.sh also checks that no call has a condition on its
   arguments that would abort the game.
 
 One thing is assumed, and checked at run time: that nobody makes 2^56 moves.
+
+## How fast it is
+With 10,000 pieces, the calls for one frame of a 4K screen take about half a millisecond, or about
+4 ms with every piece in view. Each frame looks at every piece, so with a million, that screen takes
+about 25 ms. [load.c](hosts/c/tests/load.c) measures these. Each new suggestion looks at every open
+one, so the first 100,000 take about 0.1 ms each if none ends. Changing the settings takes under
+0.1 ms with 10,000 pieces, and about 12 ms if it retires a million numbers.
+
+load.c measures saves too. Each open suggestion adds about 25 bytes. A retired number takes as
+much room as it did before.
+
+| Pieces | The table | Size | Saving | Resuming |
+|-|-|-:|-:|-:|
+| 10,000 | just dealt, with 999 callouts | 244 KB | 0.8 ms | 1.5 ms |
+| 10,000 | the same, after 10,000 viewers have shouted | 498 KB | 2.5 ms | 2.5 ms |
+| 10,000 | with a callout for every piece | 369 KB | 1.2 ms | 2.3 ms |
+| 10,000 | finished | 17 KB | 0.05 ms | 0.3 ms |
+| 1,000,000 | just dealt, with 999 callouts | 27 MB | 200 ms | 380 ms |
+| 1,000,000 | with a callout for every piece | 41 MB | 210 ms | 580 ms |
+| 1,000,000 | finished | 1 MB | 9 ms | 32 ms |
+
+## Rarer cases
+- The library can't know when numbers are too small to read. If `show_callouts` is given a wide
+  view, even for one frame, it can hand them all out, and they have to rest before other pieces get
+  them. With 5,000 pieces, 999 callouts and a rest of 30 seconds, one look at the whole table left
+  only 33 of a screen's 209 exposed pieces with a number for those 30 seconds. So while she's zoomed
+  out too far to read numbers, draw none, and ask for callouts with an empty view,
+  `&(jigsaw_Rect){0}`. Keep doing so for each frame, since that's how the library learns that the
+  numbers are off the screen. `pieces_in_view` still takes the real view.
+- Lowering `highest_callout` retires the numbers above it. An open suggestion still lists the number
+  that the viewer typed, so go by its pieces. If you raise it again, a retired number goes to
+  another piece only once it has rested and no suggestion uses it.
+- The demo's `save` replaces only an empty file or one of the demo's saves, even a damaged one, and
+  keeps its permissions. A new file has mode 600. It saves through symbolic links, which stay, and
+  refuses one that leads nowhere. Other hard links to a replaced file may keep the old save.
+
+## If memory runs out
+That aborts the game, unless the call is inside `jigsaw_TRY(heap, …)`, which stops the call and
+gives `jigsaw_OUT_OF_MEMORY`. A stopped call has no result, and it loses any table that it changes.
+Those are the calls whose table isn't `const`, such as `show_callouts`. What else it loses depends
+on the heap that you gave it:
+- **With a heap, it loses everything that was made with that heap:** each table, list and save's
+  bytes. That's so even if it only read the table, as `save` and `pieces_in_view` do, or was making
+  another, as `new` and `resume` do. The heap's memory is freed, and later calls with that heap give
+  `jigsaw_HEAP_LOST`. What was made with another heap, or with none, is kept.
+- **With `NULL` for the heap, it loses nothing else,** so a table that it only read is kept. But the
+  memory that the call held is leaked, and so is a lost table's.
+
+Don't use or free anything that's lost, since that can crash the game.
+
+A call that changes a table, or frees a table or a list, has to use the heap that it was made with,
+or none if it had none. A call that only reads a table needn't. So **to keep the table, give each
+save a heap of its own.** That leaks nothing, and works whether or not the table has a heap:
+```c
+jigsaw_TryStatus try_to_save(const jigsaw_Table *table, int64_t now) {
+  jigsaw_Heap scratch = {0};
+  jigsaw_U8List bytes;
+  jigsaw_TryStatus status = jigsaw_TRY(&scratch, bytes = jigsaw_Table_save(table, now));
+  if (status == jigsaw_RETURNED) store(bytes.data, bytes.size);  // Your own code writes them out.
+  jigsaw_free_heap(&scratch);  // This frees the bytes too.
+  return status;
+}
+```
+If that stops, play on and save again later. The same way works for `pieces_in_view`, `suggestions`
+and `piece_at_shape`. Give `new` or `resume` a fresh heap too, but if it makes a table, that's the
+table's heap. Keep it, at the same address, for as long as you keep the table.

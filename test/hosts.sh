@@ -2,7 +2,16 @@
 # Builds the library for C, and runs each C caller. It runs in the package's folder.
 set -e
 
-stet build --lib c jigsaw.stet -o dist/c
+# Takes a section of README.md and a language, and prints that block of code.
+readme_block() {
+  sed -n "/^## $1\$/,/^## /p" README.md | sed -n '/^```'"$2"'$/,/^```$/{/^```/!p;}'
+}
+
+# README.md's first program runs just as it's shown. Its commands build the library for the rest.
+mkdir -p dist
+readme_block 'Make a first join' c | diff - hosts/c/first_join.c
+sh -ec "$(readme_block 'Make a first join' sh)" > dist/first_join.out
+readme_block 'Make a first join' text | diff - dist/first_join.out
 
 # A range or a `require` on what C passes in would abort the game, and the proofs wouldn't see it.
 # So each export has to take any value of its C types, and the header names those that don't.
@@ -20,9 +29,9 @@ build() {
 build hosts/c/tests/library_tests.c dist/library_tests
 dist/library_tests
 
-# The memory tests include README.md's C. Without spans, a heap asks for each small block by itself,
-# so that a test can refuse it.
-sed -n '/^```c$/,/^```$/{/^```/!p;}' README.md > dist/readme.c
+# The memory tests include README.md's `try_to_save`. Without spans, a heap asks for each small
+# block by itself, so that a test can refuse it.
+readme_block 'If memory runs out' c > dist/readme.c
 for spans in -Ujigsaw_WITHOUT_SPANS -Djigsaw_WITHOUT_SPANS; do
   build hosts/c/tests/memory_tests.c dist/memory_tests -iquote dist $spans
   dist/memory_tests
