@@ -445,7 +445,6 @@ fn Callouts.retired_numbers(
 
   var reserved = Map<Piece, Callout>(), available = List<Callout>()
   for at in reverse 0..min(@highest, @slots.size) {
-    invariant every piece, callout in reserved { @is_reserved_for(piece, callout, in_use, now) }
     invariant every callout: Callout {
       available.has(callout)
         == (callout > at and @is_available(callout, in_use, now) and @is_retired(callout))

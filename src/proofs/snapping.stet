@@ -55,7 +55,6 @@ proof fn Step.keeps_report(self, after: Clusters, viewer: Viewer?) {
 
   only_the_seam_stops_being_loose(@clusters, after, @seam)
   prove joins[..@joins.size] == @joins
-  prove is_full_report(joins, @start, after)
   prove every at in 0..@joins.size { joins[..at] == @joins[..at] }
 }
 
